@@ -1,5 +1,6 @@
-// A made-up school, so that a first visit has something to try.
+// A made-up school and student, so that a first visit has something to try.
 import time { Date }
+import ./rules/courses { Course }
 import ./rules/terms {
   Calendar, Insurance, LateAdd, Minimums, RefundStep, Scholarship, Terms, Tuition,
 }
@@ -44,4 +45,21 @@ pub fn lakeside() -> Terms {
     census: spring(2, 28),
     minimums: Minimums { total: 12, in_person: 9 },
   }
+}
+
+// Fifteen credits, of which twelve are in person, with chemistry dropped in the third week.
+pub fn basket() -> List<Course> {
+  [
+    Course { code: "CS 201", title: "Data Structures", credits: 4, fee: 85 },
+    Course {
+      code: "CHEM 110",
+      title: "General Chemistry",
+      credits: 4,
+      fee: 180,
+      dropped: spring(2, 3),
+    },
+    Course { code: "MATH 221", title: "Linear Algebra", credits: 3 },
+    Course { code: "ENGL 105", title: "Academic Writing", credits: 3, mode: :online, fee: 60 },
+    Course { code: "UNIV 101", title: "Campus Seminar", credits: 1 },
+  ]
 }
