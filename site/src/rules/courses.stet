@@ -25,8 +25,8 @@ pub fn are_in_order(added: Date?, dropped: Date?) -> Bool {
   if added is some(start) and dropped is some(end) { start <= end } else { true }
 }
 
-// A point in the term: before any change, at the end of a day, or after every change.
-pub type AsOf = registration | end_of(Date) | finish
+// A point in the term: before any change, on either side of a day's changes, or after every change.
+pub type AsOf = registration | start_of(Date) | end_of(Date) | finish
 
 pub fn Course.is_held(self, as_of: AsOf) -> Bool {
   (@added is none or has_happened(@added, as_of)) and not has_happened(@dropped, as_of)
@@ -36,6 +36,7 @@ fn has_happened(change: Date?, as_of: AsOf) -> Bool {
   changed_on = change else return false
   match as_of {
     :registration => false
+    :start_of(day) => changed_on < day
     :end_of(day) => changed_on <= day
     :finish => true
   }
@@ -50,13 +51,40 @@ pub fn Course.leaves_on(self, day: Date) -> Bool { @dropped == day and @added !=
 pub data Load { credits: Credits, in_person: Credits, fees: Money }
   where 0 <= in_person <= credits and fees >= 0
 
-pub fn load(courses: [Course], as_of: AsOf) -> Load {
-  held = courses.filter(course => course.is_held(as_of))
-  Load {
-    credits: held.sum(course => course.credits),
-    in_person: held.sum(course => if course.mode == :in_person { course.credits } else { 0 }),
-    fees: held.sum(course => course.fee),
+// A school states a minimum for each of these ways to count credits.
+pub type Count = total | in_person
+
+pub fn Load.counted(self, count: Count) -> Credits {
+  match count {
+    :total => @credits
+    :in_person => @in_person
   }
+}
+
+pub fn load(courses: [Course], as_of: AsOf) -> Load {
+  claim result.credits.units == tenths_held(courses, as_of, :total)
+  claim result.in_person.units == tenths_held(courses, as_of, :in_person)
+
+  var credits = Credits(0), in_person = Credits(0), fees = Money(0)
+  for at, course in courses {
+    invariant credits.units == tenths_held(courses[..at], as_of, :total)
+    invariant in_person.units == tenths_held(courses[..at], as_of, :in_person)
+
+    if not course.is_held(as_of) { continue }
+    credits += course.credits
+    if course.mode == :in_person { in_person += course.credits }
+    fees += course.fee
+  }
+
+  Load { credits, in_person, fees }
+}
+
+// Claims count a load in tenths of a credit, by a sum that can't overflow.
+pub spec fn tenths_held(courses: [Course], as_of: AsOf, count: Count) -> Int {
+  courses.sum(course => {
+    is_counted = course.is_held(as_of) and (count == :total or course.mode == :in_person)
+    if is_counted { course.credits.units } else { 0 }
+  })
 }
 
 // Returns each day that has an add or a drop, once and in order.
@@ -80,4 +108,41 @@ pub fn change_days(courses: [Course]) -> List<Date> {
   }
 
   days.keys().sorted()
+}
+
+// Returns the point in the term that follows the first `done` of these days.
+pub fn after_days(days: [Date], done: Size) -> AsOf {
+  if done == 0 { :registration } else { :end_of(days[done - 1]) }
+}
+
+// Between one day that has changes and the next, the load stays the same.
+pub proof fn credits_hold_until_next_change(
+  courses: [Course],
+  done: Size,
+  as_of: AsOf,
+  count: Count,
+) {
+  spec days = change_days(courses)
+
+  require done <= days.size
+  require done == 0 or has_happened(days[done - 1], as_of)
+  require done == days.size or not has_happened(days[done], as_of)
+
+  claim tenths_held(courses, as_of, count) == tenths_held(courses, after_days(days, done), count)
+
+  prove every day in days {
+    has_happened(day, as_of) == has_happened(day, after_days(days, done))
+  }
+
+  prove every course in courses {
+    if course.added is some(day) { days.has(day) }
+  }
+
+  prove every course in courses {
+    if course.dropped is some(day) { days.has(day) }
+  }
+
+  prove every course in courses {
+    course.is_held(as_of) == course.is_held(after_days(days, done))
+  }
 }

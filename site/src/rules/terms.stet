@@ -69,6 +69,8 @@ pub proof fn refunds_only_shrink(steps: [RefundStep], earlier: Date, later: Date
 // through `refund_through`.
 pub data Insurance { premium: Price, min_credits: StatedCredits, refund_through: Date }
 
+pub fn Insurance.covers(self, credits: Credits) -> Bool { credits > 0 and credits >= @min_credits }
+
 pub type Name = Text where not it.is_blank(), "Enter a name."
 
 pub table WhenShort | label: Str {
@@ -128,3 +130,9 @@ pub data Terms {
   census: Date?,
   minimums: Minimums,
 }
+
+pub fn Terms.awards(self, credits: Credits) -> Money {
+  @scholarships.sum(scholarship => scholarship.award(credits))
+}
+
+pub fn Terms.is_past_census(self, day: Date) -> Bool { @census is some(census) and day > census }

@@ -1,0 +1,84 @@
+// What one day's adds and drops do to the bill. They're priced together, so swapping one course for
+// another on the same day doesn't depend on which comes first.
+import time { Date }
+import ./amounts { Money, Percent, share }
+import ./bill { Bill }
+import ./courses { Course, Load, load, tenths_held }
+import ./terms { Terms, refund_percent }
+
+pub data Adjustment {
+  key day: Date,
+  before: Load,
+  after: Load,
+  percent: Percent,
+  change: Bill,
+  // This is the tuition that the school keeps for credits that are no longer taken.
+  kept_tuition: Money,
+}
+
+// `billed` is the bill as the day begins.
+pub fn adjust(terms: Terms, courses: [Course], day: Date, billed: Bill) -> Adjustment {
+  claim result.day == day
+  claim result.before.credits.units == tenths_held(courses, :start_of(day), :total)
+  claim result.after.credits.units == tenths_held(courses, :end_of(day), :total)
+
+  // A rise in price is charged in full. A fall is refunded at the day's rate, to the nearest cent.
+  spec fall = terms.tuition.price(result.before.credits) - terms.tuition.price(result.after.credits)
+  spec refund = -result.change.tuition
+  claim if fall <= 0 {
+    refund == fall
+  } else {
+    -50 < refund.units * 100 - fall.units * refund_percent(terms.refunds, day) <= 50
+  }
+
+  claim result.kept_tuition >= 0 and refund + result.kept_tuition == fall
+
+  claim if billed.charges_once(terms) { billed.plus(result.change).charges_once(terms) }
+
+  before = load(courses, :start_of(day))
+  after = load(courses, :end_of(day))
+  percent = refund_percent(terms.refunds, day)
+  repriced = terms.tuition.price(after.credits) - terms.tuition.price(before.credits)
+
+  change = Bill {
+    tuition: if repriced >= 0 { repriced } else { -share(-repriced, percent, 100) },
+    course_fees: course_fee_change(
+      courses,
+      day,
+      if terms.refunds_course_fees { percent } else { 0 },
+    ),
+    term_fees: term_fee_change(terms, after, percent, billed.term_fees),
+    late_fees: late_fees(terms, courses, day),
+    insurance: insurance_change(terms, after, day, billed.insurance),
+    scholarships: scholarship_change(terms, before, after, day),
+  }
+
+  Adjustment { day, before, after, percent, change, kept_tuition: change.tuition - repriced }
+}
+
+fn course_fee_change(courses: [Course], day: Date, percent: Percent) -> Money {
+  added: Money = courses.filter(course => course.joins_on(day)).sum(course => course.fee)
+  dropped: Money = courses.filter(course => course.leaves_on(day)).sum(course => course.fee)
+  added - share(dropped, percent, 100)
+}
+
+// Term fees come back only to a student who drops everything while the refund is still whole.
+fn term_fee_change(terms: Terms, after: Load, percent: Percent, billed: Money) -> Money {
+  if after.credits > 0 { return terms.term_fees - billed }
+  if percent == 100 { -billed } else { 0 }
+}
+
+fn late_fees(terms: Terms, courses: [Course], day: Date) -> Money {
+  if day <= terms.late_add.free_through { return 0 }
+  terms.late_add.fee * courses.count(course => course.joins_on(day))
+}
+
+fn insurance_change(terms: Terms, after: Load, day: Date, billed: Money) -> Money {
+  if terms.insurance.covers(after.credits) { return terms.insurance.premium - billed }
+  if day <= terms.insurance.refund_through { -billed } else { 0 }
+}
+
+fn scholarship_change(terms: Terms, before: Load, after: Load, day: Date) -> Money {
+  if terms.is_past_census(day) { return 0 }
+  terms.awards(before.credits) - terms.awards(after.credits)
+}
