@@ -32,7 +32,7 @@ pub fn Course.is_held(self, as_of: AsOf) -> Bool {
   (@added is none or has_happened(@added, as_of)) and not has_happened(@dropped, as_of)
 }
 
-fn has_happened(change: Date?, as_of: AsOf) -> Bool {
+pub fn has_happened(change: Date?, as_of: AsOf) -> Bool {
   changed_on = change else return false
   match as_of {
     :registration => false
@@ -89,13 +89,7 @@ pub spec fn tenths_held(courses: [Course], as_of: AsOf, count: Count) -> Int {
 
 // Returns each day that has an add or a drop, once and in order.
 pub fn change_days(courses: [Course]) -> List<Date> {
-  claim every day: Date {
-    result.has(day) == courses.any(course => course.changes_on(day))
-  }
-
-  claim every later in 0..result.size {
-    every earlier in 0..later { result[earlier] < result[later] }
-  }
+  claim are_change_days(result, courses)
 
   var days = Set<Date>()
   for at, course in courses {
@@ -110,6 +104,18 @@ pub fn change_days(courses: [Course]) -> List<Date> {
   days.keys().sorted()
 }
 
+pub spec fn are_change_days(days: [Date], courses: [Course]) -> Bool {
+  is_complete = every day: Date {
+    days.has(day) == courses.any(course => course.changes_on(day))
+  }
+
+  is_in_order = every later in 0..days.size {
+    every earlier in 0..later { days[earlier] < days[later] }
+  }
+
+  is_complete and is_in_order
+}
+
 // Returns the point in the term that follows the first `done` of these days.
 pub fn after_days(days: [Date], done: Size) -> AsOf {
   if done == 0 { :registration } else { :end_of(days[done - 1]) }
@@ -118,11 +124,12 @@ pub fn after_days(days: [Date], done: Size) -> AsOf {
 // Between one day that has changes and the next, the load stays the same.
 pub proof fn credits_hold_until_next_change(
   courses: [Course],
+  days: [Date],
   done: Size,
   as_of: AsOf,
   count: Count,
 ) {
-  spec days = change_days(courses)
+  require are_change_days(days, courses)
 
   require done <= days.size
   require done == 0 or has_happened(days[done - 1], as_of)

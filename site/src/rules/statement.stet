@@ -47,7 +47,7 @@ pub fn Statement.new(terms: Terms, courses: [Course]) -> Statement {
     invariant credits.units == tenths_held(courses, after_days(days, at), :total)
     invariant billed.tuition == terms.tuition.price(credits) + kept_tuition and kept_tuition >= 0
 
-    proof credits_hold_until_next_change(courses, at, :start_of(day), :total)
+    proof credits_hold_until_next_change(courses, days, at, :start_of(day), :total)
     next = adjust(terms, courses, day, billed)
     prove next.before.credits == credits
     billed = billed.plus(next.change)
@@ -56,7 +56,7 @@ pub fn Statement.new(terms: Terms, courses: [Course]) -> Statement {
     adjustments.push(next)
   }
 
-  proof credits_hold_until_next_change(courses, days.size, :finish, :total)
+  proof credits_hold_until_next_change(courses, days, days.size, :finish, :total)
   price_of_final_credits = terms.tuition.price(load(courses, :finish).credits)
   Statement { original, adjustments, final: billed, price_of_final_credits, kept_tuition }
 }
