@@ -1,6 +1,7 @@
 // A made-up school and student, so that a first visit has something to try.
 import time { Date }
 import ./rules/courses { Course }
+import ./rules/plan { Plan }
 import ./rules/terms {
   Calendar, Insurance, LateAdd, Minimums, RefundStep, Scholarship, Terms, Tuition,
 }
@@ -62,4 +63,8 @@ pub fn basket() -> List<Course> {
     Course { code: "ENGL 105", title: "Academic Writing", credits: 3, mode: :online, fee: 60 },
     Course { code: "UNIV 101", title: "Campus Seminar", credits: 1 },
   ]
+}
+
+pub fn example_plan() -> Plan {
+  Plan { student: "Ananya Rao", terms: lakeside(), courses: basket() }
 }

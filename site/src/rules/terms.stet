@@ -105,6 +105,16 @@ pub data Calendar { first_day: Date, last_day: Date }
   where 0 < time.days_between(first_day, last_day) <= 366,
     "The term has to end after it starts, and within a year."
 
+// The first week is 1, and any day before it is in week 0.
+pub fn Calendar.week_of(self, day: Date) -> Int {
+  max(time.days_between(@first_day, day).floor_div(7) + 1, 0)
+}
+
+// A deadline far from the term is a slip, or is left over from another term.
+pub fn Calendar.is_near(self, deadline: Date) -> Bool {
+  time.days_between(deadline, @first_day) <= 120 and deadline <= @last_day
+}
+
 pub table Currency | code: Str {
   usd              | "USD"
   cad              | "CAD"
@@ -129,6 +139,21 @@ pub data Terms {
   // Changes after this day leave the scholarships as they are.
   census: Date?,
   minimums: Minimums,
+}
+  where deadlines(refunds, late_add, insurance, census).all(day => calendar.is_near(day)),
+    "Every deadline has to be in the term, or in the 120 days before it."
+
+pub fn Terms.deadlines(self) -> List<Date> { deadlines(@refunds, @late_add, @insurance, @census) }
+
+fn deadlines(
+  refunds: [RefundStep],
+  late_add: LateAdd,
+  insurance: Insurance,
+  census: Date?,
+) -> List<Date> {
+  var days = refunds.map(step => step.through) + [late_add.free_through, insurance.refund_through]
+  if census is some(day) { days.push(day) }
+  days
 }
 
 pub fn Terms.awards(self, credits: Credits) -> Money {

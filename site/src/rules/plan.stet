@@ -1,0 +1,75 @@
+// One student's term, and the edits that an adviser makes to it.
+import json { Json }
+import time { Date }
+import unicode
+import ./courses { Course }
+import ./terms { Terms }
+
+pub data Plan { student: Text = "", terms: Terms, courses: List<Course> = [] }
+  where Set.of(courses.map(course => course.code)).size == courses.size,
+    "Two courses have the same code."
+
+pub Plan is Json
+
+pub table Kind | verb: Str | doing: Str {
+  add          | "Add"     | "Adding"
+  drop         | "Drop"    | "Dropping"
+}
+
+// This names an add or a drop, whatever its date is.
+pub data Change { code: Text, kind: Kind }
+
+pub fn Change.label(self) -> Text { "{@kind.verb} {@code}" }
+
+pub fn Plan.course(self, code: Str) -> Course? {
+  @courses.first_where(course => course.code == code)
+}
+
+// They come in the basket's order and not by date, so that moving a date doesn't reorder them.
+pub fn Plan.changes(self) -> List<Change> {
+  all = @courses.flat_map(course => Kind.all.map(kind => Change { code: course.code, kind }))
+  all.filter(change => @date_of(change) is not none)
+}
+
+pub fn Plan.date_of(self, change: Change) -> Date? {
+  course = try @course(change.code)
+  if change.kind == :add { course.added } else { course.dropped }
+}
+
+// Gives an add or a drop its date, which stops at the course's other date if it has one.
+pub fn Plan.set_date(edit self, change: Change, day: Date) {
+  at = @courses.find_where(course => course.code == change.code) else return
+  course = @courses[at]
+  @courses[at] = match change.kind {
+    :add => Course { ..course, added: min(day, course.dropped else day) }
+    :drop => Course { ..course, dropped: max(day, course.added else day) }
+  }
+}
+
+// Without its drop a course is kept, and without its add it's never taken.
+pub fn Plan.cancel(edit self, change: Change) {
+  at = @courses.find_where(course => course.code == change.code) else return
+  match change.kind {
+    :add => @remove(change.code)
+    :drop => @courses[at].dropped = none
+  }
+}
+
+pub fn Plan.remove(edit self, code: Str) { @courses.retain(course => course.code != code) }
+
+// Puts a course in place of the one whose code is `replacing`, or else at the end. Returns false if
+// another course has its code, however that's capitalized.
+pub fn Plan.put(edit self, course: Course, replacing: Text? = none) -> Bool {
+  key = unicode.name_key(course.code)
+  if @courses.any(other => other.code != replacing and unicode.name_key(other.code) == key) {
+    return false
+  }
+
+  if @courses.find_where(other => other.code == replacing) is some(at) {
+    @courses[at] = course
+  } else {
+    @courses.push(course)
+  }
+
+  true
+}
