@@ -1,0 +1,57 @@
+// The warnings about credit minimums, which the plan and the printed comparison share.
+import icons { Icon }
+import ../rules/courses { Count }
+import ../rules/minimums { Stretch, falls_short, minimum, shortfalls }
+import ../rules/span { shifted }
+import ../state
+import ../words
+
+pub table count_label(count: Count) -> Str {
+  :total     => "Total credits"
+  :in_person => "In-person credits"
+}
+
+fn when(stretch: Stretch) -> Text {
+  start = stretch.from.map(words.day) else "registration"
+  last_day = shifted(stretch.until else return "from {start} on", -1)
+  if stretch.from == last_day { "on {start}" } else { "from {start} through {words.day(last_day)}" }
+}
+
+pub view Warnings() {
+  live minimums = state.terms.minimums
+
+  if falls_short(@minimums, state.plan.courses) {
+    <div class="standing short">
+      <Icon name={icons.triangle_alert}/>
+      <div>
+        <h2>"Below the school's credit minimum"</h2>
+        <ul>
+          for count in Count.all {
+            for i, stretch in shortfalls(@minimums, state.plan.courses, count) key i {
+              <li>
+                <strong>"{count_label(count)}: {words.number(stretch.credits)}"</strong>
+                " {when(stretch)}. The minimum is {words.number(minimum(@minimums, count))}."
+              </li>
+            }
+          }
+        </ul>
+        <p>
+          saving = -state.statement.adjusted_by()
+          if saving > 0 { "This plan saves {words.money(saving)}, but it" } else { "This plan" }
+          " may put the student's visa status at risk. Ask the international office first."
+        </p>
+      </div>
+    </div>
+  } else {
+    <div class="standing">
+      <Icon name={icons.circle_check}/>
+      <div>
+        <h2>"Meets the school's credit minimums"</h2>
+        <p>
+          "The student has at least {words.credits(@minimums.total)} all term, "
+          "with at least {words.number(@minimums.in_person)} in person."
+        </p>
+      </div>
+    </div>
+  }
+}
