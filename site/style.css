@@ -28,8 +28,15 @@ h1, h2 { font-family: var(--serif); letter-spacing: 0 }
 .headline { margin-top: 1rem }
 .who p { opacity: 0.8 }
 
-.workspace { display: grid; gap: 1rem; padding: 1rem var(--gutter) 3rem; align-items: start }
-.results { display: grid; grid-template-columns: minmax(0, 1fr); gap: 1rem }
+.workspace {
+  display: grid;
+  grid-template-columns: 23.5rem minmax(0, 1fr);
+  align-items: start;
+  gap: 1rem;
+  padding: 1rem var(--gutter) 3rem;
+}
+
+.inputs, .results { display: grid; grid-template-columns: minmax(0, 1fr); gap: 1rem }
 
 .panel {
   --background: var(--sheet);
@@ -41,3 +48,15 @@ h1, h2 { font-family: var(--serif); letter-spacing: 0 }
 
 .panel > header { display: flex; flex-wrap: wrap; align-items: center; justify-content: space-between; gap: 0.5rem; margin-bottom: 0.5rem }
 .panel h2 { font-size: 1.25rem }
+
+.fields { display: grid; grid-template-columns: repeat(3, minmax(0, 1fr)); align-items: start; gap: 0.75rem }
+.fields .double { grid-column: span 2 }
+
+@media (width < 64rem) {
+  .workspace { grid-template-columns: minmax(0, 1fr) }
+}
+
+@media (width < 40rem) {
+  .panel { padding-inline: 0.85rem }
+  .fields { grid-template-columns: repeat(2, minmax(0, 1fr)) }
+}

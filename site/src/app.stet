@@ -1,5 +1,9 @@
 import icons { Icon }
+import widgets/toasts
+import widgets/tooltips
 import ./state
+import ./views/basket { Basket }
+import ./views/course_form { CourseDialog }
 import ./views/totals { BillTable, Equation }
 import ./views/warnings { Warnings }
 
@@ -17,6 +21,7 @@ view Page() {
       </div>
     </header>
     <main class="workspace">
+      <div class="inputs"><Basket/></div>
       <div class="results">
         <Warnings/>
         <section class="panel">
@@ -25,5 +30,8 @@ view Page() {
         </section>
       </div>
     </main>
+    <CourseDialog/>
+    <toasts.ToastList/>
+    <tooltips.Tooltips/>
   </div>
 }

@@ -1,10 +1,57 @@
-// The plan that's on the screen, and what follows from it.
+// The plan that's on the screen, what follows from it, and every way to change it.
+import locale
 import storage
+import time { Date }
 import ./example { example_plan }
+import ./rules/courses { Course }
+import ./rules/plan { Change, Plan }
+import ./rules/span { Span, whole_term }
 import ./rules/statement { Statement }
 
 live store = storage.slot("plan", example_plan())
+var last_touched: Change? = none
 
 pub live plan = @store.value
 pub live terms = @plan.terms
 pub live statement = Statement(@terms, @plan.courses)
+pub live changes = @plan.changes()
+
+// This is the add or drop that the adviser is looking at.
+pub live selected: Change? = @changes.first_where(it => it == @last_touched) else @changes.first()
+
+fn change_plan(make_change: fn(edit Plan)) {
+  var next = copy @store.value
+  make_change(edit next)
+  if next == @store.value { return }
+  @store.set(next)
+}
+
+// A new change starts on the same day as the selected one, since the two are often a swap.
+pub fn suggested_date() -> Date {
+  if @selected is some(change) and @plan.date_of(change) is some(day) {
+    return whole_term(@terms).nearest(day)
+  }
+
+  classes = Span { first: @terms.calendar.first_day, last: @terms.calendar.last_day }
+  classes.nearest(locale.local_date(Clock.now()) else classes.first)
+}
+
+pub fn set_date(change: Change, day: Date) {
+  change_plan(plan => plan.set_date(change, day))
+  @last_touched = change
+}
+
+pub fn cancel(change: Change) { change_plan(plan => plan.cancel(change)) }
+
+pub fn remove_course(code: Str) { change_plan(plan => plan.remove(code)) }
+
+// Returns false if another course has this one's code.
+pub fn put_course(course: Course, replacing: Text?) -> Bool {
+  var is_put = false
+  change_plan(plan => is_put = plan.put(course, replacing: replacing))
+  if is_put and course.added is not none {
+    @last_touched = Change { code: course.code, kind: :add }
+  }
+
+  is_put
+}

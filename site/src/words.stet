@@ -2,6 +2,7 @@
 import locale
 import time { Date }
 import ./rules/amounts { Credits, Money }
+import ./rules/span { Span }
 import ./state
 
 pub fn money(amount: Money) -> Text {
@@ -29,4 +30,8 @@ pub fn week(date: Date) -> Text {
   calendar = state.terms.calendar
   if date < calendar.first_day { return "before classes" }
   if date > calendar.last_day { "after the term" } else { "week {calendar.week_of(date)}" }
+}
+
+pub fn choose_a_date_in(span: Span) -> Text {
+  "Choose a date from {locale.date(span.first)} to {locale.date(span.last)}."
 }

@@ -1,0 +1,160 @@
+// The dialog that adds a course to the basket, or edits one.
+import calls
+import time { Date }
+import unicode
+import widgets/dialog
+import widgets/toasts
+import ../rules/amounts { Price, StatedCredits }
+import ../rules/courses { Code, Course, Mode, are_in_order }
+import ../rules/span { whole_term }
+import ../state
+import ../words
+
+// `course` is none for a new course.
+data Opened { course: Course?, added: Date?, suggested: Date }
+
+type Then = close | add_another
+
+data Entry {
+  code: Code,
+  title: Text,
+  credits: StatedCredits,
+  mode: Mode,
+  fee: Price?,
+  added: Date?,
+  then: Then = :close,
+}
+
+var opened: Opened? = none
+
+pub fn open_new(added: Date?) {
+  @opened = Opened { course: none, added, suggested: state.suggested_date() }
+}
+
+pub fn open_for(course: Course) {
+  @opened = Opened { course, added: course.added, suggested: state.suggested_date() }
+}
+
+// `before` is the course as it's now saved, if it's being edited.
+fn Entry.course(self, before: Course?) -> Course {
+  dropped = before?.dropped
+  term = whole_term(state.terms)
+  if @added is some(day) and not term.has(day) {
+    fail calls.invalid(words.choose_a_date_in(term), field: "added")
+  }
+
+  if not are_in_order(@added, dropped) {
+    fail calls.invalid("A course can't be added after it's dropped.", field: "added")
+  }
+
+  code = Code.of(unicode.trim(@code)) else fail calls.invalid("Enter a code.", field: "code")
+  Course {
+    code,
+    title: unicode.trim(@title),
+    credits: @credits,
+    mode: @mode,
+    fee: @fee else 0,
+    added: @added,
+    dropped,
+  }
+}
+
+fn save(replacing: Text?, entry: Entry) {
+  course = entry.course(if replacing is some(code) { state.plan.course(code) } else { none })
+  if not state.put_course(course, replacing) {
+    fail calls.invalid("That course is already in the basket.", field: "code")
+  }
+
+  match entry.then {
+    :close => @opened = none
+    :add_another => {
+      toasts.show("{course.code} is in the basket.", kind: :success)
+      Window.focus("course-code")
+    }
+  }
+}
+
+pub view CourseDialog() {
+  if @opened is some(Opened { course, added, suggested }) {
+    <dialog.AlertDialog role="dialog" aria-label="Course" on.close={@opened = none}>
+      <CourseForm course={course} added={added} suggested={suggested}/>
+    </dialog.AlertDialog>
+  }
+}
+
+view CourseForm(course: Course?, added: Date?, suggested: Date) {
+  var is_added_later = added is not none
+
+  <form
+    on.submit={
+      save(course?.code, form)
+      form.reset()
+    }
+  >
+    <h2>
+      if course is none { "New course" } else { "Edit course" }
+    </h2>
+    <div class="fields">
+      <label>
+        "Code"
+        <input
+          id="course-code"
+          name="code"
+          value={course?.code else ""}
+          autocomplete="off"
+          autofocus
+        />
+      </label>
+      <label class="double">
+        "Title" <input name="title" value={course?.title else ""} placeholder="Optional"/>
+      </label>
+      <label>
+        "Credits"
+        <input name="credits" inputmode="decimal" value={words.number(course?.credits else 3)}/>
+      </label>
+      <label>
+        "Taught"
+        <select name="mode" value={(course?.mode else Mode.in_person).name}>
+          for mode in Mode.all { <option value={mode.name}>{mode.label}</option> }
+        </select>
+      </label>
+      <label>
+        "Course fee"
+        <input
+          name="fee"
+          inputmode="decimal"
+          value={course?.fee.text() else ""}
+          placeholder="None"
+        />
+      </label>
+    </div>
+    <label>
+      <input type="checkbox" role="switch" checked={edit @is_added_later}/>
+      "Added after the original registration"
+    </label>
+    if @is_added_later {
+      <label>
+        "Added on" <input name="added" type="date" value="{added else suggested}" required/>
+      </label>
+    }
+    <footer>
+      <button class="primary" name="then" value="close">"Save course"</button>
+      if course is none {
+        <button name="then" value="add_another">"Save and add another"</button>
+      }
+      <button type="button" class="ghost" on.click={@opened = none}>"Cancel"</button>
+      if course is some(saved) {
+        <button
+          type="button"
+          class="ghost danger"
+          on.click={
+            state.remove_course(saved.code)
+            @opened = none
+          }
+        >
+          "Remove from basket"
+        </button>
+      }
+    </footer>
+  </form>
+}
