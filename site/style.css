@@ -37,6 +37,7 @@ h1, h2 { font-family: var(--serif); letter-spacing: 0 }
 }
 
 .inputs, .results { display: grid; grid-template-columns: minmax(0, 1fr); gap: 1rem }
+.pair { display: grid; grid-template-columns: repeat(auto-fit, minmax(min(26rem, 100%), 1fr)); gap: 1rem }
 
 .panel {
   --background: var(--sheet);

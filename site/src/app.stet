@@ -4,6 +4,7 @@ import widgets/tooltips
 import ./state
 import ./views/basket { Basket }
 import ./views/course_form { CourseDialog }
+import ./views/ledger { Ledger }
 import ./views/totals { BillTable, Equation }
 import ./views/warnings { Warnings }
 
@@ -24,10 +25,16 @@ view Page() {
       <div class="inputs"><Basket/></div>
       <div class="results">
         <Warnings/>
-        <section class="panel">
-          <header><h2>"The bill"</h2></header>
-          <BillTable/>
-        </section>
+        <div class="pair">
+          <section class="panel">
+            <header><h2>"Dated adjustments"</h2></header>
+            <Ledger/>
+          </section>
+          <section class="panel">
+            <header><h2>"The bill"</h2></header>
+            <BillTable/>
+          </section>
+        </div>
       </div>
     </main>
     <CourseDialog/>

@@ -1,0 +1,47 @@
+import test_tabs { css, open_tab }
+import ../example { spring }
+import ../rules/courses { Course }
+import ../steps { dropping_on, open_plan }
+
+with test_tabs
+
+test "each day's adjustment is listed in order, with its reasons" {
+  art = Course { code: "ART 1", credits: 1, fee: 20, added: spring(2, 8) }
+  tab = open_plan(dropping_on(spring(2, 7), also: [art]))
+  expect tab.texts(css(".ledger .day")) == [
+    "Drop CHEM 110 Sun, Feb 7 · week 3 · 15 → 11 credits −$1,068.00",
+    "Add ART 1 Mon, Feb 8 · week 4 · 11 → 12 credits +$2,195.00",
+  ]
+  expect tab.texts(css(".reason")) == [
+    "Tuition The price falls by $2,850.00, and 60% of that is refunded. −$1,710.00",
+    "Course fees The $180.00 fee for CHEM 110 is refunded at 60%. −$108.00",
+    "Scholarships Global Merit Award needs 12 credits, so it's cut to $2,750.00. "
+      + "Dean's Grant needs 12 credits, so it's lost. +$750.00",
+    "Tuition The price rises to $14,400.00 for 12 credits. +$2,850.00",
+    "Course fees The $20.00 fee for ART 1 is charged. +$20.00",
+    "Late-add fees Adds are free only through Jan 31. +$75.00",
+    "Scholarships Global Merit Award rises to $3,000.00. Dean's Grant rises to $500.00. −$750.00",
+  ]
+}
+
+test "a drop within the flat rate says why nothing comes back" {
+  tab = open_tab("/")
+  tab.click("Drop MATH 221")
+  tab.click("Keep CHEM 110")
+  expect tab.texts(css(".reason")) == [
+    "Tuition This stays in the flat-rate range of 12–18 credits, so no tuition is refunded. $0.00",
+  ]
+}
+
+test "drops after every deadline say which deadlines they missed" {
+  tab = open_plan(dropping_on(spring(3, 1)))
+  tab.click("Drop MATH 221")
+  tab.click("Drop ENGL 105")
+  expect tab.texts(css(".ledger h3")) == ["Drop CHEM 110, Drop MATH 221, Drop ENGL 105"]
+  expect tab.texts(css(".reason small")) == [
+    "The price falls by $9,150.00, but refunds have ended.",
+    "The $180.00 fee for CHEM 110 isn't refunded. The $60.00 fee for ENGL 105 isn't refunded.",
+    "Too few credits are left, but it's refunded only through Jan 31.",
+    "They're fixed after Feb 28.",
+  ]
+}
