@@ -8,6 +8,7 @@
   --serif: "Iowan Old Style", "Palatino Linotype", Palatino, Georgia, "Liberation Serif", serif;
   --desk: light-dark(#f4f1ea, #141615);
   --sheet: light-dark(#fff, #1e2120);
+  --background: var(--sheet);
   --masthead: #11403d;
   --saves: light-dark(#146c43, #74d3a0);
   --saves-tint: light-dark(#e1f2e7, #1c3529);
@@ -20,6 +21,7 @@
 
 :root:has(:modal) { overflow: hidden }
 html, body { background: var(--desk) }
+h1, h2, h3, p { margin: 0 }
 h1, h2 { font-family: var(--serif); letter-spacing: 0 }
 
 .masthead { padding: 0.75rem var(--gutter) 1.25rem; background: var(--masthead); color: #fff }
@@ -40,7 +42,6 @@ h1, h2 { font-family: var(--serif); letter-spacing: 0 }
 .pair { display: grid; grid-template-columns: repeat(auto-fit, minmax(min(26rem, 100%), 1fr)); gap: 1rem }
 
 .panel {
-  --background: var(--sheet);
   padding: 1rem 1.25rem;
   border: 1px solid var(--border);
   border-radius: 12px;

@@ -5,6 +5,7 @@ import ./state
 import ./views/basket { Basket }
 import ./views/course_form { CourseDialog }
 import ./views/ledger { Ledger }
+import ./views/timeline { Timeline }
 import ./views/totals { BillTable, Equation }
 import ./views/warnings { Warnings }
 
@@ -24,6 +25,7 @@ view Page() {
     <main class="workspace">
       <div class="inputs"><Basket/></div>
       <div class="results">
+        <Timeline/>
         <Warnings/>
         <div class="pair">
           <section class="panel">

@@ -11,17 +11,27 @@ import ./rules/statement { Statement }
 live store = storage.slot("plan", example_plan())
 var last_touched: Change? = none
 
-pub live plan = @store.value
-pub live terms = @plan.terms
+// A date that's being dragged shows everywhere at once, but is saved only when it's let go.
+var sliding: (Change, Date)? = none
+
+pub live saved = @store.value
+pub live plan = with_slide(@saved, @sliding)
+pub live terms = @saved.terms
 pub live statement = Statement(@terms, @plan.courses)
 pub live changes = @plan.changes()
 
 // This is the add or drop that the adviser is looking at.
 pub live selected: Change? = @changes.first_where(it => it == @last_touched) else @changes.first()
 
+fn with_slide(take plan: Plan, slide: (Change, Date)?) -> Plan {
+  if slide is some((change, day)) { plan.set_date(change, day) }
+  plan
+}
+
 fn change_plan(make_change: fn(edit Plan)) {
   var next = copy @store.value
   make_change(edit next)
+  @sliding = none
   if next == @store.value { return }
   @store.set(next)
 }
@@ -40,6 +50,19 @@ pub fn set_date(change: Change, day: Date) {
   change_plan(plan => plan.set_date(change, day))
   @last_touched = change
 }
+
+pub fn select(change: Change) { @last_touched = change }
+
+pub fn slide(change: Change, day: Date) {
+  @sliding = (change, day)
+  @last_touched = change
+}
+
+pub fn finish_slide() {
+  if @sliding.take() is some((change, day)) { set_date(change, day) }
+}
+
+pub fn abandon_slide() { @sliding = none }
 
 pub fn cancel(change: Change) { change_plan(plan => plan.cancel(change)) }
 

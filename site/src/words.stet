@@ -24,6 +24,10 @@ pub fn credits(count: Credits) -> Text {
 
 pub fn day(date: Date) -> Text { locale.date(date, :month_and_day) }
 
+pub fn days(span: Span) -> Text {
+  if span.first == span.last { day(span.first) } else { "{day(span.first)} – {day(span.last)}" }
+}
+
 pub fn weekday_and_day(date: Date) -> Text { "{locale.date(date, :short_weekday)}, {day(date)}" }
 
 pub fn week(date: Date) -> Text {

@@ -25,8 +25,9 @@ pub fn outcome_without(take plan: Plan, change: Change) -> Outcome {
 
 // Returns none for a date that the change can't have.
 fn outcome_on(take plan: Plan, change: Change, day: Date) -> Outcome? {
+  if not plan.allows(change, day) { return none }
   plan.set_date(change, day)
-  if plan.date_of(change) == day { outcome(plan) } else { none }
+  outcome(plan)
 }
 
 pub fn periods(plan: Plan, change: Change, within: Span) -> List<Period> {

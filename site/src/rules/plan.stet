@@ -2,7 +2,7 @@
 import json { Json }
 import time { Date }
 import unicode
-import ./courses { Course }
+import ./courses { Course, are_in_order }
 import ./terms { Terms }
 
 pub data Plan { student: Text = "", terms: Terms, courses: List<Course> = [] }
@@ -34,6 +34,14 @@ pub fn Plan.changes(self) -> List<Change> {
 pub fn Plan.date_of(self, change: Change) -> Date? {
   course = try @course(change.code)
   if change.kind == :add { course.added } else { course.dropped }
+}
+
+pub fn Plan.allows(self, change: Change, day: Date) -> Bool {
+  course = @course(change.code) else return false
+  match change.kind {
+    :add => are_in_order(day, course.dropped)
+    :drop => are_in_order(course.added, day)
+  }
 }
 
 // Gives an add or a drop its date, which stops at the course's other date if it has one.

@@ -1,0 +1,105 @@
+// One add or drop on the timeline, with a slider and a field for its date.
+import icons { Icon }
+import time { Date }
+import widgets/toasts
+import ../rules/plan { Change }
+import ../rules/span { Span, whole_term }
+import ../state
+import ../words
+import ./track { Track, middle_of }
+
+pub view Lane(change: Change, day: Date, shown: Span) {
+  <Track class="lane {change.kind.name}" class.selected={state.selected == change}>
+    view label() {
+      <div class="controls">
+        <button
+          class="plain name"
+          aria-label="Show {change.label()}"
+          aria-pressed={state.selected == change}
+          on.click={state.select(change)}
+        >
+          {change.label()}
+        </button>
+        <DateField change={change} day={day}/>
+        // The second click of a double click would land on the lane that moves up.
+        <button
+          class="ghost icon small"
+          aria-label="Cancel {change.label()}"
+          data-tip="Cancel this {change.kind.name}"
+          on.click={if event.click_count < 2 { state.cancel(change) }}
+        >
+          <Icon name={icons.x}/>
+        </button>
+      </div>
+    }
+
+    // The padding puts the thumb in the middle of its day.
+    <div
+      class="slider"
+      style.padding-inline="{middle_of(shown.first, shown)}%"
+      style.--at="{middle_of(shown.nearest(day), shown)}%"
+    >
+      <input
+        type="range"
+        aria-label="Slide {change.label()}"
+        aria-valuetext="{words.weekday_and_day(day)}, {words.week(day)}"
+        min="0"
+        max={shown.size() - 1}
+        key={shown}
+        value={shown.offset_of(shown.nearest(day))}
+        on.input={state.slide(change, shown.day_at(value))}
+        on.change={state.finish_slide()}
+        on.pointerup={state.finish_slide()}
+        on.blur={state.finish_slide()}
+      />
+    </div>
+    if not whole_term(state.terms).has(day) {
+      <small class="danger">"This date is outside the term."</small>
+    }
+  </Track>
+}
+
+// A half-typed date is often a real one. So typing is treated as a slide, which is saved when the
+// field is left, or given up if it ended on a date that doesn't fit.
+view DateField(change: Change, day: Date) {
+  var entered: Date? = day
+  var is_typing = false
+  live term = whole_term(state.terms)
+
+  task follow_slider {
+    restart on day
+
+    @entered = day
+  }
+
+  fn try_date() {
+    date = @entered else return
+    if not @term.has(date) or not state.plan.allows(change, date) { return }
+    if @is_typing { state.slide(change, date) } else { state.set_date(change, date) }
+  }
+
+  fn leave() {
+    @is_typing = false
+    if @entered == state.plan.date_of(change) { return state.finish_slide() }
+    problem = if @entered is some(date) and @term.has(date) {
+      "A course can't be dropped before it's added."
+    } else {
+      words.choose_a_date_in(@term)
+    }
+
+    toasts.show(problem, kind: :warning)
+    state.abandon_slide()
+    @entered = state.saved.date_of(change)
+  }
+
+  <input
+    type="date"
+    aria-label="Date of {change.label()}"
+    min="{@term.first}"
+    max="{@term.last}"
+    value={edit @entered}
+    on.input={try_date()}
+    on.keydown={if event.key == "Enter" { leave() } else { @is_typing = true }}
+    on.blur={leave()}
+  />
+}

@@ -1,0 +1,85 @@
+import test_tabs { BrowserTab, css, open_tab }
+import ../example { spring }
+import ../rules/courses { Course }
+import ../steps { dropping_on, equation, open_plan, warnings }
+
+with test_tabs
+
+const slider = "Slide Drop CHEM 110"
+const field = "Date of Drop CHEM 110"
+
+// Returns what each band of a strip says when it's pointed at.
+fn tips(tab: BrowserTab, strip: Str) -> List<Text> {
+  List.filled_by(
+    tab.count(css("{strip} .band")),
+    i => tab.attribute(css("{strip} .band:nth-child({i + 1}) .cell"), "data-tip") else "",
+  )
+}
+
+test "sliding past a deadline changes the bill, and is saved" {
+  tab = open_tab("/")
+  tab.type(slider, "24")
+  expect tab.value(field) == "2027-02-07"
+  expect equation(tab) == "$13,030.00 −$1,068.00 $11,962.00"
+  tab.type(slider, "25")
+  tab.reload()
+  expect equation(tab) == "$13,030.00 −$462.00 $12,568.00"
+  expect tab.texts(css(".marked")) == ["40%"]
+  expect warnings(tab)[0] == "Total credits: 11 from Feb 8 on. The minimum is 12."
+}
+
+test "the strips show the weeks, the refunds and the credits" {
+  tab = open_tab("/")
+  expect tab.texts(css(".week b")) == ["1", "2", "3", "4", "5", "6", "7"]
+  expect tips(tab, ".refunds") == [
+    "100%, Jan 14 – Jan 24",
+    "80%, Jan 25 – Jan 31",
+    "60%, Feb 1 – Feb 7",
+    "40%, Feb 8 – Feb 14",
+    "0%, Feb 15 – Mar 7",
+  ]
+  expect tips(tab, ".credits-total") == ["15 credits, Jan 14 – Feb 2", "11 credits, Feb 3 – Mar 7"]
+  expect tips(tab, ".credits-in_person")
+    == ["12 credits, Jan 14 – Feb 2", "8 credits, Feb 3 – Mar 7"]
+  expect tab.count(css(".cell.short")) == 2
+
+  // This leaves exactly 12 and 9.
+  tab.click("Drop MATH 221")
+  tab.click("Keep CHEM 110")
+  expect tab.count(css(".cell.short")) == 0
+}
+
+test "a typed date moves the slider, and a late one shows the whole term" {
+  tab = open_tab("/")
+  tab.type(field, "2027-04-01")
+  tab.press("enter")
+  expect tab.is_checked("Whole term") and tab.value(slider) == "77"
+  expect equation(tab) == "$13,030.00 $0.00 $13,030.00"
+}
+
+test "a date that's blank or outside the term goes back to what it was" {
+  tab = open_tab("/")
+  for wrong in ["", "0002-02-03", "2027-05-08"] {
+    tab.type(field, wrong)
+    tab.focus(slider)
+    expect tab.value(field) == "2027-02-03"
+    expect equation(tab) == "$13,030.00 −$1,068.00 $11,962.00"
+  }
+
+  expect tab.has_text(css(".toasts"), "Choose a date from Jan 14, 2027 to May 7, 2027.")
+}
+
+test "a drop's slider stops at the day that its course is added" {
+  art = Course { code: "ART", credits: 1, added: spring(1, 20), dropped: spring(2, 9) }
+  tab = open_plan(dropping_on(spring(2, 3), also: [art]))
+  tab.type("Slide Drop ART", "0")
+  expect tab.value("Date of Drop ART") == "2027-01-20" and tab.value("Slide Drop ART") == "6"
+  tab.click("Cancel Add ART")
+  expect tab.texts(css(".lane .name")) == ["Drop CHEM 110"] and tab.count(css(".course")) == 5
+}
+
+test "a saved date from another term is still billed, and is pointed out" {
+  tab = open_plan(dropping_on(spring(1, 2)))
+  expect tab.is_visible("This date is outside the term.")
+  expect equation(tab) == "$13,030.00 −$2,280.00 $10,750.00"
+}
