@@ -4,6 +4,7 @@ import storage
 import time { Date }
 import ./example { example_plan }
 import ./rules/courses { Course }
+import ./rules/minimums { falls_short }
 import ./rules/plan { Change, Plan }
 import ./rules/span { Span, whole_term }
 import ./rules/statement { Statement }
@@ -18,6 +19,7 @@ pub live saved = @store.value
 pub live plan = with_slide(@saved, @sliding)
 pub live terms = @saved.terms
 pub live statement = Statement(@terms, @plan.courses)
+pub live is_short = falls_short(@terms.minimums, @plan.courses)
 pub live changes = @plan.changes()
 
 // This is the add or drop that the adviser is looking at.

@@ -5,12 +5,21 @@ import ./rules/amounts { Credits, Money }
 import ./rules/span { Span }
 import ./state
 
-pub fn money(amount: Money) -> Text {
-  "{if amount < 0 { "−" } else { "" }}{locale.money(amount.abs(), state.terms.currency.code)}"
+// A brief amount leaves off its cents if it has none. It's never rounded.
+pub fn money(amount: Money, is_brief: Bool = false) -> Text {
+  decimals = if is_brief and amount % 1 == 0 { 0 } else { 2 }
+  digits = locale.money(amount.abs(), state.terms.currency.code, decimals: decimals)
+  if amount < 0 { "−{digits}" } else { digits }
 }
 
-pub fn signed_money(amount: Money) -> Text {
-  if amount > 0 { "+{money(amount)}" } else { money(amount) }
+pub fn signed_money(amount: Money, is_brief: Bool = false) -> Text {
+  text = money(amount, is_brief: is_brief)
+  if amount > 0 { "+{text}" } else { text }
+}
+
+pub fn effect(amount: Money) -> Text {
+  if amount == 0 { return "doesn't change the bill" }
+  if amount < 0 { "saves {money(-amount)}" } else { "costs {money(amount)} more" }
 }
 
 pub fn number(credits: Credits) -> Text {

@@ -2,6 +2,7 @@
 import ../rules/courses { Count, change_days }
 import ../rules/span { first_weeks, whole_term }
 import ../state
+import ./chart { Outlook }
 import ./lane { Lane }
 import ./strips { CreditStrip, RefundStrip, WeekStrip }
 
@@ -38,7 +39,9 @@ pub view Timeline() {
       </label>
     </header>
     <div class="tracks">
-      if state.changes.is_empty() {
+      if state.selected is some(change) and @selected_day is some(day) {
+        <Outlook change={change} day={day} shown={@shown}/>
+      } else {
         <p class="hint">
           "Drop a course in the basket, or add one after registration, and its date will be here to slide."
         </p>

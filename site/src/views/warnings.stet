@@ -1,7 +1,7 @@
 // The warnings about credit minimums, which the plan and the printed comparison share.
 import icons { Icon }
 import ../rules/courses { Count }
-import ../rules/minimums { Stretch, falls_short, minimum, shortfalls }
+import ../rules/minimums { Stretch, minimum, shortfalls }
 import ../rules/span { shifted }
 import ../state
 import ../words
@@ -20,7 +20,7 @@ fn when(stretch: Stretch) -> Text {
 pub view Warnings() {
   live minimums = state.terms.minimums
 
-  if falls_short(@minimums, state.plan.courses) {
+  if state.is_short {
     <div class="standing short">
       <Icon name={icons.triangle_alert}/>
       <div>

@@ -1,0 +1,88 @@
+import test_tabs { BrowserTab, css, open_tab }
+import ../example { spring }
+import ../rules/courses { Course }
+import ../steps { dropping_on, equation, open_plan }
+
+with test_tabs
+
+const field = "Date of Drop CHEM 110"
+
+fn verdict(tab: BrowserTab) -> Text {
+  tab.texts(css(".verdict .sentence, .verdict small")).join(" ")
+}
+
+// The example's chart has 53 days, from January 14.
+fn x_of(tab: BrowserTab, offset: F64) -> F64 {
+  tab.bounding_box(css(".chart")).width * offset / 53.0
+}
+
+test "the verdict gives the effect, and how long it holds" {
+  tab = open_tab("/")
+  expect verdict(tab)
+    == "Dropping CHEM 110 on Wed, Feb 3 saves $1,068.00. "
+      + "That holds through Sun, Feb 7. A day later, the bill is $606.00 higher."
+  expect tab.is_visible("Below a credit minimum")
+  tab.type("Slide Drop CHEM 110", "32")
+  expect verdict(tab)
+    == "Dropping CHEM 110 on Mon, Feb 15 costs $750.00 more. "
+      + "That holds through Sun, Feb 28. A day later, the bill is $750.00 lower."
+  expect tab.texts(css(".cursor span")) == ["Feb 15 · final bill $13,780.00"]
+  tab.type("Slide Drop CHEM 110", "46")
+  expect verdict(tab)
+    == "Dropping CHEM 110 on Mon, Mar 1 doesn't change the bill. "
+      + "No later date in the term changes that."
+}
+
+test "the chart follows the selected change, and compares it with the rest of the plan" {
+  art = Course { code: "ART", credits: 1, added: spring(1, 20) }
+  tab = open_plan(dropping_on(spring(2, 3), also: [art]))
+  tab.resize(1400, 900)
+  tab.click("Show Add ART")
+  expect not tab.is_visible("Below a credit minimum")
+
+  // By the day of the drop, it gives up a refund of 1,710 and keeps 750 of scholarships. After
+  // that it costs the whole 2,850, and leaves a gap. It's 75 more from February, and after the
+  // census it no longer brings the scholarships back.
+  expect tab.texts(css(".column")) == ["+$960", "+$1,035", "+$2,175", "+$2,925"]
+  expect tab.texts(css(".column.short")) == ["+$2,175", "+$2,925"]
+  expect tab.texts(css(".column.current")) == ["+$960"]
+}
+
+test "each bar covers its days, and is as tall as its amount" {
+  tab = open_tab("/")
+  expect tab.texts(css(".column")) == ["−$2,280", "−$1,674", "−$1,068", "−$462", "+$750", "$0"]
+  (plot, bars) = (tab.bounding_box(css(".plot")), tab.bounding_boxes(css(".column")))
+  zero = plot.y + plot.height * 750.0 / 3030.0
+  for (drawn, expected) in [
+    (bars[2].x - plot.x, x_of(tab, 18.0)),
+    (bars[2].y, zero),
+    (bars[2].height, plot.height * 1068.0 / 3030.0),
+    (bars[4].width + 2.0, x_of(tab, 14.0)),
+    (bars[4].y + bars[4].height, zero),
+  ] {
+    expect (drawn - expected).abs() < 1.0
+  }
+}
+
+test "the bill changes while the chart or the slider is dragged, and they agree on the day" {
+  tab = open_tab("/")
+  for target in [css(".chart"), css(".slider")] {
+    tab.point_at(target, x_of(tab, 5.5), 18.0)
+    tab.pointer_down()
+    expect equation(tab) == "$13,030.00 −$2,280.00 $10,750.00"
+    tab.point_at(target, x_of(tab, 45.5), 18.0)
+    tab.pointer_up()
+    tab.point_at(target, x_of(tab, 1.5), 18.0)
+    expect tab.value(field) == "2027-02-28"
+    tab.reload()
+    expect tab.value(field) == "2027-02-28"
+  }
+}
+
+test "a touch that turns into a scroll leaves the date alone" {
+  tab = open_tab("/")
+  tab.finger_down(css(".chart"), x_of(tab, 5.5), 80.0)
+  expect tab.value(field) == "2027-01-19"
+  tab.cancel_touch()
+  expect tab.value(field) == "2027-02-03"
+}
