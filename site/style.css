@@ -53,6 +53,7 @@ h1, h2 { font-family: var(--serif); letter-spacing: 0 }
 
 .fields { display: grid; grid-template-columns: repeat(3, minmax(0, 1fr)); align-items: start; gap: 0.75rem }
 .fields .double { grid-column: span 2 }
+.fields .field-error { grid-column: 1 / -1; order: 1 }
 
 @media (width < 64rem) {
   .workspace { grid-template-columns: minmax(0, 1fr) }

@@ -5,6 +5,8 @@ import ./state
 import ./views/basket { Basket }
 import ./views/course_form { CourseDialog }
 import ./views/ledger { Ledger }
+import ./views/terms_form { TermsDialog }
+import ./views/terms_summary { TermsSummary }
 import ./views/timeline { Timeline }
 import ./views/totals { BillTable, Equation }
 import ./views/warnings { Warnings }
@@ -23,7 +25,7 @@ view Page() {
       </div>
     </header>
     <main class="workspace">
-      <div class="inputs"><Basket/></div>
+      <div class="inputs"><Basket/><TermsPanel/></div>
       <div class="results">
         <Timeline/>
         <Warnings/>
@@ -43,4 +45,17 @@ view Page() {
     <toasts.ToastList/>
     <tooltips.Tooltips/>
   </div>
+}
+
+view TermsPanel() {
+  var is_editing = false
+
+  <section class="panel">
+    <header>
+      <h2>"The school's terms"</h2>
+      <button class="small" on.click={@is_editing = true}>"Edit terms"</button>
+    </header>
+    <TermsSummary/>
+    if @is_editing { <TermsDialog on.close={@is_editing = false}/> }
+  </section>
 }

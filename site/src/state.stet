@@ -8,6 +8,7 @@ import ./rules/minimums { falls_short }
 import ./rules/plan { Change, Plan }
 import ./rules/span { Span, whole_term }
 import ./rules/statement { Statement }
+import ./rules/terms { Terms }
 
 live store = storage.slot("plan", example_plan())
 var last_touched: Change? = none
@@ -80,3 +81,5 @@ pub fn put_course(course: Course, replacing: Text?) -> Bool {
 
   is_put
 }
+
+pub fn set_terms(entered: Terms) { change_plan(plan => plan.terms = entered) }

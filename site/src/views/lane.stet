@@ -21,12 +21,11 @@ pub view Lane(change: Change, day: Date, shown: Span) {
           {change.label()}
         </button>
         <DateField change={change} day={day}/>
-        // The second click of a double click would land on the lane that moves up.
         <button
           class="ghost icon small"
           aria-label="Cancel {change.label()}"
           data-tip="Cancel this {change.kind.name}"
-          on.click={if event.click_count < 2 { state.cancel(change) }}
+          on.click={state.cancel(change)}
         >
           <Icon name={icons.x}/>
         </button>

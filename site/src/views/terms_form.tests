@@ -1,0 +1,81 @@
+import test_tabs { css, open_tab }
+import ../steps { equation, fill, warnings }
+
+with test_tabs
+
+test "the terms are given in words" {
+  expect open_tab("/").texts(css(".terms dd")) == [
+    "Jan 18, 2027 to May 7, 2027.",
+    "12 credits, with 9 in person.",
+    "$14,400 flat for 12–18 credits. $1,050 a credit below that, and $800 for each one above.",
+    "100% through Jan 24, 80% through Jan 31, 60% through Feb 7, 40% through Feb 14, "
+      + "and then none. Course fees are included.",
+    "$425 for the term, and $75 for each course added after Jan 31.",
+    "$1,380 from 6 credits up, refundable through Jan 31.",
+    "Global Merit Award: $3,000, prorated below 12 credits. "
+      + "Dean's Grant: $500, lost below 12 credits. Fixed after Feb 28.",
+  ]
+}
+
+test "new terms reprice the plan and change its warnings" {
+  tab = open_tab("/")
+  tab.click("Edit terms")
+  fill(tab, [
+    ("Currency", "GBP"), ("Flat rate", "10,000.50"), ("From credits", "11"),
+    ("Total credits", "11"), ("Premium", "0"),
+  ])
+  tab.click("Course fees are refunded at the same rate")
+  tab.double_click("Remove scholarship 1")
+  tab.click("Save terms")
+
+  // That's 10,000.50 + 325 + 425 - 500, and the drop only loses the grant.
+  expect equation(tab) == "£10,250.50 +£500.00 £10,750.50"
+  expect warnings(tab) == ["In-person credits: 8 from Feb 3 on. The minimum is 9."]
+}
+
+test "a refund step can be added out of order, but not left blank" {
+  tab = open_tab("/")
+  tab.click("Edit terms")
+  tab.click("Add a refund step")
+  tab.click("Save terms")
+  expect tab.count(css(".field-error")) == 2
+  tab.type(css(".refund-step:nth-of-type(5) [type=date]"), "2027-02-03")
+  tab.type(css(".refund-step:nth-of-type(5) [inputmode]"), "70")
+  tab.click("Save terms")
+  expect equation(tab) == "$13,030.00 −$1,371.00 $11,659.00"
+}
+
+test "terms that contradict themselves are refused with the reason" {
+  tab = open_tab("/")
+  first_percent = css(".refund-step:nth-of-type(1) [inputmode]")
+  for (label, wrong, message) in [
+    ("Up to credits", "11", "can't end before it starts"),
+    ("Last day of classes", "2027-01-01", "The term has to end after it starts"),
+    ("Census date", "2028-02-28", "Every deadline has to be in the term"),
+    (first_percent[..], "10", "can't be larger than an earlier date's"),
+  ] {
+    tab.click("Edit terms")
+    tab.type(label, wrong)
+    tab.click("Save terms")
+    expect tab.has_text(css("dialog"), message)
+    tab.click("Cancel")
+    expect equation(tab) == "$13,030.00 −$1,068.00 $11,962.00"
+  }
+}
+
+test "every date can be moved to the next term at once" {
+  tab = open_tab("/")
+  tab.click("Edit terms")
+  tab.type("First day of classes", "2027-08-23")
+  tab.double_click("Move the other dates with the first day")
+  tab.click("Save terms")
+  for part in [
+    "Aug 23, 2027 to Dec 10, 2027",
+    "40% through Sep 19",
+    "added after Sep 5",
+    "refundable through Sep 5",
+    "Fixed after Oct 3",
+  ] {
+    expect tab.has_text(css(".terms"), part)
+  }
+}
