@@ -28,18 +28,25 @@ h1, h2 { font-family: var(--serif); letter-spacing: 0 }
 .masthead h1 { display: flex; align-items: center; gap: 0.5rem; font-size: 1.15rem }
 .bar, .headline { display: flex; flex-wrap: wrap; align-items: center; justify-content: space-between; gap: 0.75rem 2rem }
 .headline { margin-top: 1rem }
-.who p { opacity: 0.8 }
+.bar [role="tablist"] { margin-right: auto; border: 0; box-shadow: none }
+.bar .print { background: #f3d48a; color: #1c2a28; font-weight: 600 }
 
-.workspace {
-  display: grid;
-  grid-template-columns: 23.5rem minmax(0, 1fr);
-  align-items: start;
-  gap: 1rem;
-  padding: 1rem var(--gutter) 3rem;
+.who { flex: 1 1 14rem; min-width: 0 }
+.who p { opacity: 0.8; overflow-wrap: anywhere }
+
+.who input {
+  width: min(100%, 23.5rem);
+  margin-bottom: 0.2rem;
+  padding: 0;
+  border: 0;
+  border-bottom: 1px dashed #fff6;
+  border-radius: 0;
+  background: none;
+  color: inherit;
+  font: 1.5rem var(--serif);
 }
 
-.inputs, .results { display: grid; grid-template-columns: minmax(0, 1fr); gap: 1rem }
-.pair { display: grid; grid-template-columns: repeat(auto-fit, minmax(min(26rem, 100%), 1fr)); gap: 1rem }
+main, [role="tabpanel"] { margin: 0; padding: 0 }
 
 .panel {
   padding: 1rem 1.25rem;
@@ -55,9 +62,16 @@ h1, h2 { font-family: var(--serif); letter-spacing: 0 }
 .fields .double { grid-column: span 2 }
 .fields .field-error { grid-column: 1 / -1; order: 1 }
 
-@media (width < 64rem) {
-  .workspace { grid-template-columns: minmax(0, 1fr) }
+@media screen {
+  .print-only { display: none }
 }
+
+@media print {
+  html, body { background: none }
+  .masthead, .toasts { display: none }
+}
+
+@page { margin: 14mm }
 
 @media (width < 40rem) {
   .panel { padding-inline: 0.85rem }

@@ -1,61 +1,61 @@
+// The page's frame.
 import icons { Icon }
+import widgets/tabs
 import widgets/toasts
 import widgets/tooltips
 import ./state
-import ./views/basket { Basket }
+import ./views/comparison { Comparison }
 import ./views/course_form { CourseDialog }
-import ./views/ledger { Ledger }
 import ./views/terms_form { TermsDialog }
-import ./views/terms_summary { TermsSummary }
-import ./views/timeline { Timeline }
-import ./views/totals { BillTable, Equation }
-import ./views/warnings { Warnings }
+import ./views/totals { Equation }
+import ./views/workspace { Workspace }
+
+table Screen | label: Str {
+  plan       | "Plan"
+  comparison | "Comparison"
+}
 
 view Page() {
-  <div class="app">
-    <header class="masthead">
+  var screen = Screen.plan
+  var is_editing_terms = false
+
+  <div>
+    <header class="masthead dark">
       <div class="bar">
         <h1><Icon name={icons.graduation_cap}/>"Tuition Before You Register"</h1>
+        <tabs.Tabs
+          id="screens"
+          aria-label="Screens"
+          items={Screen.all}
+          selected={@screen}
+          on.select={@screen = value}
+        >
+          view label(tab) { {tab.label} }
+        </tabs.Tabs>
+        <button class="print" on.click={Window.print()}><Icon name={icons.printer}/>"Print"</button>
       </div>
       <div class="headline">
         <div class="who">
+          <input
+            aria-label="Student's name"
+            placeholder="Student's name"
+            value={state.plan.student}
+            on.change={state.set_student(value)}
+          />
           <p>"{state.terms.school} · {state.terms.term}"</p>
         </div>
         <Equation/>
       </div>
     </header>
-    <main class="workspace">
-      <div class="inputs"><Basket/><TermsPanel/></div>
-      <div class="results">
-        <Timeline/>
-        <Warnings/>
-        <div class="pair">
-          <section class="panel">
-            <header><h2>"Dated adjustments"</h2></header>
-            <Ledger/>
-          </section>
-          <section class="panel">
-            <header><h2>"The bill"</h2></header>
-            <BillTable/>
-          </section>
-        </div>
-      </div>
+    <main>
+      <tabs.Panel id="screens">
+        if @screen == :plan { <Workspace on.edit_terms={@is_editing_terms = true}/> }
+        <div class.print-only={@screen != :comparison}><Comparison/></div>
+      </tabs.Panel>
     </main>
+    if @is_editing_terms { <TermsDialog on.close={@is_editing_terms = false}/> }
     <CourseDialog/>
     <toasts.ToastList/>
     <tooltips.Tooltips/>
   </div>
-}
-
-view TermsPanel() {
-  var is_editing = false
-
-  <section class="panel">
-    <header>
-      <h2>"The school's terms"</h2>
-      <button class="small" on.click={@is_editing = true}>"Edit terms"</button>
-    </header>
-    <TermsSummary/>
-    if @is_editing { <TermsDialog on.close={@is_editing = false}/> }
-  </section>
 }

@@ -1,11 +1,12 @@
 import test_tabs { css, open_tab }
+import ./steps { rows }
 
 with test_tabs
 
 test "the first visit shows the example's bill, and warns although the drop saves money" {
   tab = open_tab("/")
   expect tab.texts(css(".equation dd")) == ["$13,030.00", "−$1,068.00", "$11,962.00"]
-  expect tab.texts(css(".bill td")).chunks(4).map(row => row.join(" | ")) == [
+  expect rows(tab, ".bill", 4) == [
     "Tuition | $14,400.00 | −$1,710.00 | $12,690.00",
     "Course fees | $325.00 | −$108.00 | $217.00",
     "Term fees | $425.00 | $0.00 | $425.00",
@@ -20,5 +21,5 @@ test "the first visit shows the example's bill, and warns although the drop save
     "Total credits: 11 from Feb 3 on. The minimum is 12.",
     "In-person credits: 8 from Feb 3 on. The minimum is 9.",
   ]
-  expect tab.has_text(css(".standing"), "This plan saves $1,068.00, but it may put")
+  expect tab.has_text(css(".workspace .standing"), "This plan saves $1,068.00, but it may put")
 }

@@ -83,3 +83,5 @@ pub fn put_course(course: Course, replacing: Text?) -> Bool {
 }
 
 pub fn set_terms(entered: Terms) { change_plan(plan => plan.terms = entered) }
+
+pub fn set_student(name: Str) { change_plan(plan => plan.student = name.trim()) }

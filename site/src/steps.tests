@@ -27,3 +27,7 @@ pub fn dropping_on(day: Date, also: [Course] = []) -> Plan {
   for course in also { _ = plan.put(course) }
   plan
 }
+
+pub fn rows(tab: BrowserTab, selector: Str, width: Int) -> List<Text> {
+  tab.texts(css("{selector} td")).chunks(width).map(row => row.join(" | "))
+}

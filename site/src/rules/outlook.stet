@@ -1,4 +1,5 @@
 // What the final bill would be if one add or drop had each other date.
+import fields
 import time { Date }
 import ./amounts { Money }
 import ./minimums { falls_short }
@@ -10,6 +11,7 @@ pub data Outcome { final: Money, falls_short: Bool }
 
 // Every date in a period has the same outcome. `effect` is what the change then adds to the bill.
 pub data Period { key span: Span, final: Money, effect: Money, falls_short: Bool }
+pub Period is fields.Fields
 
 pub fn outcome(plan: Plan) -> Outcome {
   Outcome {

@@ -1,0 +1,31 @@
+.sheet > :not(header) { margin-top: 1.4rem }
+.sheet > header { margin-bottom: 1.1rem }
+.sheet > header p { margin-bottom: 0.9rem }
+h2 { font-size: 1.6rem; overflow-wrap: anywhere }
+h3 { margin-bottom: 0.35rem; font: 700 1.1rem var(--serif); break-after: avoid }
+.sheet > section { break-inside: avoid }
+.halves { display: grid; grid-template-columns: repeat(auto-fit, minmax(min(20rem, 100%), 1fr)); gap: 1.4rem 2rem }
+
+.sheet :global(:is(td, th)) { height: auto; padding-block: 0.3rem }
+.course-table :global(tbody tr:nth-last-child(-n + 2) td) { font-weight: 700 }
+.course-table :global(tbody tr:nth-last-child(2) td) { border-top: 2px solid var(--foreground) }
+
+@media screen {
+  .sheet {
+    max-width: 58rem;
+    margin: 1rem auto 3rem;
+    padding: clamp(1rem, 4vw, 2.75rem);
+    background: var(--sheet);
+    box-shadow: 0 2px 14px #0002;
+  }
+}
+
+@media screen and (width < 40rem) {
+  .sheet :global(:is(td, th)) { padding-inline: 0.25rem; font-size: 0.75rem; white-space: normal }
+}
+
+@media print {
+  .sheet, .sheet :global(:is(td, th)) { font-size: 0.78rem }
+  .sheet :global(:is(td, th)) { padding: 0.2rem 0.25rem }
+  .sheet > :not(header) { margin-top: 1rem }
+}

@@ -1,0 +1,56 @@
+import test_tabs { css, open_tab }
+import ../example { spring }
+import ../steps { dropping_on, open_plan, rows, warnings }
+
+with test_tabs
+
+test "the comparison sets the original courses beside the final ones" {
+  art = Course { code: "ART", credits: 1.5, mode: :online, added: spring(1, 20) }
+  tab = open_plan(dropping_on(spring(2, 3), also: [art]))
+  tab.type("Student's name", "Wei Chen")
+  tab.click("Comparison")
+  expect tab.is_visible("Tuition comparison for Wei Chen")
+  expect rows(tab, ".course-table", 5) == [
+    "CS 201 Data Structures | In person |  | 4 | 4",
+    "CHEM 110 General Chemistry | In person | Drop Feb 3 | 4 | –",
+    "MATH 221 Linear Algebra | In person |  | 3 | 3",
+    "ENGL 105 Academic Writing | Online |  | 3 | 3",
+    "UNIV 101 Campus Seminar | In person |  | 1 | 1",
+    "ART | Online | Add Jan 20 | – | 1.5",
+    "Total credits |  | Minimum 12 | 15 | 12.5",
+    "In-person credits |  | Minimum 9 | 12 | 8",
+  ]
+  expect warnings(tab) == ["In-person credits: 8 from Feb 3 on. The minimum is 9."]
+}
+
+test "the comparison lists what every other date would do" {
+  tab = open_tab("/")
+  tab.click("Comparison")
+  expect rows(tab, ".dates-table", 4) == [
+    "Jan 14 – Jan 24 | Not met | −$2,280.00 | $10,750.00",
+    "Jan 25 – Jan 31 | Not met | −$1,674.00 | $11,356.00",
+    "Feb 1 – Feb 7 (planned) | Not met | −$1,068.00 | $11,962.00",
+    "Feb 8 – Feb 14 | Not met | −$462.00 | $12,568.00",
+    "Feb 15 – Feb 28 | Not met | +$750.00 | $13,780.00",
+    "Mar 1 – May 7 | Not met | $0.00 | $13,030.00",
+  ]
+}
+
+test "printing from the plan gives the comparison, with its warnings" {
+  tab = open_tab("/")
+  expect tab.is_visible("Course basket") and not tab.is_visible("Courses and credits")
+  tab.set_printing(true)
+  expect tab.is_visible("Courses and credits") and not tab.is_visible("Course basket")
+  expect tab.texts(css(".equation dd")) == ["$13,030.00", "−$1,068.00", "$11,962.00"]
+  expect warnings(tab) == [
+    "Total credits: 11 from Feb 3 on. The minimum is 12.",
+    "In-person credits: 8 from Feb 3 on. The minimum is 9.",
+  ]
+}
+
+test "a long basket loses no rows" {
+  labs = List.filled_by(30, i => Course { code: "LAB {i}", credits: 0.5 })
+  tab = open_plan(dropping_on(spring(2, 3), also: labs))
+  tab.click("Comparison")
+  expect rows(tab, ".course-table", 5).size == 37
+}
