@@ -7,6 +7,7 @@ import ./state
 import ./views/comparison { Comparison }
 import ./views/course_form { CourseDialog }
 import ./views/terms_form { TermsDialog }
+import ./views/toolbar { Toolbar }
 import ./views/totals { Equation }
 import ./views/workspace { Workspace }
 
@@ -19,7 +20,7 @@ view Page() {
   var screen = Screen.plan
   var is_editing_terms = false
 
-  <div>
+  <div on.keydown={toolbar.press(event)}>
     <header class="masthead dark">
       <div class="bar">
         <h1><Icon name={icons.graduation_cap}/>"Tuition Before You Register"</h1>
@@ -32,7 +33,7 @@ view Page() {
         >
           view label(tab) { {tab.label} }
         </tabs.Tabs>
-        <button class="print" on.click={Window.print()}><Icon name={icons.printer}/>"Print"</button>
+        <Toolbar/>
       </div>
       <div class="headline">
         <div class="who">
@@ -40,7 +41,7 @@ view Page() {
             aria-label="Student's name"
             placeholder="Student's name"
             value={state.plan.student}
-            on.change={state.set_student(value)}
+            on.input={state.set_student(value)}
           />
           <p>"{state.terms.school} · {state.terms.term}"</p>
         </div>

@@ -2,6 +2,7 @@
 import locale
 import storage
 import time { Date }
+import extra/undo
 import ./example { example_plan }
 import ./rules/courses { Course }
 import ./rules/minimums { falls_short }
@@ -10,7 +11,10 @@ import ./rules/span { Span, whole_term }
 import ./rules/statement { Statement }
 import ./rules/terms { Terms }
 
-live store = storage.slot("plan", example_plan())
+// After another tab's change, Undo would erase that tab's work.
+live store = storage.slot("plan", example_plan(), on.outside_change: @history.clear())
+var history = undo.History<Plan>.new()
+var is_naming = false
 var last_touched: Change? = none
 
 // A date that's being dragged shows everywhere at once, but is saved only when it's let go.
@@ -21,6 +25,8 @@ pub live plan = with_slide(@saved, @sliding)
 pub live terms = @saved.terms
 pub live statement = Statement(@terms, @plan.courses)
 pub live is_short = falls_short(@terms.minimums, @plan.courses)
+pub live can_undo = @history.can_undo()
+pub live can_redo = @history.can_redo()
 pub live changes = @plan.changes()
 
 // This is the add or drop that the adviser is looking at.
@@ -31,12 +37,28 @@ fn with_slide(take plan: Plan, slide: (Change, Date)?) -> Plan {
   plan
 }
 
+fn save(next: Plan) {
+  @sliding = none
+  @is_naming = false
+  if next != @store.value { @store.set(next) }
+}
+
 fn change_plan(make_change: fn(edit Plan)) {
   var next = copy @store.value
-  make_change(edit next)
-  @sliding = none
-  if next == @store.value { return }
-  @store.set(next)
+  @history.change(edit next, make_change)
+  save(next)
+}
+
+pub fn step_back() {
+  var next = copy @store.value
+  @history.undo(edit next)
+  save(next)
+}
+
+pub fn step_forward() {
+  var next = copy @store.value
+  @history.redo(edit next)
+  save(next)
 }
 
 // A new change starts on the same day as the selected one, since the two are often a swap.
@@ -84,4 +106,9 @@ pub fn put_course(course: Course, replacing: Text?) -> Bool {
 
 pub fn set_terms(entered: Terms) { change_plan(plan => plan.terms = entered) }
 
-pub fn set_student(name: Str) { change_plan(plan => plan.student = name.trim()) }
+// A name is saved at each key, but is one step to undo.
+pub fn set_student(name: Str) {
+  if not @is_naming { @history.record(@saved) }
+  save(Plan { ..@saved, student: name })
+  @is_naming = true
+}
