@@ -1,5 +1,6 @@
 // The page's frame.
 import icons { Icon }
+import widgets/dialog
 import widgets/tabs
 import widgets/toasts
 import widgets/tooltips
@@ -49,6 +50,11 @@ view Page() {
       </div>
     </header>
     <main>
+      if state.is_unreadable {
+        <p class="alert warning" role="alert">
+          "The saved plan couldn't be read, so this is the example."
+        </p>
+      }
       <tabs.Panel id="screens">
         if @screen == :plan { <Workspace on.edit_terms={@is_editing_terms = true}/> }
         <div class.print-only={@screen != :comparison}><Comparison/></div>
@@ -56,6 +62,7 @@ view Page() {
     </main>
     if @is_editing_terms { <TermsDialog on.close={@is_editing_terms = false}/> }
     <CourseDialog/>
+    <dialog.ConfirmDialog/>
     <toasts.ToastList/>
     <tooltips.Tooltips/>
   </div>

@@ -12,7 +12,7 @@ pub fn spring(month: Int, day: Int) -> Date {
 
 pub fn lakeside() -> Terms {
   Terms {
-    school: "Lakeside University",
+    school: "Lakeside University (an example)",
     term: "Spring 2027",
     currency: :usd,
     calendar: Calendar { first_day: spring(1, 18), last_day: spring(5, 7) },

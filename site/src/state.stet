@@ -21,6 +21,7 @@ var last_touched: Change? = none
 var sliding: (Change, Date)? = none
 
 pub live saved = @store.value
+pub live is_unreadable = @store.is_unreadable
 pub live plan = with_slide(@saved, @sliding)
 pub live terms = @saved.terms
 pub live statement = Statement(@terms, @plan.courses)
@@ -103,6 +104,8 @@ pub fn put_course(course: Course, replacing: Text?) -> Bool {
 
   is_put
 }
+
+pub fn replace_plan(next: Plan) { change_plan(plan => plan = next) }
 
 pub fn set_terms(entered: Terms) { change_plan(plan => plan.terms = entered) }
 

@@ -3,7 +3,7 @@ import json { Json }
 import time { Date }
 import unicode
 import ./courses { Course, are_in_order }
-import ./terms { Terms }
+import ./terms { Insurance, Terms }
 
 pub data Plan { student: Text = "", terms: Terms, courses: List<Course> = [] }
   where Set.of(courses.map(course => course.code)).size == courses.size,
@@ -80,4 +80,10 @@ pub fn Plan.put(edit self, course: Course, replacing: Text? = none) -> Bool {
   }
 
   true
+}
+
+// Scholarships and a waiver belong to one student, so the next doesn't inherit them.
+pub fn Plan.for_next_student(self) -> Plan {
+  insurance = Insurance { ..@terms.insurance, is_waived: false }
+  Plan { terms: Terms { ..@terms, insurance, scholarships: [] } }
 }

@@ -67,9 +67,16 @@ pub proof fn refunds_only_shrink(steps: [RefundStep], earlier: Date, later: Date
 
 // The premium is charged from `min_credits` up. A student who falls below that gets it back only
 // through `refund_through`.
-pub data Insurance { premium: Price, min_credits: StatedCredits, refund_through: Date }
+pub data Insurance {
+  premium: Price,
+  min_credits: StatedCredits,
+  refund_through: Date,
+  is_waived: Bool = false,
+}
 
-pub fn Insurance.covers(self, credits: Credits) -> Bool { credits > 0 and credits >= @min_credits }
+pub fn Insurance.covers(self, credits: Credits) -> Bool {
+  not @is_waived and credits > 0 and credits >= @min_credits
+}
 
 pub type Name = Text where not it.is_blank(), "Enter a name."
 

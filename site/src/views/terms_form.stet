@@ -163,7 +163,9 @@ view FeeFields(edit draft: Draft<Terms>) {
         "Refundable through" <input type="date" value={edit @draft.insurance.refund_through}/>
       </label>
     </div>
-    <small>"If the student has a waiver, enter a premium of 0."</small>
+    <label>
+      <input type="checkbox" checked={edit @draft.insurance.is_waived}/>"This student has a waiver"
+    </label>
   </fieldset>
 }
 

@@ -56,7 +56,8 @@ fn fees(terms: Terms) -> Text {
 
 fn insurance(terms: Terms) -> Text {
   plan = terms.insurance
-  if plan.premium == 0 { return "None, or waived." }
+  if plan.is_waived { return "Waived." }
+  if plan.premium == 0 { return "None." }
   "{price(plan.premium)} from {credits(plan.min_credits)} up, refundable through {day(plan.refund_through)}."
 }
 

@@ -2,6 +2,7 @@
 import icons { Icon }
 import widgets/shortcuts
 import ../state
+import ./plan_menu { PlanMenu }
 
 type Step = undo | redo
 
@@ -40,6 +41,7 @@ pub view Toolbar() {
     >
       <Icon name={icons.redo_2}/>
     </button>
+    <PlanMenu/>
     <button class="print" on.click={Window.print()}><Icon name={icons.printer}/>"Print"</button>
   </div>
 }

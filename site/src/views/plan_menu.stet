@@ -1,0 +1,73 @@
+// The menu for moving between students: starting afresh, and keeping plans in files.
+import browser
+import icons { Icon }
+import json
+import widgets/dialog
+import widgets/menus
+import widgets/toasts
+import ../example { example_plan }
+import ../rules/plan { Plan }
+import ../state
+
+// A new key replaces the file field, so that the same file can be chosen again.
+var files_chosen = 0
+
+action ask_to_replace(next: Plan, question: Text, detail: Text) {
+  skip if running
+
+  if await dialog.confirm(question, detail: detail, accept: "Replace this plan") {
+    state.replace_plan(next)
+  }
+}
+
+fn start_new_student() {
+  ask_to_replace(
+    state.plan.for_next_student(),
+    "Start a new student?",
+    "This clears the name, courses, scholarships and insurance waiver. The school's other terms stay.",
+  )
+}
+
+const replaces_everything = "It takes the place of these courses and the school's terms."
+
+action open_file(file: File) {
+  queue if running
+
+  text = await Files.read_text(file)
+  @files_chosen += 1
+  if json.try_decode<Plan>(text else "") is some(opened) {
+    ask_to_replace(opened, "Open this file?", replaces_everything)
+  } else {
+    toasts.show("That file isn't a plan that this page can read.", kind: :error)
+  }
+}
+
+fn download() {
+  name = if state.plan.student.is_blank() { "Tuition plan" } else { state.plan.student.trim() }
+  Files.download(File([json.encode(state.plan)], "{name}.json"))
+}
+
+pub view PlanMenu() {
+  <menus.Menu class="ghost" aria-label="File">
+    view label() {
+      <Icon name={icons.folder_open}/><span class="wide-only">"File"</span>
+    }
+    <menus.MenuItem on.click={start_new_student()}>"New student"</menus.MenuItem>
+    <menus.MenuItem on.click={download()}>"Save to a file"</menus.MenuItem>
+    <menus.MenuItem on.click={Window.click_match("#plan-file", 0)}>"Open a file"</menus.MenuItem>
+    <menus.MenuItem
+      on.click={ask_to_replace(example_plan(), "Load the example?", replaces_everything)}
+    >
+      "Load the example"
+    </menus.MenuItem>
+  </menus.Menu>
+  <input
+    type="file"
+    id="plan-file"
+    accept=".json"
+    aria-label="Plan file"
+    hidden
+    key={@files_chosen}
+    on.change={for file in event.files { open_file(file) }}
+  />
+}
