@@ -80,6 +80,7 @@ pub fn set_date(change: Change, day: Date) {
 pub fn select(change: Change) { @last_touched = change }
 
 pub fn slide(change: Change, day: Date) {
+  if @sliding is some((other, _)) and other != change { finish_slide() }
   @sliding = (change, day)
   @last_touched = change
 }

@@ -86,3 +86,17 @@ test "a touch that turns into a scroll leaves the date alone" {
   tab.cancel_touch()
   expect tab.value(field) == "2027-02-03"
 }
+
+test "a drag that takes the focus from a control is still one step to undo" {
+  tab = open_tab("/")
+  for control in [field, "Slide Drop CHEM 110"] {
+    tab.focus(control)
+    tab.point_at(css(".chart"), x_of(tab, 5.5), 50.0)
+    tab.pointer_down()
+    tab.point_at(css(".chart"), x_of(tab, 30.5), 50.0)
+    tab.pointer_up()
+    expect tab.value(field) == "2027-02-13" and tab.count(css(".toast")) == 0
+    tab.click("Undo")
+    expect tab.value(field) == "2027-02-03"
+  }
+}

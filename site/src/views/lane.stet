@@ -49,7 +49,7 @@ pub view Lane(change: Change, day: Date, shown: Span) {
         on.input={state.slide(change, shown.day_at(value))}
         on.change={state.finish_slide()}
         on.pointerup={state.finish_slide()}
-        on.blur={state.finish_slide()}
+        on.pointercancel={state.finish_slide()}
       />
     </div>
     if not whole_term(state.terms).has(day) {
@@ -63,6 +63,7 @@ pub view Lane(change: Change, day: Date, shown: Span) {
 view DateField(change: Change, day: Date) {
   var entered: Date? = day
   var is_typing = false
+  var is_edited = false
   live term = whole_term(state.terms)
 
   task follow_slider {
@@ -72,6 +73,7 @@ view DateField(change: Change, day: Date) {
   }
 
   fn try_date() {
+    @is_edited = true
     date = @entered else return
     if not @term.has(date) or not state.plan.allows(change, date) { return }
     if @is_typing { state.slide(change, date) } else { state.set_date(change, date) }
@@ -79,6 +81,7 @@ view DateField(change: Change, day: Date) {
 
   fn leave() {
     @is_typing = false
+    if not replace(edit @is_edited, false) { return }
     if @entered == state.plan.date_of(change) { return state.finish_slide() }
     problem = if @entered is some(date) and @term.has(date) {
       "A course can't be dropped before it's added."

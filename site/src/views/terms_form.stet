@@ -1,5 +1,6 @@
 // The dialog in which the adviser enters the school's terms. Nothing changes until it's saved.
 import editing { Draft }
+import form_state
 import icons { Icon }
 import time { Date }
 import widgets/dialog
@@ -10,14 +11,32 @@ import ../state
 pub view TermsDialog(on.close) {
   var draft = Draft.of(state.terms)
 
+  // Escape is easy to press by mistake, and this is a long form.
+  action ask_to_close() {
+    skip if running
+
+    if form_state.is_dirty("terms") {
+      is_sure = await dialog.confirm(
+        "Discard your changes to the terms?",
+        accept: "Discard",
+        decline: "Keep editing",
+        is_destructive: true,
+      )
+      if not is_sure { return }
+    }
+
+    await on.close()
+  }
+
   <dialog.AlertDialog
     role="dialog"
     class="terms-dialog"
     aria-label="The school's terms"
-    on.close={on.close()}
+    on.close={ask_to_close()}
   >
     <form
       edits={edit @draft}
+      id="terms"
       key="terms"
       on.submit={
         state.set_terms(form)

@@ -79,3 +79,15 @@ test "every date can be moved to the next term at once" {
     expect tab.has_text(css(".terms"), part)
   }
 }
+
+test "Escape asks before it throws away a half-filled form" {
+  tab = open_tab("/")
+  tab.click("Edit terms")
+  tab.type("Flat rate", "15000")
+  tab.press("escape")
+  tab.click("Keep editing")
+  expect tab.value("Flat rate").starts_with("15000")
+  tab.press("escape")
+  tab.click("Discard")
+  expect tab.count(css("dialog")) == 0 and equation(tab) == "$13,030.00 −$1,068.00 $11,962.00"
+}
