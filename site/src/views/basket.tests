@@ -1,5 +1,6 @@
 import test_tabs { css, open_tab }
-import ../steps { equation, fill, warnings }
+import ../example { spring }
+import ../steps { dropping_on, equation, fill, open_plan, warnings }
 
 with test_tabs
 
@@ -93,4 +94,14 @@ test "editing a course keeps its drop, and removing it takes it off the original
   tab.click("Remove from basket")
   expect equation(tab) == "$10,750.00 $0.00 $10,750.00"
   expect warnings(tab)[0] == "Total credits: 11 from registration on. The minimum is 12."
+}
+
+test "a late add can be made part of the original registration" {
+  art = Course { code: "ART", credits: 1, added: spring(2, 4) }
+  tab = open_plan(dropping_on(spring(2, 3), also: [art]))
+  expect warnings(tab)[0] == "Total credits: 11 on Feb 3. The minimum is 12."
+  tab.click("Edit ART")
+  tab.click("Added after the original registration")
+  tab.click("Save course")
+  expect equation(tab) == "$13,030.00 −$108.00 $12,922.00" and warnings(tab).is_empty()
 }

@@ -132,6 +132,8 @@ view CourseForm(course: Course?, added: Date?, suggested: Date) {
       <input type="checkbox" role="switch" checked={edit @is_added_later}/>
       "Added after the original registration"
     </label>
+    // With the switch off, this clears the date.
+    <input type="hidden" name="added"/>
     if @is_added_later {
       <label>
         "Added on" <input name="added" type="date" value="{added else suggested}" required/>

@@ -1,4 +1,5 @@
 // The dialog in which the adviser enters the school's terms. Nothing changes until it's saved.
+import calls
 import editing { Draft }
 import form_state
 import icons { Icon }
@@ -7,6 +8,9 @@ import widgets/dialog
 import ../rules/span { shifted }
 import ../rules/terms { Currency, Terms, WhenShort }
 import ../state
+
+// Taking an Edit makes the form stop and say so, if another tab has changed the terms meanwhile.
+fn save(terms: calls.Edit<Terms>) { state.set_terms(form_state.typed(terms)) }
 
 pub view TermsDialog(on.close) {
   var draft = Draft.of(state.terms)
@@ -39,7 +43,7 @@ pub view TermsDialog(on.close) {
       id="terms"
       key="terms"
       on.submit={
-        state.set_terms(form)
+        save(form)
         on.close()
       }
     >

@@ -91,3 +91,16 @@ test "Escape asks before it throws away a half-filled form" {
   tab.click("Discard")
   expect tab.count(css("dialog")) == 0 and equation(tab) == "$13,030.00 −$1,068.00 $11,962.00"
 }
+
+test "a save stops once if another tab has changed the terms, and then keeps both changes" {
+  (first, second) = (open_tab("/"), open_tab("/"))
+  first.click("Edit terms")
+  first.type("Term fees", "525")
+  second.click("Edit terms")
+  second.type("Premium", "1381")
+  second.click("Save terms")
+  first.click("Save terms")
+  expect first.count(css("dialog")) == 1
+  first.click("Save terms")
+  expect equation(second) == "$13,131.00 −$1,068.00 $12,063.00"
+}
