@@ -16,13 +16,18 @@ pub spec fn Stretch.covers(self, as_of: AsOf) -> Bool {
   (@from is none or has_happened(@from, as_of)) and not has_happened(@until, as_of)
 }
 
+spec fn Stretch.start(self) -> AsOf {
+  if @from is some(day) { :end_of(day) } else { :registration }
+}
+
+// The stretch isn't empty, and its credits are right all through it.
 spec fn Stretch.is_true_of(self, courses: [Course], count: Count) -> Bool {
-  every as_of: AsOf {
+  @covers(@start()) and every as_of: AsOf {
     if @covers(as_of) { @credits.units == tenths_held(courses, as_of, count) }
   }
 }
 
-pub fn stretches(courses: [Course], count: Count) -> List<Stretch> {
+fn stretches(courses: [Course], count: Count) -> List<Stretch> {
   claim every as_of: AsOf {
     any stretch in result { stretch.covers(as_of) }
   }
@@ -93,5 +98,11 @@ pub fn shortfalls(minimums: Minimums, courses: [Course], count: Count) -> List<S
 }
 
 pub fn falls_short(minimums: Minimums, courses: [Course]) -> Bool {
-  Count.all.any(count => not shortfalls(minimums, courses, count).is_empty())
+  claim result == any as_of: AsOf {
+    tenths_held(courses, as_of, :total) < minimums.total.units
+      or tenths_held(courses, as_of, :in_person) < minimums.in_person.units
+  }
+
+  not shortfalls(minimums, courses, :total).is_empty()
+    or not shortfalls(minimums, courses, :in_person).is_empty()
 }
