@@ -26,7 +26,15 @@ h1, h2 { font-family: var(--serif); letter-spacing: 0 }
 
 .masthead { padding: 0.75rem var(--gutter) 1.25rem; background: var(--masthead); color: #fff }
 .masthead h1 { display: flex; align-items: center; gap: 0.5rem; font-size: 1.15rem }
-.bar, .headline { display: flex; flex-wrap: wrap; align-items: center; justify-content: space-between; gap: 0.75rem 2rem }
+
+.bar, .headline {
+  display: flex;
+  flex-wrap: wrap;
+  align-items: center;
+  justify-content: space-between;
+  gap: 0.75rem 2rem;
+}
+
 .headline { margin-top: 1rem }
 .bar [role="tablist"] { margin-right: auto; border: 0; box-shadow: none }
 .toolbar { display: flex; gap: 0.25rem }
@@ -56,10 +64,24 @@ main, [role="tabpanel"] { margin: 0; padding: 0 }
   background: var(--sheet);
 }
 
-.panel > header { display: flex; flex-wrap: wrap; align-items: center; justify-content: space-between; gap: 0.5rem; margin-bottom: 0.5rem }
+.panel > header {
+  display: flex;
+  flex-wrap: wrap;
+  align-items: center;
+  justify-content: space-between;
+  gap: 0.5rem;
+  margin-bottom: 0.5rem;
+}
+
 .panel h2 { font-size: 1.25rem }
 
-.fields { display: grid; grid-template-columns: repeat(3, minmax(0, 1fr)); align-items: start; gap: 0.75rem }
+.fields {
+  display: grid;
+  grid-template-columns: repeat(3, minmax(0, 1fr));
+  align-items: start;
+  gap: 0.75rem;
+}
+
 .fields .double { grid-column: span 2 }
 .fields .field-error { grid-column: 1 / -1; order: 1 }
 
@@ -68,7 +90,7 @@ main, [role="tabpanel"] { margin: 0; padding: 0 }
 }
 
 @media print {
-  html, body { background: none }
+  html, body { background: none; color-scheme: light }
   .masthead, .toasts { display: none }
 }
 

@@ -1,5 +1,5 @@
 import test_tabs { css, open_tab }
-import ./steps { rows }
+import ./steps { equation, rows }
 
 with test_tabs
 
@@ -22,4 +22,29 @@ test "the first visit shows the example's bill, and warns although the drop save
     "In-person credits: 8 from Feb 3 on. The minimum is 9.",
   ]
   expect tab.has_text(css(".workspace .standing"), "This plan saves $1,068.00, but it may put")
+}
+
+test "scholarships that outweigh the charges show as a credit" {
+  tab = open_tab("/")
+  tab.click("Keep CHEM 110")
+  tab.click("Edit terms")
+  tab.type("Flat rate", "1000")
+  tab.click("Save terms")
+  expect equation(tab) == "−$370.00 $0.00 −$370.00"
+  expect tab.has_text(css(".workspace .footnote"), "Ask the school whether it pays out the rest.")
+}
+
+test "both screens fit a phone" {
+  tab = open_tab("/")
+  tab.resize(360, 740)
+  expect not tab.overflows_horizontally(css("html"))
+  tab.click("Comparison")
+  for part in ["html", ".course-table", ".sheet .bill", ".dates-table"] {
+    expect not tab.overflows_horizontally(css(part))
+  }
+}
+
+test "random use never breaks the page" {
+  set_time_limit(120s)
+  open_tab("/").run_random_steps(80)
 }

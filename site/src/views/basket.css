@@ -1,5 +1,13 @@
 .courses { margin: 0; padding: 0; list-style: none }
-.course { display: flex; align-items: center; gap: 0.25rem; padding: 0.55rem 0; border-top: 1px solid var(--border) }
+
+.course {
+  display: flex;
+  align-items: center;
+  gap: 0.25rem;
+  padding: 0.55rem 0;
+  border-top: 1px solid var(--border);
+}
+
 .course > div { flex: 1; min-width: 0; padding-left: 0.45rem; overflow-wrap: anywhere }
 .facts { color: var(--muted-foreground); font-size: 0.8rem }
 .badge { margin: 0.15rem 0.25rem 0 0 }
@@ -25,4 +33,9 @@
 
 .credits small { color: inherit; font-size: 0.62rem; font-weight: 400 }
 .online .credits { background: none; color: var(--primary-text) }
-.dropped .credits { border: 1.5px dashed var(--muted-foreground); background: none; color: var(--muted-foreground) }
+
+.dropped .credits {
+  border: 1.5px dashed var(--muted-foreground);
+  background: none;
+  color: var(--muted-foreground);
+}

@@ -4,7 +4,12 @@
 h2 { font-size: 1.6rem; overflow-wrap: anywhere }
 h3 { margin-bottom: 0.35rem; font: 700 1.1rem var(--serif); break-after: avoid }
 .sheet > section { break-inside: avoid }
-.halves { display: grid; grid-template-columns: repeat(auto-fit, minmax(min(20rem, 100%), 1fr)); gap: 1.4rem 2rem }
+
+.halves {
+  display: grid;
+  grid-template-columns: repeat(auto-fit, minmax(min(20rem, 100%), 1fr));
+  gap: 1.4rem 2rem;
+}
 
 .sheet :global(:is(td, th)) { height: auto; padding-block: 0.3rem }
 .course-table :global(tbody tr:nth-last-child(-n + 2) td) { font-weight: 700 }
@@ -21,7 +26,14 @@ h3 { margin-bottom: 0.35rem; font: 700 1.1rem var(--serif); break-after: avoid }
 }
 
 @media screen and (width < 40rem) {
-  .sheet :global(:is(td, th)) { padding-inline: 0.25rem; font-size: 0.75rem; white-space: normal }
+  .sheet :global(:is(td, th)) {
+    min-width: 0;
+    padding-inline: 0.25rem;
+    font-size: 0.75rem;
+    white-space: normal;
+  }
+
+  .sheet .course-table :global(td:nth-child(2)) { white-space: nowrap }
 }
 
 @media print {

@@ -2,7 +2,16 @@
 .lane.selected { background: color-mix(in srgb, var(--primary) 9%, transparent) }
 
 .controls { display: flex; flex-wrap: wrap; align-items: center; gap: 0.1rem 0.2rem }
-.name { flex: 1 0 100%; min-width: 0; font-size: 0.875rem; font-weight: 700; text-align: start; overflow-wrap: anywhere }
+
+.name {
+  flex: 1 0 100%;
+  min-width: 0;
+  font-size: 0.875rem;
+  font-weight: 700;
+  text-align: start;
+  overflow-wrap: anywhere;
+}
+
 [type="date"] { width: 8.4rem; height: 1.8rem; min-height: 0; padding: 0 0.4rem; font-size: 0.8rem }
 
 /* The rail is dark for the days on which the student has the course. */

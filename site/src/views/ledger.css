@@ -4,5 +4,13 @@ h3 { font-size: 1rem }
 small { display: block; color: var(--muted-foreground); font-size: 0.8rem; font-weight: 400 }
 
 .day, .reason { display: flex; justify-content: space-between; gap: 1rem }
-.day { margin-bottom: 0.35rem; padding-top: 0.6rem; border-top: 1px solid var(--border); font-size: 1rem; font-weight: 700 }
+
+.day {
+  margin-bottom: 0.35rem;
+  padding-top: 0.6rem;
+  border-top: 1px solid var(--border);
+  font-size: 1rem;
+  font-weight: 700;
+}
+
 .reason { padding: 0.25rem 0 0.25rem 0.75rem; border-left: 2px solid var(--border) }

@@ -43,7 +43,7 @@ pub view Timeline() {
         <Outlook change={change} day={day} shown={@shown}/>
       } else {
         <p class="hint">
-          "Drop a course in the basket, or add one after registration, and its date will be here to slide."
+          "Press Drop beside a course, or add one after registration, to get a date to slide."
         </p>
       }
       <WeekStrip shown={@shown}/>

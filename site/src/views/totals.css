@@ -1,10 +1,23 @@
 .equation { display: flex; flex-wrap: wrap; align-items: end; gap: 0.5rem 2rem; margin: 0 }
 .equation dt { color: inherit; font-size: 0.8rem; opacity: 0.8 }
-.equation dd { margin: 0; font: 1.9rem/1.2 var(--serif); font-variant-numeric: lining-nums tabular-nums }
+
+.equation dd {
+  margin: 0;
+  font: 1.9rem/1.2 var(--serif);
+  font-variant-numeric: lining-nums tabular-nums;
+}
+
 .equation > div { min-width: 9.5rem }
 .equation .final { position: relative; padding-left: 2.25rem }
 .equation .final dd { font-weight: 700 }
-.equation .final dd::before { content: "="; position: absolute; left: -0.25rem; font-weight: 400; opacity: 0.6 }
+
+.equation .final dd::before {
+  content: "=";
+  position: absolute;
+  left: -0.25rem;
+  font-weight: 400;
+  opacity: 0.6;
+}
 
 .bill :global(td) { font-variant-numeric: tabular-nums }
 .bill :global(tbody tr:last-child td) { border-top: 2px solid var(--foreground); font-weight: 700 }

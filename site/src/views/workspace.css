@@ -7,7 +7,12 @@
 }
 
 .inputs, .results { display: grid; grid-template-columns: minmax(0, 1fr); gap: 1rem }
-.pair { display: grid; grid-template-columns: repeat(auto-fit, minmax(min(26rem, 100%), 1fr)); gap: 1rem }
+
+.pair {
+  display: grid;
+  grid-template-columns: repeat(auto-fit, minmax(min(26rem, 100%), 1fr));
+  gap: 1rem;
+}
 
 /* In one column, the terms go last, so that the timeline comes straight after the basket. */
 @media (width < 64rem) {
