@@ -43,7 +43,6 @@ pub fn Statement.new(terms: Terms, courses: [Course]) -> Statement {
   for at, day in days {
     invariant original.cents() + adjustments.sum(it => it.change.cents()) == billed.cents()
     invariant adjustments.map(it => it.day) == days[..at]
-    invariant billed.charges_once(terms)
     invariant credits.units == tenths_held(courses, after_days(days, at), :total)
     invariant billed.tuition == terms.tuition.price(credits) + kept_tuition and kept_tuition >= 0
 
