@@ -48,13 +48,15 @@ test "the chart follows the selected change, and compares it with the rest of th
   expect tab.texts(css(".column.current")) == ["+$960"]
 }
 
-test "each bar covers its days, and is as tall as its amount" {
+test "each bar covers its days and is as tall as its amount, and the flag marks the date" {
   tab = open_tab("/")
   expect tab.texts(css(".column")) == ["−$2,280", "−$1,674", "−$1,068", "−$462", "+$750", "$0"]
   (plot, bars) = (tab.bounding_box(css(".plot")), tab.bounding_boxes(css(".column")))
+  flag = tab.bounding_box(css(".cursor span"))
   zero = plot.y + plot.height * 750.0 / 3030.0
   for (drawn, expected) in [
     (bars[2].x - plot.x, x_of(tab, 18.0)),
+    (flag.x + flag.width * 20.5 / 53.0 - plot.x, x_of(tab, 20.5)),
     (bars[2].y, zero),
     (bars[2].height, plot.height * 1068.0 / 3030.0),
     (bars[4].width + 2.0, x_of(tab, 14.0)),

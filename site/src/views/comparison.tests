@@ -54,3 +54,13 @@ test "a long basket loses no rows" {
   tab.click("Comparison")
   expect rows(tab, ".course-table", 5).size == 37
 }
+
+test "the other dates say which of them would meet the minimums" {
+  art = Course { code: "ART", credits: 1, added: spring(1, 20) }
+  tab = open_plan(dropping_on(spring(2, 3), also: [art]))
+  tab.click("Comparison")
+  both_tables = rows(tab, ".dates-table", 4)
+  expect both_tables[0] == "Jan 14 – Jan 19 | Not met | −$180.00 | $12,850.00"
+  expect both_tables[1] == "Jan 20 – Jan 24 | Met | −$180.00 | $12,850.00"
+  expect both_tables.last() == "Mar 1 – May 7 | Not met | +$2,925.00 | $14,887.00"
+}

@@ -45,3 +45,17 @@ test "drops after every deadline say which deadlines they missed" {
     "They're fixed after Feb 28.",
   ]
 }
+
+test "leaving in the first week and coming back says what's refunded and charged again" {
+  art = Course { code: "ART", credits: 6, added: spring(1, 22) }
+  var plan = dropping_on(spring(1, 20), also: [art])
+  for at in 0..5 { plan.courses[at].dropped = spring(1, 20) }
+  shown = open_plan(plan).texts(css(".reason"))
+  expect shown.filter(it => it.starts_with("Term fees") or it.starts_with("Health")) == [
+    "Term fees No credits are left, and the refund is still 100%. −$425.00",
+    "Health insurance Too few credits are left, so it's refunded. "
+      + "The student may need other cover. −$1,380.00",
+    "Term fees These are charged once the student has credits. +$425.00",
+    "Health insurance The student now has enough credits to be charged for it. +$1,380.00",
+  ]
+}
