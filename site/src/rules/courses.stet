@@ -29,7 +29,22 @@ pub fn are_in_order(added: Date?, dropped: Date?) -> Bool {
 pub type AsOf = registration | start_of(Date) | end_of(Date) | finish
 
 pub fn Course.is_held(self, as_of: AsOf) -> Bool {
+  claim result == @is_on_roster(as_of)
+
   (@added is none or has_happened(@added, as_of)) and not has_happened(@dropped, as_of)
+}
+
+// A course counts from the day of its add, and no longer on the day of its drop. Claims go by this
+// and not by `is_held`, so that a slip there can't change them too.
+pub spec fn Course.is_on_roster(self, as_of: AsOf) -> Bool {
+  match as_of {
+    :registration => @added is none
+    :start_of(day) => not (@added is some(added) and added >= day)
+      and not (@dropped is some(dropped) and dropped < day)
+    :end_of(day) => not (@added is some(added) and added > day)
+      and not (@dropped is some(dropped) and dropped <= day)
+    :finish => @dropped is none
+  }
 }
 
 pub fn has_happened(change: Date?, as_of: AsOf) -> Bool {
@@ -64,6 +79,7 @@ pub fn Load.counted(self, count: Count) -> Credits {
 pub fn load(courses: [Course], as_of: AsOf) -> Load {
   claim result.credits.units == tenths_held(courses, as_of, :total)
   claim result.in_person.units == tenths_held(courses, as_of, :in_person)
+  claim result.fees.units == fees_held(courses, as_of)
 
   var credits = Credits(0), in_person = Credits(0), fees = Money(0)
   for course in courses {
@@ -79,9 +95,14 @@ pub fn load(courses: [Course], as_of: AsOf) -> Load {
 // Claims count a load in tenths of a credit, by a sum that can't overflow.
 pub spec fn tenths_held(courses: [Course], as_of: AsOf, count: Count) -> Int {
   courses.sum(course => {
-    is_counted = course.is_held(as_of) and (count == :total or course.mode == :in_person)
+    is_counted = course.is_on_roster(as_of) and (count == :total or course.mode == :in_person)
     if is_counted { course.credits.units } else { 0 }
   })
+}
+
+// This is in cents, as is every amount that a spec function gives.
+pub spec fn fees_held(courses: [Course], as_of: AsOf) -> Int {
+  courses.sum(course => if course.is_on_roster(as_of) { course.fee.units } else { 0 })
 }
 
 // Returns each day that has an add or a drop, once and in order.
@@ -141,6 +162,6 @@ pub proof fn credits_hold_until_next_change(
 
   // So is each drop, which leaves the same courses held at both points.
   prove every course in courses {
-    course.is_held(as_of) == course.is_held(after_days(days, done))
+    course.is_on_roster(as_of) == course.is_on_roster(after_days(days, done))
   }
 }

@@ -17,6 +17,7 @@ pub fn Tuition.is_flat(self, credits: Credits) -> Bool { @flat_from <= credits <
 // Below the range the price stops at the flat rate, or else a drop could raise the tuition.
 pub fn Tuition.price(self, credits: Credits) -> Money {
   require credits >= 0
+  claim result.units == @cents_for(credits.units)
   claim result >= 0
   claim if @flat_from <= credits <= @flat_to { result == @flat_rate }
 
@@ -26,6 +27,17 @@ pub fn Tuition.price(self, credits: Credits) -> Money {
 
   if credits <= @flat_to { return @flat_rate }
   @flat_rate + price_of_credits(credits - @flat_to, @per_credit_above)
+}
+
+// Claims go by this price and not by `price`. Adding 5 tenths of a cent rounds a half up.
+pub spec fn Tuition.cents_for(self, tenths: Int) -> Int {
+  part_time = (tenths * @per_credit_below.units + 5) / 10
+  extra = (max(tenths - @flat_to.units, 0) * @per_credit_above.units + 5) / 10
+  if tenths < @flat_from.units {
+    min(part_time, @flat_rate.units)
+  } else {
+    @flat_rate.units + extra
+  }
 }
 
 pub proof fn fewer_credits_never_cost_more(tuition: Tuition, fewer: Credits, more: Credits) {
