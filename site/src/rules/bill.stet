@@ -1,6 +1,6 @@
 // A bill's lines, and what they come to at registration.
 import ./amounts { Money }
-import ./courses { Load }
+import ./courses { Course, Load, fees_held, load, tenths_held }
 import ./terms { Terms }
 
 pub table Line | label: Str {
@@ -66,12 +66,27 @@ pub spec fn Bill.charges_once(self, terms: Terms) -> Bool {
     and (@term_fees == 0 or @term_fees == terms.term_fees)
 }
 
-pub fn at_registration(terms: Terms, load: Load) -> Bill {
+// This is the school's price for the courses on the registration, whatever happens to them later.
+pub spec fn Bill.is_original(self, terms: Terms, courses: [Course]) -> Bool {
+  tenths = tenths_held(courses, :registration, :total)
+  is_insured = terms.insurance.is_required_at(tenths)
+  @tuition.units == terms.tuition.cents_for(tenths)
+    and @course_fees.units == fees_held(courses, :registration)
+    and @term_fees == (if tenths == 0 { 0 } else { terms.term_fees })
+    and @late_fees == 0
+    and @insurance == (if is_insured { terms.insurance.premium } else { 0 })
+    and @scholarships.units == -terms.cents_awarded(tenths)
+}
+
+pub fn at_registration(terms: Terms, courses: [Course]) -> Bill {
+  claim result.is_original(terms, courses)
+
+  Load { credits, fees, .. } = load(courses, :registration)
   Bill {
-    tuition: terms.tuition.price(load.credits),
-    course_fees: load.fees,
-    term_fees: if load.credits > 0 { terms.term_fees } else { 0 },
-    insurance: if terms.insurance.covers(load.credits) { terms.insurance.premium } else { 0 },
-    scholarships: -terms.awards(load.credits),
+    tuition: terms.tuition.price(credits),
+    course_fees: fees,
+    term_fees: if credits > 0 { terms.term_fees } else { 0 },
+    insurance: if terms.insurance.covers(credits) { terms.insurance.premium } else { 0 },
+    scholarships: -terms.awards(credits),
   }
 }

@@ -21,6 +21,8 @@ pub type Statement {
   claim @final.tuition == @price_of_final_credits + @kept_tuition and @kept_tuition >= 0
 
 pub fn Statement.new(terms: Terms, courses: [Course]) -> Statement {
+  claim result.original.is_original(terms, courses)
+
   // Every add and drop has its day's adjustment.
   claim result.adjustments.map(it => it.day) == change_days(courses)
 
@@ -35,11 +37,10 @@ pub fn Statement.new(terms: Terms, courses: [Course]) -> Statement {
   // No order of adds and drops charges insurance or term fees twice.
   claim result.final.charges_once(terms)
 
-  registered = load(courses, :registration)
-  original = at_registration(terms, registered)
+  original = at_registration(terms, courses)
   days = change_days(courses)
   var adjustments = List<Adjustment>(), billed = original
-  var credits = registered.credits, kept_tuition = Money(0)
+  var credits = load(courses, :registration).credits, kept_tuition = Money(0)
   for at, day in days {
     invariant original.cents() + adjustments.sum(it => it.change.cents()) == billed.cents()
     invariant adjustments.map(it => it.day) == days[..at]

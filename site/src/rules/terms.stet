@@ -87,7 +87,13 @@ pub data Insurance {
 }
 
 pub fn Insurance.covers(self, credits: Credits) -> Bool {
+  claim result == @is_required_at(credits.units)
+
   not @is_waived and credits > 0 and credits >= @min_credits
+}
+
+pub spec fn Insurance.is_required_at(self, tenths: Int) -> Bool {
+  not @is_waived and tenths >= max(@min_credits.units, 1)
 }
 
 pub type Name = Text where not it.is_blank(), "Enter a name."
@@ -106,6 +112,7 @@ pub data Scholarship {
 }
 
 pub fn Scholarship.award(self, credits: Credits) -> Money {
+  claim result.units == @cents_for(credits.units)
   claim 0 <= result <= @amount
   claim if credits > 0 and credits >= @min_credits { result == @amount }
 
@@ -115,6 +122,13 @@ pub fn Scholarship.award(self, credits: Credits) -> Money {
     :lost => 0
     :prorated => share(@amount, credits.units, @min_credits.units)
   }
+}
+
+pub spec fn Scholarship.cents_for(self, tenths: Int) -> Int {
+  needed = @min_credits.units
+  if tenths >= max(needed, 1) { return @amount.units }
+  if tenths <= 0 or @when_short == :lost { return 0 }
+  (2 * @amount.units * tenths + needed) / (2 * needed)
 }
 
 pub data LateAdd { free_through: Date, fee: Price }
@@ -176,7 +190,13 @@ fn deadlines(
 }
 
 pub fn Terms.awards(self, credits: Credits) -> Money {
+  claim result.units == @cents_awarded(credits.units)
+
   @scholarships.sum(scholarship => scholarship.award(credits))
+}
+
+pub spec fn Terms.cents_awarded(self, tenths: Int) -> Int {
+  @scholarships.sum(scholarship => scholarship.cents_for(tenths))
 }
 
 pub fn Terms.is_past_census(self, day: Date) -> Bool { @census is some(census) and day > census }
