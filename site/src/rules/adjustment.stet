@@ -4,6 +4,7 @@ import time { Date }
 import ./amounts { Money, Percent, share }
 import ./bill { Bill }
 import ./courses { Course, Load, load, tenths_held }
+import ./policy
 import ./terms { Terms, refund_percent }
 
 pub data Adjustment {
@@ -16,22 +17,22 @@ pub data Adjustment {
   kept_tuition: Money,
 }
 
+// The credits and the refund rate that are given as its reasons are the real ones.
+pub spec fn Adjustment.describes_its_day(self, terms: Terms, courses: [Course]) -> Bool {
+  @before.credits.units == tenths_held(courses, :start_of(@day), :total)
+    and @after.credits.units == tenths_held(courses, :end_of(@day), :total)
+    and @percent == refund_percent(terms.refunds, @day)
+}
+
 // `billed` is the bill as the day begins.
 pub fn adjust(terms: Terms, courses: [Course], day: Date, billed: Bill) -> Adjustment {
-  claim result.day == day
-  claim result.before.credits.units == tenths_held(courses, :start_of(day), :total)
-  claim result.after.credits.units == tenths_held(courses, :end_of(day), :total)
+  claim result.day == day and result.describes_its_day(terms, courses)
+  claim result.change.tuition.units == policy.tuition_change(terms, courses, day)
 
-  // A rise in price is charged in full. A fall is refunded at the day's rate, to the nearest cent.
-  spec fall = terms.tuition.price(result.before.credits) - terms.tuition.price(result.after.credits)
-  spec refund = -result.change.tuition
-  claim if fall <= 0 {
-    refund == fall
-  } else {
-    -50 < refund.units * 100 - fall.units * refund_percent(terms.refunds, day) <= 50
-  }
-
-  claim result.kept_tuition >= 0 and refund + result.kept_tuition == fall
+  spec fall =
+    policy.tuition(terms, courses, :start_of(day)) - policy.tuition(terms, courses, :end_of(day))
+  spec refund = -result.change.tuition.units
+  claim result.kept_tuition >= 0 and refund + result.kept_tuition.units == fall
 
   claim if billed.charges_once(terms) { billed.plus(result.change).charges_once(terms) }
 

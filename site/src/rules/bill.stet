@@ -23,6 +23,8 @@ pub data Bill {
 }
 
 pub fn Bill.amount(self, line: Line) -> Money {
+  claim result.units == @cents_on(line)
+
   match line {
     :tuition => @tuition
     :course_fees => @course_fees
@@ -30,6 +32,17 @@ pub fn Bill.amount(self, line: Line) -> Money {
     :late_fees => @late_fees
     :insurance => @insurance
     :scholarships => @scholarships
+  }
+}
+
+pub spec fn Bill.cents_on(self, line: Line) -> Int {
+  match line {
+    :tuition => @tuition.units
+    :course_fees => @course_fees.units
+    :term_fees => @term_fees.units
+    :late_fees => @late_fees.units
+    :insurance => @insurance.units
+    :scholarships => @scholarships.units
   }
 }
 

@@ -1,10 +1,11 @@
 // The term's bill from start to finish: the original, each dated adjustment, and the final bill.
 import ./adjustment { Adjustment, adjust }
 import ./amounts { Money }
-import ./bill { Bill, at_registration }
+import ./bill { Bill, Line, at_registration }
 import ./courses {
   AsOf, Course, after_days, change_days, credits_hold_until_next_change, load, tenths_held,
 }
+import ./policy
 import ./terms { Terms }
 
 pub type Statement {
@@ -17,6 +18,11 @@ pub type Statement {
 }
   // The original bill plus the dated adjustments equals the final bill exactly.
   claim @original.cents() + @adjustments.sum(it => it.change.cents()) == @final.cents()
+  // So does each line, which means that no amount moves from one line to another.
+  claim every line: Line {
+    @original.cents_on(line) + @adjustments.sum(it => it.change.cents_on(line))
+      == @final.cents_on(line)
+  }
   // No order of adds and drops takes the tuition below the price of the credits that are left.
   claim @final.tuition == @price_of_final_credits + @kept_tuition and @kept_tuition >= 0
 
@@ -25,6 +31,13 @@ pub fn Statement.new(terms: Terms, courses: [Course]) -> Statement {
 
   // Every add and drop has its day's adjustment.
   claim result.adjustments.map(it => it.day) == change_days(courses)
+  claim every it in result.adjustments { it.describes_its_day(terms, courses) }
+
+  claim every it in result.adjustments {
+    it.change.tuition.units == policy.tuition_change(terms, courses, it.day)
+  }
+
+  claim result.price_of_final_credits.units == policy.tuition(terms, courses, :finish)
 
   // A drop that stays within the flat-rate range refunds no tuition.
   claim every it in result.adjustments {
@@ -40,18 +53,22 @@ pub fn Statement.new(terms: Terms, courses: [Course]) -> Statement {
   original = at_registration(terms, courses)
   days = change_days(courses)
   var adjustments = List<Adjustment>(), billed = original
-  var credits = load(courses, :registration).credits, kept_tuition = Money(0)
+  var kept_tuition = Money(0)
   for at, day in days {
     invariant original.cents() + adjustments.sum(it => it.change.cents()) == billed.cents()
+    invariant every line: Line {
+      original.cents_on(line) + adjustments.sum(it => it.change.cents_on(line))
+        == billed.cents_on(line)
+    }
+
     invariant adjustments.map(it => it.day) == days[..at]
-    invariant credits.units == tenths_held(courses, after_days(days, at), :total)
-    invariant billed.tuition == terms.tuition.price(credits) + kept_tuition and kept_tuition >= 0
+    invariant billed.tuition.units
+      == policy.tuition(terms, courses, after_days(days, at)) + kept_tuition.units
+    invariant kept_tuition >= 0
 
     proof credits_hold_until_next_change(courses, days, at, :start_of(day), :total)
     next = adjust(terms, courses, day, billed)
-    prove next.before.credits == credits
     billed = billed.plus(next.change)
-    credits = next.after.credits
     kept_tuition += next.kept_tuition
     adjustments.push(next)
   }

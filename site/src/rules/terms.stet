@@ -31,6 +31,8 @@ pub fn Tuition.price(self, credits: Credits) -> Money {
 
 // Claims go by this price and not by `price`. Adding 5 tenths of a cent rounds a half up.
 pub spec fn Tuition.cents_for(self, tenths: Int) -> Int {
+  opaque
+
   part_time = (tenths * @per_credit_below.units + 5) / 10
   extra = (max(tenths - @flat_to.units, 0) * @per_credit_above.units + 5) / 10
   if tenths < @flat_from.units {
