@@ -3,7 +3,7 @@
 import time { Date }
 import ./amounts { Money, Percent, share }
 import ./bill { Bill }
-import ./courses { Course, Load, load, tenths_held }
+import ./courses { Course, Load, fees_held, load, tenths_held }
 import ./policy
 import ./terms { Terms, refund_percent }
 
@@ -28,6 +28,10 @@ pub spec fn Adjustment.describes_its_day(self, terms: Terms, courses: [Course]) 
 pub fn adjust(terms: Terms, courses: [Course], day: Date, billed: Bill) -> Adjustment {
   claim result.day == day and result.describes_its_day(terms, courses)
   claim result.change.tuition.units == policy.tuition_change(terms, courses, day)
+  claim result.change.course_fees.units == policy.course_fee_change(terms, courses, day)
+  claim result.change.late_fees.units == policy.late_fees(terms, courses, day)
+  claim result.change.scholarships.units
+    == policy.awarded(terms, courses, :start_of(day)) - policy.awarded(terms, courses, :end_of(day))
 
   spec fall =
     policy.tuition(terms, courses, :start_of(day)) - policy.tuition(terms, courses, :end_of(day))
@@ -43,11 +47,7 @@ pub fn adjust(terms: Terms, courses: [Course], day: Date, billed: Bill) -> Adjus
 
   change = Bill {
     tuition: if repriced >= 0 { repriced } else { -share(-repriced, percent, 100) },
-    course_fees: course_fee_change(
-      courses,
-      day,
-      if terms.refunds_course_fees { percent } else { 0 },
-    ),
+    course_fees: course_fee_change(terms, courses, day),
     term_fees: term_fee_change(terms, after, percent, billed.term_fees),
     late_fees: late_fees(terms, courses, day),
     insurance: insurance_change(terms, after, day, billed.insurance),
@@ -57,10 +57,15 @@ pub fn adjust(terms: Terms, courses: [Course], day: Date, billed: Bill) -> Adjus
   Adjustment { day, before, after, percent, change, kept_tuition: change.tuition - repriced }
 }
 
-fn course_fee_change(courses: [Course], day: Date, percent: Percent) -> Money {
+fn course_fee_change(terms: Terms, courses: [Course], day: Date) -> Money {
+  claim result.units == policy.course_fee_change(terms, courses, day)
+
   added: Money = courses.filter(course => course.joins_on(day)).sum(course => course.fee)
   dropped: Money = courses.filter(course => course.leaves_on(day)).sum(course => course.fee)
-  added - share(dropped, percent, 100)
+  prove added.units == policy.fees_joining(courses, day)
+  prove dropped.units == policy.fees_leaving(courses, day)
+  if not terms.refunds_course_fees { return added }
+  added - share(dropped, refund_percent(terms.refunds, day), 100)
 }
 
 // Term fees come back only to a student who drops everything while the refund is still whole.
@@ -70,6 +75,8 @@ fn term_fee_change(terms: Terms, after: Load, percent: Percent, billed: Money) -
 }
 
 fn late_fees(terms: Terms, courses: [Course], day: Date) -> Money {
+  claim result.units == policy.late_fees(terms, courses, day)
+
   if day <= terms.late_add.free_through { return 0 }
   terms.late_add.fee * courses.count(course => course.joins_on(day))
 }

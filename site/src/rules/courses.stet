@@ -154,6 +154,7 @@ pub proof fn credits_hold_until_next_change(
   require done == days.size or not has_happened(days[done], as_of)
 
   claim tenths_held(courses, as_of, count) == tenths_held(courses, after_days(days, done), count)
+  claim fees_held(courses, as_of) == fees_held(courses, after_days(days, done))
 
   // Each add is on one of the days.
   prove every course in courses {

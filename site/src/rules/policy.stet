@@ -1,7 +1,7 @@
 // What the school's terms say that a student owes, in cents. The statement is proved to agree with
 // this. None of it runs, and it has to stay apart from the code that it checks.
 import time { Date }
-import ./courses { AsOf, Course, tenths_held }
+import ./courses { AsOf, Course, fees_held, has_happened, tenths_held }
 import ./terms { Terms, refund_percent }
 
 // This is the price of the credits that are held at that point.
@@ -24,4 +24,58 @@ spec fn refund_of(cents: Int, terms: Terms, day: Date) -> Int {
   }
 
   (cents * refund_percent(terms.refunds, day) + 50) / 100
+}
+
+// A course's fee is charged on the day that it joins the roster. If the school refunds fees, those
+// of the courses that leave come back at the day's rate.
+pub spec fn course_fee_change(terms: Terms, courses: [Course], day: Date) -> Int {
+  opaque
+
+  refundable = if terms.refunds_course_fees { fees_leaving(courses, day) } else { 0 }
+  fees_joining(courses, day) - refund_of(refundable, terms, day)
+}
+
+// A drop never adds to the course fees, and never brings back more than its course's fee.
+pub proof fn no_fee_is_over_refunded(terms: Terms, courses: [Course], day: Date) {
+  spec change = course_fee_change(terms, courses, day)
+  claim 0 <= fees_joining(courses, day) - change <= fees_leaving(courses, day)
+  claim fees_held(courses, :start_of(day)) + change >= fees_held(courses, :end_of(day))
+
+  prove fees_leaving(courses, day) >= 0
+  prove fees_held(courses, :start_of(day)) + fees_joining(courses, day)
+    == fees_held(courses, :end_of(day)) + fees_leaving(courses, day)
+}
+
+pub spec fn fees_joining(courses: [Course], day: Date) -> Int {
+  courses.sum(course => if joins(course, day) { course.fee.units } else { 0 })
+}
+
+pub spec fn fees_leaving(courses: [Course], day: Date) -> Int {
+  courses.sum(course => if leaves(course, day) { course.fee.units } else { 0 })
+}
+
+spec fn joins(course: Course, day: Date) -> Bool {
+  course.is_on_roster(:end_of(day)) and not course.is_on_roster(:start_of(day))
+}
+
+spec fn leaves(course: Course, day: Date) -> Bool {
+  course.is_on_roster(:start_of(day)) and not course.is_on_roster(:end_of(day))
+}
+
+pub spec fn late_fees(terms: Terms, courses: [Course], day: Date) -> Int {
+  opaque
+
+  adds = courses.count(course => joins(course, day))
+  if day > terms.late_add.free_through { adds * terms.late_add.fee.units } else { 0 }
+}
+
+// Scholarships follow the credits through the census, and then go by that day's credits.
+pub spec fn awarded(terms: Terms, courses: [Course], as_of: AsOf) -> Int {
+  counted: AsOf = if terms.census is some(census) and has_happened(census, as_of) {
+    :end_of(census)
+  } else {
+    as_of
+  }
+
+  terms.cents_awarded(tenths_held(courses, counted, :total))
 }

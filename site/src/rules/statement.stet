@@ -1,9 +1,11 @@
 // The term's bill from start to finish: the original, each dated adjustment, and the final bill.
+import time { Date }
 import ./adjustment { Adjustment, adjust }
 import ./amounts { Money }
 import ./bill { Bill, Line, at_registration }
 import ./courses {
-  AsOf, Course, after_days, change_days, credits_hold_until_next_change, load, tenths_held,
+  AsOf, Course, after_days, are_change_days, change_days, credits_hold_until_next_change, fees_held,
+  has_happened, load, tenths_held,
 }
 import ./policy
 import ./terms { Terms }
@@ -35,7 +37,21 @@ pub fn Statement.new(terms: Terms, courses: [Course]) -> Statement {
 
   claim every it in result.adjustments {
     it.change.tuition.units == policy.tuition_change(terms, courses, it.day)
+      and it.change.course_fees.units == policy.course_fee_change(terms, courses, it.day)
+      and it.change.late_fees.units == policy.late_fees(terms, courses, it.day)
+      and it.change.scholarships.units
+        == policy.awarded(terms, courses, :start_of(it.day))
+          - policy.awarded(terms, courses, :end_of(it.day))
   }
+
+  // Scholarships stay fixed after the census.
+  claim result.final.scholarships.units == -policy.awarded(terms, courses, :finish)
+  claim every it in result.adjustments {
+    if terms.census is some(census) and it.day > census { it.change.scholarships == 0 }
+  }
+
+  // No fee comes back by more than was charged, so the courses that remain are paid for in full.
+  claim result.final.course_fees.units >= fees_held(courses, :finish)
 
   claim result.price_of_final_credits.units == policy.tuition(terms, courses, :finish)
 
@@ -65,15 +81,18 @@ pub fn Statement.new(terms: Terms, courses: [Course]) -> Statement {
     invariant billed.tuition.units
       == policy.tuition(terms, courses, after_days(days, at)) + kept_tuition.units
     invariant kept_tuition >= 0
+    invariant billed.scholarships.units == -policy.awarded(terms, courses, after_days(days, at))
+    invariant billed.course_fees.units >= fees_held(courses, after_days(days, at))
 
-    proof credits_hold_until_next_change(courses, days, at, :start_of(day), :total)
+    proof nothing_moves_until_next_change(terms, courses, days, at, :start_of(day))
+    proof policy.no_fee_is_over_refunded(terms, courses, day)
     next = adjust(terms, courses, day, billed)
     billed = billed.plus(next.change)
     kept_tuition += next.kept_tuition
     adjustments.push(next)
   }
 
-  proof credits_hold_until_next_change(courses, days, days.size, :finish, :total)
+  proof nothing_moves_until_next_change(terms, courses, days, days.size, :finish)
   price_of_final_credits = terms.tuition.price(load(courses, :finish).credits)
   Statement { original, adjustments, final: billed, price_of_final_credits, kept_tuition }
 }
@@ -88,4 +107,32 @@ spec fn is_in_flat_range(terms: Terms, courses: [Course], as_of: AsOf) -> Bool {
   terms.tuition.flat_from.units
     <= tenths_held(courses, as_of, :total)
     <= terms.tuition.flat_to.units
+}
+
+// Between one day that has changes and the next, the student owes the same.
+proof fn nothing_moves_until_next_change(
+  terms: Terms,
+  courses: [Course],
+  days: [Date],
+  done: Size,
+  as_of: AsOf,
+) {
+  require are_change_days(days, courses)
+  require done <= days.size
+  require done == 0 or has_happened(days[done - 1], as_of)
+  require done == days.size or not has_happened(days[done], as_of)
+
+  spec last_change = after_days(days, done)
+  claim policy.tuition(terms, courses, as_of) == policy.tuition(terms, courses, last_change)
+  claim fees_held(courses, as_of) == fees_held(courses, last_change)
+  claim policy.awarded(terms, courses, as_of) == policy.awarded(terms, courses, last_change)
+
+  credits_hold_until_next_change(courses, days, done, as_of, :total)
+
+  // The census may have passed in the meantime.
+  if terms.census is some(census)
+      and has_happened(census, as_of)
+      and not has_happened(census, last_change) {
+    credits_hold_until_next_change(courses, days, done, :end_of(census), :total)
+  }
 }
