@@ -2,7 +2,7 @@
 // another on the same day doesn't depend on which comes first.
 import time { Date }
 import ./amounts { Money, Percent, share }
-import ./bill { Bill }
+import ./bill { Bill, Line }
 import ./courses { Course, Load, fees_held, load, tenths_held }
 import ./policy
 import ./terms { Terms, refund_percent }
@@ -26,12 +26,14 @@ pub spec fn Adjustment.describes_its_day(self, terms: Terms, courses: [Course]) 
 
 // `billed` is the bill as the day begins.
 pub fn adjust(terms: Terms, courses: [Course], day: Date, billed: Bill) -> Adjustment {
+  proved require billed.term_fees.units == policy.term_fees(terms, courses, :start_of(day))
+  proved require billed.insurance.units == policy.insurance(terms, courses, :start_of(day))
   claim result.day == day and result.describes_its_day(terms, courses)
-  claim result.change.tuition.units == policy.tuition_change(terms, courses, day)
-  claim result.change.course_fees.units == policy.course_fee_change(terms, courses, day)
-  claim result.change.late_fees.units == policy.late_fees(terms, courses, day)
-  claim result.change.scholarships.units
-    == policy.awarded(terms, courses, :start_of(day)) - policy.awarded(terms, courses, :end_of(day))
+  claim every line: Line {
+    result.change.cents_on(line) == policy.change(terms, courses, day, line)
+  }
+
+  claim if terms.census is some(census) and day > census { result.change.scholarships == 0 }
 
   spec fall =
     policy.tuition(terms, courses, :start_of(day)) - policy.tuition(terms, courses, :end_of(day))
@@ -45,6 +47,8 @@ pub fn adjust(terms: Terms, courses: [Course], day: Date, billed: Bill) -> Adjus
   percent = refund_percent(terms.refunds, day)
   repriced = terms.tuition.price(after.credits) - terms.tuition.price(before.credits)
 
+  proof policy.term_fees_follow_from_the_day_before(terms, courses, day)
+  proof policy.insurance_follows_from_the_day_before(terms, courses, day)
   change = Bill {
     tuition: if repriced >= 0 { repriced } else { -share(-repriced, percent, 100) },
     course_fees: course_fee_change(terms, courses, day),

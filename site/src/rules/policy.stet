@@ -1,8 +1,27 @@
 // What the school's terms say that a student owes, in cents. The statement is proved to agree with
 // this. None of it runs, and it has to stay apart from the code that it checks.
 import time { Date }
-import ./courses { AsOf, Course, fees_held, has_happened, tenths_held }
-import ./terms { Terms, refund_percent }
+import ./bill { Line }
+import ./courses {
+  AsOf, Course, after_days, are_change_days, credits_hold_until_next_change, fees_held,
+  has_happened, tenths_held,
+}
+import ./terms { Terms, refund_percent, refunds_only_shrink }
+
+part proofs/policy
+
+// This is what a day's adds and drops do to one line of the bill.
+pub spec fn change(terms: Terms, courses: [Course], day: Date, line: Line) -> Int {
+  (start, end) = (AsOf.start_of(day), AsOf.end_of(day))
+  match line {
+    :tuition => tuition_change(terms, courses, day)
+    :course_fees => course_fee_change(terms, courses, day)
+    :term_fees => term_fees(terms, courses, end) - term_fees(terms, courses, start)
+    :late_fees => late_fees(terms, courses, day)
+    :insurance => insurance(terms, courses, end) - insurance(terms, courses, start)
+    :scholarships => awarded(terms, courses, start) - awarded(terms, courses, end)
+  }
+}
 
 // This is the price of the credits that are held at that point.
 pub spec fn tuition(terms: Terms, courses: [Course], as_of: AsOf) -> Int {
@@ -37,9 +56,9 @@ pub spec fn course_fee_change(terms: Terms, courses: [Course], day: Date) -> Int
 
 // A drop never adds to the course fees, and never brings back more than its course's fee.
 pub proof fn no_fee_is_over_refunded(terms: Terms, courses: [Course], day: Date) {
-  spec change = course_fee_change(terms, courses, day)
-  claim 0 <= fees_joining(courses, day) - change <= fees_leaving(courses, day)
-  claim fees_held(courses, :start_of(day)) + change >= fees_held(courses, :end_of(day))
+  spec net = course_fee_change(terms, courses, day)
+  claim 0 <= fees_joining(courses, day) - net <= fees_leaving(courses, day)
+  claim fees_held(courses, :start_of(day)) + net >= fees_held(courses, :end_of(day))
 
   prove fees_leaving(courses, day) >= 0
   prove fees_held(courses, :start_of(day)) + fees_joining(courses, day)
@@ -71,6 +90,8 @@ pub spec fn late_fees(terms: Terms, courses: [Course], day: Date) -> Int {
 
 // Scholarships follow the credits through the census, and then go by that day's credits.
 pub spec fn awarded(terms: Terms, courses: [Course], as_of: AsOf) -> Int {
+  opaque
+
   counted: AsOf = if terms.census is some(census) and has_happened(census, as_of) {
     :end_of(census)
   } else {
@@ -78,4 +99,36 @@ pub spec fn awarded(terms: Terms, courses: [Course], as_of: AsOf) -> Int {
   }
 
   terms.cents_awarded(tenths_held(courses, counted, :total))
+}
+
+// Term fees are owed by a student who has credits, or who has begun a day with some once the refund
+// was no longer whole.
+pub spec fn term_fees(terms: Terms, courses: [Course], as_of: AsOf) -> Int {
+  opaque
+
+  is_owed = tenths_held(courses, as_of, :total) > 0 or any day: Date {
+    has_happened(day, as_of)
+      and refund_percent(terms.refunds, day) < 100
+      and tenths_held(courses, :start_of(day), :total) > 0
+  }
+
+  if is_owed { terms.term_fees.units } else { 0 }
+}
+
+// The premium is owed by a student who needs the insurance, or who has begun a day needing it once
+// it could no longer be refunded.
+pub spec fn insurance(terms: Terms, courses: [Course], as_of: AsOf) -> Int {
+  opaque
+
+  is_owed = needs_insurance(terms, courses, as_of) or any day: Date {
+    has_happened(day, as_of)
+      and day > terms.insurance.refund_through
+      and needs_insurance(terms, courses, :start_of(day))
+  }
+
+  if is_owed { terms.insurance.premium.units } else { 0 }
+}
+
+spec fn needs_insurance(terms: Terms, courses: [Course], as_of: AsOf) -> Bool {
+  terms.insurance.is_required_at(tenths_held(courses, as_of, :total))
 }
