@@ -1,87 +1,166 @@
 // Compares the statement with a slow bursar, who goes through the term a day at a time with a
-// roster, counts in whole cents, and shares no code with the rules.
+// roster, counts in whole cents and tenths of a credit, and calls no function of the rules.
 import time { Date }
-import ../example { lakeside, spring }
-import ./amounts { Credits, Money }
-import ./courses { Course, Mode }
+import ../example { basket, lakeside, spring }
+import ./amounts { Money }
+import ./bill { Bill }
+import ./courses { Course }
+import ./samples { Entry, School }
 import ./statement { Statement }
 import ./terms { Terms, Tuition }
 
-// These days are on each side of Lakeside's deadlines, and are few so that changes often share one.
-const days_into_term = [0, 6, 7, 13, 14, 20, 21, 27, 28, 41, 42]
+pub data Account { original: Bill, days: List<(Date, Bill)>, final: Bill }
 
-type Pick = Int where 0 <= it < days_into_term.size
-type Halves = Int where 0 <= it <= 14
-data Entry { halves: Halves, fee_cents: u16, mode: Mode, added: Pick?, dropped: Pick? }
+fn tenths_of(roster: [Course]) -> Int { roster.sum(course => course.credits.units) }
+fn fees_of(roster: [Course]) -> Int { roster.sum(course => course.fee.units) }
 
-fn Entry.starts(self) -> Int? { @added.map(pick => days_into_term[pick]) }
-
-fn Entry.ends(self) -> Int? {
-  @dropped.map(pick => max(days_into_term[pick], @starts() else 0))
+fn rounded(top: Int, bottom: Int) -> Int {
+  top / bottom + if top % bottom * 2 >= bottom { 1 } else { 0 }
 }
 
-fn date(day: Int) -> Date { spring(1, 18).plus_days(day) else panic("that's in 2027") }
+fn tuition_cents(rates: Tuition, tenths: Int) -> Int {
+  flat = rates.flat_rate.units
+  if tenths > rates.flat_to.units {
+    return flat + rounded((tenths - rates.flat_to.units) * rates.per_credit_above.units, 10)
+  }
 
-fn Entry.course(self) -> Course {
-  Course {
-    code: "ANY",
-    credits: Credits.units(@halves * 5),
-    mode: @mode,
-    fee: Money.units(@fee_cents),
-    added: @starts().map(date),
-    dropped: @ends().map(date),
+  by_credit = rounded(tenths * rates.per_credit_below.units, 10)
+  if tenths >= rates.flat_from.units or by_credit > flat { flat } else { by_credit }
+}
+
+fn refund_rate(terms: Terms, day: Date) -> Int {
+  next_deadline = terms.refunds.filter(step => step.through >= day).min_by(step => step.through)
+  next_deadline?.percent else 0
+}
+
+fn is_insured(terms: Terms, tenths: Int) -> Bool {
+  tenths != 0 and tenths >= terms.insurance.min_credits.units and not terms.insurance.is_waived
+}
+
+fn awarded_cents(terms: Terms, tenths: Int) -> Int {
+  if tenths == 0 { return 0 }
+  terms.scholarships.sum(award => {
+    if tenths >= award.min_credits.units { return award.amount.units }
+    if award.when_short == :lost { return 0 }
+    rounded(award.amount.units * tenths, award.min_credits.units)
+  })
+}
+
+// These are the student's courses, and what's on each line of the bill so far.
+data Books {
+  roster: List<Course>,
+  tuition: Int,
+  course_fees: Int,
+  term_fees: Int,
+  late_fees: Int,
+  insurance: Int,
+  awarded: Int,
+}
+
+fn Books.new(terms: Terms, roster: [Course]) -> Books {
+  tenths = tenths_of(roster)
+  Books {
+    roster,
+    tuition: tuition_cents(terms.tuition, tenths),
+    course_fees: fees_of(roster),
+    term_fees: if tenths > 0 { terms.term_fees.units } else { 0 },
+    late_fees: 0,
+    insurance: if is_insured(terms, tenths) { terms.insurance.premium.units } else { 0 },
+    awarded: awarded_cents(terms, tenths),
   }
 }
 
-fn halves_of(roster: [Entry]) -> Int { roster.sum(entry => entry.halves) }
+fn Books.post(edit self, terms: Terms, courses: [Course], day: Date) {
+  joined = courses.filter(course => course.added == day and course.dropped != day)
+  left = @roster.filter(course => course.dropped == day)
+  last_price = tuition_cents(terms.tuition, tenths_of(@roster))
+  @roster = @roster.filter(course => course.dropped != day) + joined
+  (tenths, rate) = (tenths_of(@roster), refund_rate(terms, day))
 
-fn tuition_cents(halves: Int) -> Int {
-  if halves < 24 { (halves * 105_033 + 1) / 2 } else { 1_440_000 + max(halves - 36, 0) * 40_000 }
+  rise = tuition_cents(terms.tuition, tenths) - last_price
+  @tuition += if rise > 0 { rise } else { -rounded(-rise * rate, 100) }
+  @course_fees += fees_of(joined)
+  if terms.refunds_course_fees { @course_fees -= rounded(fees_of(left) * rate, 100) }
+  if day > terms.late_add.free_through { @late_fees += joined.size * terms.late_add.fee.units }
+
+  // Until its deadline, each of these is whatever a new student with this roster would have.
+  fresh = Books(terms, @roster)
+  @term_fees = max(fresh.term_fees, if rate < 100 { @term_fees } else { 0 })
+  @insurance =
+    max(fresh.insurance, if day > terms.insurance.refund_through { @insurance } else { 0 })
+  if day <= (terms.census else day) { @awarded = fresh.awarded }
 }
 
-table refund_rate(day: Int) -> Int {
-  0..=6   => 100
-  7..=13  => 80
-  14..=20 => 60
-  21..=27 => 40
-  else    => 0
+fn Books.since(self, earlier: Books) -> Bill {
+  Bill {
+    tuition: Money.units(@tuition - earlier.tuition),
+    course_fees: Money.units(@course_fees - earlier.course_fees),
+    term_fees: Money.units(@term_fees - earlier.term_fees),
+    late_fees: Money.units(@late_fees - earlier.late_fees),
+    insurance: Money.units(@insurance - earlier.insurance),
+    scholarships: Money.units(earlier.awarded - @awarded),
+  }
 }
 
-fn roster_on(entries: [Entry], day: Int) -> List<Entry> {
-  entries.filter(entry => (entry.starts() else -1) <= day < (entry.ends() else 999))
-}
+// Every date in the samples is among these.
+pub fn bursars_days() -> List<Date> { spring(1, 10).through(spring(3, 6)) }
 
-fn bursars_total(entries: [Entry]) -> Int {
-  first = roster_on(entries, -1)
-  var cents = tuition_cents(halves_of(first)) + first.sum(entry => Int(entry.fee_cents))
-  for day in 0..50 {
-    (yesterday, today) = (roster_on(entries, day - 1), roster_on(entries, day))
-    rise = tuition_cents(halves_of(today)) - tuition_cents(halves_of(yesterday))
-    cents += if rise > 0 { rise } else { -((50 - rise * refund_rate(day)) / 100) }
-    for entry in today.filter(it => it.starts() == day) {
-      cents += Int(entry.fee_cents) + if day > 13 { 7500 } else { 0 }
+pub fn bursars_account(terms: Terms, courses: [Course]) -> Account {
+  nothing = Books(terms, [])
+  var books = Books(terms, courses.filter(course => course.added is none))
+  original = books.since(nothing)
+  var days = List<(Date, Bill)>()
+  for day in bursars_days() {
+    morning = copy books
+    books.post(terms, courses, day)
+    if books != morning or courses.any(course => course.added == day or course.dropped == day) {
+      days.push((day, books.since(morning)))
     }
-
-    left = yesterday.filter(it => it.ends() == day).sum(entry => Int(entry.fee_cents))
-    cents -= (left * refund_rate(day) + 50) / 100
   }
 
-  // These two are owed by anyone who qualifies on the last day to get them back, or later.
-  daily = List.filled_by(50, day => halves_of(roster_on(entries, day)))
-  if daily[6..].any(halves => halves > 0) { cents += 42_500 }
-  if daily[13..].any(halves => halves >= 12) { cents += 138_000 }
-
-  at_census = daily[41]
-  cents - if at_census >= 24 { 350_000 } else { at_census * 12_500 }
+  Account { original, days, final: books.since(nothing) }
 }
 
-test "the final bill is the one that a slow bursar reaches" (entries: List<Entry>) {
-  // An odd price makes the refunds round.
-  terms = Terms {
-    ..lakeside(),
-    tuition: Tuition { ..lakeside().tuition, per_credit_below: 1050.33 },
-  }
+fn expect_agreement(terms: Terms, courses: [Course]) {
+  (statement, account) = (Statement(terms, courses), bursars_account(terms, courses))
+  expect statement.original == account.original
+  expect statement.adjustments.map(it => (it.day, it.change)) == account.days
+  expect statement.final == account.final
 
-  statement = Statement(terms, entries.map(entry => entry.course()))
-  expect statement.final.total().units == bursars_total(entries)
+  remaining = tenths_of(courses.filter(course => course.dropped is none))
+  expect statement.price_of_final_credits.units == tuition_cents(terms.tuition, remaining)
+}
+
+test "each line of each day is a slow bursar's, at Lakeside" (entries: List<Entry>) {
+  // An odd price makes the refunds round.
+  var terms = lakeside()
+  terms.tuition.per_credit_below = 1050.33
+  expect_agreement(terms, samples.courses(entries))
+}
+
+test "each line of each day is a slow bursar's, at any school" (
+  school: School,
+  entries: List<Entry>,
+) {
+  expect_agreement(school.terms(), samples.courses(entries))
+}
+
+// Generated schools only meet these by chance.
+test "the bursar agrees on a waiver, a blank census, kept fees and the cap, on any two dates" {
+  var terms = lakeside()
+  terms.insurance.is_waived = each(false, true)
+  terms.refunds_course_fees = each(false, true)
+  if each(false, true) { terms.census = none }
+
+  // At the higher price, the 11 credits that this plan ends with would pass the flat rate.
+  terms.tuition.per_credit_below = each(1050.33, 1400)
+
+  for dropped in samples.dates() {
+    for added in samples.dates() {
+      var courses = basket()
+      for at in 0..3 { courses[at].dropped = dropped }
+      courses.push(Course { code: "ART", credits: 7, fee: 33.33, added })
+      expect_agreement(terms, courses)
+    }
+  }
 }
