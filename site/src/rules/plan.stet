@@ -27,16 +27,47 @@ pub fn Plan.course(self, code: Str) -> Course? {
 
 // They come in the basket's order and not by date, so that moving a date doesn't reorder them.
 pub fn Plan.changes(self) -> List<Change> {
-  all = @courses.flat_map(course => Kind.all.map(kind => Change { code: course.code, kind }))
+  claim every change: Change { result.has(change) == (@date_of(change) is not none) }
+
+  var all = List<Change>()
+  for at, course in @courses {
+    invariant every change: Change {
+      all.has(change) == @courses[..at].any(done => done.code == change.code)
+    }
+
+    all.push(Change { code: course.code, kind: :add })
+    all.push(Change { code: course.code, kind: :drop })
+  }
+
   all.filter(change => @date_of(change) is not none)
 }
 
 pub fn Plan.date_of(self, change: Change) -> Date? {
+  claim every day: Date {
+    (result == day) == any course in @courses {
+      course.code == change.code and date_in(course, change.kind) == day
+    }
+  }
+
   course = try @course(change.code)
   if change.kind == :add { course.added } else { course.dropped }
 }
 
+spec fn date_in(course: Course, kind: Kind) -> Date? {
+  match kind {
+    :add => course.added
+    :drop => course.dropped
+  }
+}
+
+// A change can have any date that doesn't put its course's drop before its add.
 pub fn Plan.allows(self, change: Change, day: Date) -> Bool {
+  claim result == any course in @courses {
+    course.code == change.code
+      and not (change.kind == :add and course.dropped is some(dropped) and dropped < day)
+      and not (change.kind == :drop and course.added is some(added) and day < added)
+  }
+
   course = @course(change.code) else return false
   match change.kind {
     :add => are_in_order(day, course.dropped)
@@ -46,6 +77,21 @@ pub fn Plan.allows(self, change: Change, day: Date) -> Bool {
 
 // Gives an add or a drop its date, which stops at the course's other date if it has one.
 pub fn Plan.set_date(edit self, change: Change, day: Date) {
+  claim if (old self).allows(change, day) { @date_of(change) == day }
+
+  // Nothing else changes.
+  claim @student == old @student and @terms == old @terms and @courses.size == old @courses.size
+  claim every at, before in old @courses {
+    @courses[at]
+      == if before.code != change.code {
+        before
+      } else if change.kind == :add {
+        Course { ..before, added: min(day, before.dropped else day) }
+      } else {
+        Course { ..before, dropped: max(day, before.added else day) }
+      }
+  }
+
   at = @courses.find_where(course => course.code == change.code) else return
   course = @courses[at]
   @courses[at] = match change.kind {
@@ -56,6 +102,16 @@ pub fn Plan.set_date(edit self, change: Change, day: Date) {
 
 // Without its drop a course is kept, and without its add it's never taken.
 pub fn Plan.cancel(edit self, change: Change) {
+  claim @student == old @student and @terms == old @terms
+  claim if change.kind == :add {
+    @courses == (old @courses).filter(course => course.code != change.code)
+  } else {
+    @courses.size == old @courses.size and every at, before in old @courses {
+      @courses[at]
+        == if before.code == change.code { Course { ..before, dropped: none } } else { before }
+    }
+  }
+
   at = @courses.find_where(course => course.code == change.code) else return
   match change.kind {
     :add => @remove(change.code)

@@ -16,6 +16,9 @@ pub fn shifted(day: Date, days: Int) -> Date { day.plus_days(days) else day }
 
 // This starts a few days early, so that there's room for a change before any deadline.
 pub fn whole_term(terms: Terms) -> Span {
+  claim result.first <= terms.calendar.first_day and result.last == terms.calendar.last_day
+  claim every deadline in terms.deadlines() { result.first <= deadline <= result.last }
+
   earliest = min(terms.calendar.first_day, terms.deadlines().min() else terms.calendar.first_day)
   Span { first: shifted(earliest, -4), last: terms.calendar.last_day }
 }
