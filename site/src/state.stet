@@ -33,9 +33,8 @@ pub live changes = @plan.changes()
 // This is the add or drop that the adviser is looking at.
 pub live selected: Change? = @changes.first_where(it => it == @last_touched) else @changes.first()
 
-fn with_slide(take plan: Plan, slide: (Change, Date)?) -> Plan {
-  if slide is some((change, day)) { plan.set_date(change, day) }
-  plan
+fn with_slide(plan: Plan, slide: (Change, Date)?) -> Plan {
+  if slide is some((change, day)) { plan.with_date(change, day) } else { plan }
 }
 
 fn save(next: Plan) {

@@ -60,13 +60,8 @@ spec fn date_in(course: Course, kind: Kind) -> Date? {
   }
 }
 
-// A change can have any date that doesn't put its course's drop before its add.
 pub fn Plan.allows(self, change: Change, day: Date) -> Bool {
-  claim result == any course in @courses {
-    course.code == change.code
-      and not (change.kind == :add and course.dropped is some(dropped) and dropped < day)
-      and not (change.kind == :drop and course.added is some(added) and day < added)
-  }
+  claim result == @is_allowed(change, day)
 
   course = @course(change.code) else return false
   match change.kind {
@@ -75,22 +70,21 @@ pub fn Plan.allows(self, change: Change, day: Date) -> Bool {
   }
 }
 
+// A change can have any date that doesn't put its course's drop before its add.
+pub spec fn Plan.is_allowed(self, change: Change, day: Date) -> Bool {
+  opaque
+
+  any course in @courses {
+    course.code == change.code
+      and not (change.kind == :add and course.dropped is some(dropped) and dropped < day)
+      and not (change.kind == :drop and course.added is some(added) and day < added)
+  }
+}
+
 // Gives an add or a drop its date, which stops at the course's other date if it has one.
 pub fn Plan.set_date(edit self, change: Change, day: Date) {
-  claim if (old self).allows(change, day) { @date_of(change) == day }
-
-  // Nothing else changes.
-  claim @student == old @student and @terms == old @terms and @courses.size == old @courses.size
-  claim every at, before in old @courses {
-    @courses[at]
-      == if before.code != change.code {
-        before
-      } else if change.kind == :add {
-        Course { ..before, added: min(day, before.dropped else day) }
-      } else {
-        Course { ..before, dropped: max(day, before.added else day) }
-      }
-  }
+  claim if (old self).is_allowed(change, day) { @date_of(change) == day }
+  claim is_moved(old self, self, change, day)
 
   at = @courses.find_where(course => course.code == change.code) else return
   course = @courses[at]
@@ -100,22 +94,59 @@ pub fn Plan.set_date(edit self, change: Change, day: Date) {
   }
 }
 
-// Without its drop a course is kept, and without its add it's never taken.
-pub fn Plan.cancel(edit self, change: Change) {
-  claim @student == old @student and @terms == old @terms
-  claim if change.kind == :add {
-    @courses == (old @courses).filter(course => course.code != change.code)
-  } else {
-    @courses.size == old @courses.size and every at, before in old @courses {
-      @courses[at]
-        == if before.code == change.code { Course { ..before, dropped: none } } else { before }
+pub fn Plan.with_date(self, change: Change, day: Date) -> Plan {
+  claim is_moved(self, result, change, day)
+
+  var moved = copy self
+  moved.set_date(change, day)
+  moved
+}
+
+// The change has its new date, and nothing else differs.
+spec fn is_moved(before: Plan, after: Plan, change: Change, day: Date) -> Bool {
+  opaque
+
+  if after.student != before.student or after.terms != before.terms { return false }
+  after.courses.size == before.courses.size and every at, course in before.courses {
+    after.courses[at] == match change.kind {
+      _ if course.code != change.code => course
+      :add => Course { ..course, added: min(day, course.dropped else day) }
+      :drop => Course { ..course, dropped: max(day, course.added else day) }
     }
   }
+}
+
+// Without its drop a course is kept, and without its add it's never taken.
+pub fn Plan.cancel(edit self, change: Change) {
+  claim is_canceled(old self, self, change)
 
   at = @courses.find_where(course => course.code == change.code) else return
   match change.kind {
     :add => @remove(change.code)
     :drop => @courses[at].dropped = none
+  }
+}
+
+pub fn Plan.without(self, change: Change) -> Plan {
+  claim is_canceled(self, result, change)
+
+  var rest = copy self
+  rest.cancel(change)
+  rest
+}
+
+// The change is gone, and nothing else differs.
+spec fn is_canceled(before: Plan, after: Plan, change: Change) -> Bool {
+  opaque
+
+  if after.student != before.student or after.terms != before.terms { return false }
+  if change.kind == :add {
+    return after.courses == before.courses.filter(course => course.code != change.code)
+  }
+
+  after.courses.size == before.courses.size and every at, course in before.courses {
+    after.courses[at]
+      == if course.code == change.code { Course { ..course, dropped: none } } else { course }
   }
 }
 

@@ -11,6 +11,28 @@ pub fn Span.nearest(self, day: Date) -> Date { min(max(day, @first), @last) }
 pub fn Span.offset_of(self, day: Date) -> Int { time.days_between(@first, day) }
 pub fn Span.day_at(self, offset: Int) -> Date { @nearest(shifted(@first, offset)) }
 
+fn Span.days(self) -> List<Date> {
+  claim result.size > 0 and result[0] == @first and result[result.size - 1] == @last
+  claim every at in 1..result.size {
+    result[at - 1] < result[at] and every day: Date { day <= result[at - 1] or result[at] <= day }
+  }
+
+  proof dates_are_ordered_by_number()
+  @first.through(@last)
+}
+
+proof fn dates_are_ordered_by_number() {
+  claim every a: Date {
+    every b: Date { (a < b) == (time.epoch_day(a) < time.epoch_day(b)) }
+  }
+
+  prove every a: Date {
+    every b: Date { (a < b) == (time.epoch_day(a) < time.epoch_day(b)) }
+  } by {
+    time.epoch_day_is_monotonic(a, b)
+  }
+}
+
 // At the ends of the calendar, a date that can't move stays where it is.
 pub fn shifted(day: Date, days: Int) -> Date { day.plus_days(days) else day }
 
@@ -32,17 +54,57 @@ pub fn first_weeks(terms: Terms) -> Span {
 
 pub data Run<T> { key span: Span, value: T }
 
-// Splits a span wherever a day's value differs from the day before's.
+pub spec fn are_apart_and_in_order<T>(all: [Run<T>]) -> Bool {
+  every later in 0..all.size {
+    every earlier in 0..later { all[earlier].span.last < all[later].span.first }
+  }
+}
+
+// Splits a span wherever a day's value differs from the day before's. The last claim calls
+// `value_on`, so that can't read a page's var.
 pub fn runs<T: Equal + Owned>(within: Span, value_on: fn(Date) -> T) -> List<Run<T>> {
-  var found = List<Run<T>>()
-  for day in within.first.through(within.last) {
-    value = value_on(day)
-    if not found.is_empty() and found[found.size - 1].value == value {
-      found[found.size - 1].span.last = day
-    } else {
-      found.push(Run { span: Span { first: day, last: day }, value })
+  claim every day: Date {
+    within.has(day) == any run in result { run.span.has(day) }
+  }
+
+  claim are_apart_and_in_order(result)
+  claim every run in result {
+    every day: Date {
+      if run.span.has(day) { value_on(day) == run.value }
     }
   }
 
-  found
+  days = within.days()
+  var ended = List<Run<T>>()
+  var current = Run { span: Span { first: days[0], last: days[0] }, value: value_on(days[0]) }
+  for at in 1..days.size {
+    invariant within.first <= current.span.first and current.span.last == days[at - 1]
+    invariant every day: Date {
+      (within.first <= day < current.span.first) == any run in ended { run.span.has(day) }
+    }
+
+    invariant every run in ended { run.span.last < current.span.first }
+    invariant are_apart_and_in_order(ended)
+    invariant every day: Date {
+      if current.span.has(day) { value_on(day) == current.value }
+    }
+
+    invariant every run in ended {
+      every day: Date {
+        if run.span.has(day) { value_on(day) == run.value }
+      }
+    }
+
+    next = days[at]
+    value = value_on(next)
+    if value == current.value {
+      current.span.last = next
+    } else {
+      ended.push(current)
+      current = Run { span: Span { first: next, last: next }, value }
+    }
+  }
+
+  ended.push(current)
+  ended
 }

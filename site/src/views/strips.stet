@@ -12,7 +12,8 @@ import ./warnings { count_label }
 pub view WeekStrip(shown: Span) {
   <Track class="weeks">
     view label() { "Week of term" }
-    for week in runs(shown, day => state.terms.calendar.week_of(day)) {
+    calendar = state.terms.calendar
+    for week in runs(shown, day => calendar.week_of(day)) {
       if week.value == 0 { continue }
       <Band days={week.span} shown={shown}>
         <span class="week">
@@ -26,7 +27,8 @@ pub view WeekStrip(shown: Span) {
 pub view RefundStrip(shown: Span, marked: Date?) {
   <Track class="refunds">
     view label() { "Refund on a drop" }
-    for step in runs(shown, day => refund_percent(state.terms.refunds, day)) {
+    refunds = state.terms.refunds
+    for step in runs(shown, day => refund_percent(refunds, day)) {
       <Band days={step.span} shown={shown}>
         <span
           class="cell"
@@ -47,7 +49,8 @@ pub view CreditStrip(shown: Span, count: Count) {
     view label() {
       {count_label(count)}<small class="muted">" (min. {words.number(@least)})"</small>
     }
-    for held in runs(shown, day => load(state.plan.courses, :end_of(day)).counted(count)) {
+    basket = state.plan.courses
+    for held in runs(shown, day => load(basket, :end_of(day)).counted(count)) {
       <Band days={held.span} shown={shown}>
         <span
           class="cell"
