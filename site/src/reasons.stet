@@ -9,11 +9,13 @@ import ./words { credits, money, number }
 pub data Reason { key line: Line, amount: Money, why: Text }
 
 // A line that doesn't move is left out, unless the student might have expected a refund from it.
+// One that moves is listed even if it lacks a reason, so that the lines always add up to their day.
 pub fn reasons(plan: Plan, adjustment: Adjustment) -> List<Reason> {
-  Line.all.filter_map(line => Reason {
-    line,
-    amount: adjustment.change.amount(line),
-    why: try why(plan, adjustment, line),
+  explained = Line.all.filter(line => why(plan, adjustment, line) is not none)
+  adjustment.change.items(explained).map(item => Reason {
+    line: item.line,
+    amount: item.amount,
+    why: why(plan, adjustment, item.line) else "",
   })
 }
 

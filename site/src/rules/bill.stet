@@ -73,6 +73,32 @@ pub fn Bill.plus(self, change: Bill) -> Bill {
   }
 }
 
+pub data Item { key line: Line, amount: Money }
+
+// Lists each line that has an amount, and any others that are asked for.
+pub fn Bill.items(self, even_if_zero: [Line]) -> List<Item> {
+  claim result.sum(item => item.amount.units) == @cents()
+  claim every item in result { item.amount.units == @cents_on(item.line) }
+  claim every line: Line {
+    result.count(item => item.line == line)
+      == if @cents_on(line) != 0 or even_if_zero.has(line) { 1 } else { 0 }
+  }
+
+  var items = List<Item>()
+  for at, line in Line.all {
+    invariant items.sum(item => item.amount.units) == Line.all[..at].sum(done => @cents_on(done))
+    invariant every other: Line {
+      is_listed = Int(other) < at and (@cents_on(other) != 0 or even_if_zero.has(other))
+      items.count(item => item.line == other) == if is_listed { 1 } else { 0 }
+    }
+
+    amount = @amount(line)
+    if amount != 0 or even_if_zero.has(line) { items.push(Item { line, amount }) }
+  }
+
+  items
+}
+
 // Insurance and term fees are each on the bill once, or not at all.
 pub spec fn Bill.charges_once(self, terms: Terms) -> Bool {
   (@insurance == 0 or @insurance == terms.insurance.premium)
