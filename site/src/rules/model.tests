@@ -102,7 +102,7 @@ fn Books.since(self, earlier: Books) -> Bill {
   }
 }
 
-// Every date in the samples is among these.
+// The bursar sees no change outside these days, so a test's term has to fit in them.
 pub fn bursars_days() -> List<Date> { spring(1, 10).through(spring(3, 6)) }
 
 pub fn bursars_account(terms: Terms, courses: [Course]) -> Account {

@@ -5,9 +5,11 @@ import ../example { example_plan, spring }
 import ../rules/bill { Bill }
 import ../rules/courses { Course }
 import ../rules/model { bursars_account, bursars_days }
-import ../rules/plan { Plan }
+import ../rules/plan { Kind, Plan }
 import ../rules/samples { Entry, School }
-import ../steps { open_plan, rows, warnings }
+import ../rules/span { whole_term }
+import ../rules/terms { RefundStep }
+import ../steps { open_plan, warnings }
 
 with test_tabs
 
@@ -117,23 +119,115 @@ fn expect_both_bills(tab: BrowserTab, plan: Plan) {
   expect cells.chunks(4).map(row => (row[0], cents(row[1]), cents(row[2]), cents(row[3]))) == due
 }
 
+data Row { first: Date, last: Date, is_planned: Bool, is_short: Bool, effect: Int, final: Int }
+
+// Asks the bursar about every date that the add or the drop of one course could have.
+fn due_rows(plan: Plan, at: Int, kind: Kind) -> List<Row> {
+  course = plan.courses[at]
+  var without = copy plan.courses
+  if kind == :add { _ = without.remove(at) } else { without[at].dropped = none }
+  baseline = total(bursars_account(plan.terms, without).final)
+
+  term = whole_term(plan.terms)
+  var due = List<Row>(), moved = copy plan
+  for day in term.first.through(term.last) {
+    (added, dropped) = if kind == :add {
+      (some(day), course.dropped)
+    } else {
+      (course.added, some(day))
+    }
+
+    if (added else day) > (dropped else day) { continue }
+    moved.courses[at] = Course { ..course, added, dropped }
+    final = total(bursars_account(moved.terms, moved.courses).final)
+    (is_planned, is_short) = (moved == plan, not due_warnings(moved).is_empty())
+    if due.last() is some(row) and row.final == final and row.is_short == is_short {
+      due[due.size - 1] = Row { ..row, last: day, is_planned: row.is_planned or is_planned }
+    } else {
+      due.push(Row { first: day, last: day, is_planned, is_short, effect: final - baseline, final })
+    }
+  }
+
+  due
+}
+
+// There's one for each add and drop, with its heading.
+fn due_tables(plan: Plan) -> List<(Text, List<Row>)> {
+  var due = List<(Text, List<Row>)>()
+  for at, course in plan.courses {
+    if course.added is not none { due.push(("Adding {course.code}", due_rows(plan, at, :add))) }
+    if course.dropped is not none {
+      due.push(("Dropping {course.code}", due_rows(plan, at, :drop)))
+    }
+  }
+
+  due
+}
+
+fn Row.dates(self) -> Text {
+  if @first == @last { day_name(@first) } else { "{day_name(@first)} – {day_name(@last)}" }
+}
+
+fn Row.printed(self) -> (Text, Text, Int, Int) {
+  dates = if @is_planned { "{@dates()} (planned)" } else { @dates() }
+  (dates, if @is_short { "Not met" } else { "Met" }, @effect, @final)
+}
+
+fn expect_other_dates(tab: BrowserTab, plan: Plan) {
+  due = due_tables(plan)
+  expect tab.count(css(".dates-table")) == due.size
+  for at, (heading, due_here) in due {
+    // The courses have the first section.
+    section = ".sheet > section:nth-of-type({at + 2})"
+    expect tab.texts(css("{section} h3")) == ["{heading} on another date"]
+    cells = tab.texts(css("{section} td"))
+    expect cells.chunks(4).map(row => (row[0], row[1], cents(row[2]), cents(row[3])))
+      == due_here.map(row => row.printed())
+  }
+}
+
+fn Row.spoken(self) -> Text {
+  if @effect == 0 { return "{@dates()}: doesn't change the bill." }
+  dollars = "${(@effect.abs() / 100).with_commas()}.{(@effect.abs() % 100).zero_pad(2)}"
+  if @effect < 0 { "{@dates()}: saves {dollars}." } else { "{@dates()}: costs {dollars} more." }
+}
+
+// Until another is chosen, the chart is of the first change. A narrow bar has no room for its
+// amount, so those are read from the chart's description.
+fn expect_true_chart(tab: BrowserTab, plan: Plan) {
+  (_, due) = due_tables(plan).first() else return
+  if not tab.is_checked("Whole term") { tab.click("Whole term") }
+  expect tab.attribute(css(".chart"), "aria-label") == due.map(row => row.spoken()).join(" ")
+  expect tab.count(css(".column")) == due.size
+  for at, row in due {
+    // The line at zero comes before the bars.
+    bar = ".plot > :nth-child({at + 2}) .column"
+    expect tab.is_visible(css("{bar}.short")) == row.is_short
+    expect tab.is_visible(css("{bar}.current")) == row.is_planned
+  }
+}
+
 fn expect_true_sheet(tab: BrowserTab, plan: Plan) {
   expect_every_shortfall(tab, plan)
   expect_days_to_add_up(tab, plan)
   expect_both_bills(tab, plan)
+  expect_other_dates(tab, plan)
 }
 
 type Basket = List<Entry> where it.size <= 6
 
-test "any plan's sheet shows every shortfall, and adds up" (school: School, entries: Basket) {
+test "any plan's chart and sheet say what the bursar does" (school: School, entries: Basket) {
+  set_time_limit(120s)
   plan = Plan { terms: school.terms(), courses: samples.courses(entries) }
   tab = open_plan(plan)
+  expect_true_chart(tab, plan)
   tab.click("Comparison")
   expect_true_sheet(tab, plan)
 }
 
 test "nothing is lost on paper, from a plan that moves every line" {
   var plan = example_plan()
+  plan.terms.calendar.last_day = spring(3, 5)
   for at in 0..5 { plan.courses[at].dropped = spring(1, 15 + at) }
   plan.courses.push(Course {
     code: "ART",
@@ -147,5 +241,17 @@ test "nothing is lost on paper, from a plan that moves every line" {
   tab = open_plan(plan)
   tab.set_printing(true)
   expect warnings(tab).size == 13  // Seven are about total credits, and six about those in person.
+  expect_true_sheet(tab, plan)
+}
+
+test "a refund that shrinks every day has a row for each of them" {
+  var plan = example_plan()
+  days = spring(1, 18).through(spring(3, 5))
+  plan.terms.refunds =
+    List.filled_by(days.size, id => RefundStep { id, through: days[id], percent: 100 - id })
+  plan.terms.calendar.last_day = spring(3, 5)
+  tab = open_plan(plan)
+  tab.click("Comparison")
+  expect tab.count(css(".dates-table tbody tr")) == 47
   expect_true_sheet(tab, plan)
 }
