@@ -31,3 +31,16 @@ test "a plan reads back from JSON, unless it has been made to break a rule" {
   expect json.try_decode<Plan>(saved.replace("MATH 221", "CS 201")) is none
   expect json.try_decode<Plan>(saved.replace("2027-02-28", "9999-02-28")) is none
 }
+
+test "a term lasts up to a year, and its deadlines are in it or the 120 days before" {
+  saved = json.encode(example_plan())
+  (last_day, census) = ("2027-05-07", "2027-02-28")
+  for (date, furthest, too_far) in [
+    (last_day, "2028-01-19", "2028-01-20"),
+    (census, "2026-09-20", "2026-09-19"),
+    (census, "2027-05-07", "2027-05-08"),
+  ] {
+    expect json.try_decode<Plan>(saved.replace(date, furthest)) is not none
+    expect json.try_decode<Plan>(saved.replace(date, too_far)) is none
+  }
+}

@@ -39,7 +39,7 @@ pub fn shifted(day: Date, days: Int) -> Date { day.plus_days(days) else day }
 // This starts a few days early, so that there's room for a change before any deadline.
 pub fn whole_term(terms: Terms) -> Span {
   claim result.first <= terms.calendar.first_day and result.last == terms.calendar.last_day
-  claim every deadline in terms.deadlines() { result.first <= deadline <= result.last }
+  claim result.has_every_deadline(terms)
 
   earliest = min(terms.calendar.first_day, terms.deadlines().min() else terms.calendar.first_day)
   Span { first: shifted(earliest, -4), last: terms.calendar.last_day }
@@ -47,9 +47,18 @@ pub fn whole_term(terms: Terms) -> Span {
 
 // Prices stop moving after the last deadline, so most plans need only these first weeks.
 pub fn first_weeks(terms: Terms) -> Span {
+  claim result.first == whole_term(terms).first and result.has_every_deadline(terms)
+
   whole = whole_term(terms)
   latest = max(terms.calendar.first_day, terms.deadlines().max() else terms.calendar.first_day)
   Span { first: whole.first, last: whole.nearest(shifted(latest, 7)) }
+}
+
+spec fn Span.has_every_deadline(self, terms: Terms) -> Bool {
+  @has(terms.late_add.free_through)
+    and @has(terms.insurance.refund_through)
+    and @has(terms.census else @first)
+    and every step in terms.refunds { @has(step.through) }
 }
 
 pub data Run<T> { key span: Span, value: T }
