@@ -49,6 +49,7 @@ pub fn adjust(terms: Terms, courses: [Course], day: Date, billed: Bill) -> Adjus
 
   proof policy.term_fees_follow_from_the_day_before(terms, courses, day)
   proof policy.insurance_follows_from_the_day_before(terms, courses, day)
+  proof policy.scholarships_move_only_through_the_census(terms, courses, day)
   change = Bill {
     tuition: if repriced >= 0 { repriced } else { -share(-repriced, percent, 100) },
     course_fees: course_fee_change(terms, courses, day),
@@ -57,6 +58,12 @@ pub fn adjust(terms: Terms, courses: [Course], day: Date, billed: Bill) -> Adjus
     insurance: insurance_change(terms, after, day, billed.insurance),
     scholarships: scholarship_change(terms, before, after, day),
   }
+
+  // Taking these lines one at a time keeps the search short.
+  prove change.tuition.units == policy.change(terms, courses, day, :tuition)
+  prove change.term_fees.units == policy.change(terms, courses, day, :term_fees)
+  prove change.insurance.units == policy.change(terms, courses, day, :insurance)
+  prove change.scholarships.units == policy.change(terms, courses, day, :scholarships)
 
   Adjustment { day, before, after, percent, change, kept_tuition: change.tuition - repriced }
 }

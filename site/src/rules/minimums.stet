@@ -69,6 +69,7 @@ fn stretch_after(courses: [Course], days: [Date], done: Size, count: Count) -> S
     if stretch.covers(as_of) { credits.units == tenths_held(courses, as_of, count) }
   } by {
     if stretch.covers(as_of) {
+      // No add or drop falls inside the stretch.
       credits_hold_until_next_change(courses, days, done, as_of, count)
     }
   }

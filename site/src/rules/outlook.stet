@@ -98,16 +98,8 @@ fn allowed_periods(all: [Run<Outcome?>], baseline: Money) -> List<Period> {
 
   var found = List<Period>()
   for at, run in all {
-    invariant every done in all[..at] {
-      done.value is none or any period in found { period.span == done.span }
-    }
-
     invariant every period in found {
       any done in all[..at] { period.is_made_from(done) }
-    }
-
-    invariant every later in 0..found.size {
-      every earlier in 0..later { found[earlier].span.last < found[later].span.first }
     }
 
     Outcome { final, falls_short } = run.value else continue

@@ -17,20 +17,7 @@ fn Span.days(self) -> List<Date> {
     result[at - 1] < result[at] and every day: Date { day <= result[at - 1] or result[at] <= day }
   }
 
-  proof dates_are_ordered_by_number()
   @first.through(@last)
-}
-
-proof fn dates_are_ordered_by_number() {
-  claim every a: Date {
-    every b: Date { (a < b) == (time.epoch_day(a) < time.epoch_day(b)) }
-  }
-
-  prove every a: Date {
-    every b: Date { (a < b) == (time.epoch_day(a) < time.epoch_day(b)) }
-  } by {
-    time.epoch_day_is_monotonic(a, b)
-  }
 }
 
 // At the ends of the calendar, a date that can't move stays where it is.

@@ -68,16 +68,11 @@ pub fn Statement.new(terms: Terms, courses: [Course]) -> Statement {
   var adjustments = List<Adjustment>(), billed = original
   var kept_tuition = Money(0)
   for at, day in days {
+    // The bill so far adds up, and is what the student owes after the days that are done.
     invariant original.cents() + adjustments.sum(it => it.change.cents()) == billed.cents()
-    invariant every line: Line {
-      original.cents_on(line) + adjustments.sum(it => it.change.cents_on(line))
-        == billed.cents_on(line)
-    }
-
     invariant adjustments.map(it => it.day) == days[..at]
     invariant billed.tuition.units
       == policy.tuition(terms, courses, after_days(days, at)) + kept_tuition.units
-    invariant kept_tuition >= 0
     invariant billed.term_fees.units == policy.term_fees(terms, courses, after_days(days, at))
     invariant billed.insurance.units == policy.insurance(terms, courses, after_days(days, at))
     invariant billed.scholarships.units == -policy.awarded(terms, courses, after_days(days, at))

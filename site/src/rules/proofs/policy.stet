@@ -11,6 +11,7 @@ pub proof fn term_fees_follow_from_the_day_before(terms: Terms, courses: [Course
       term_fees(terms, courses, :start_of(day))
     }
 
+  // If the refund is whole on this day, it was on every earlier one.
   prove every earlier: Date {
     if earlier <= day {
       refund_percent(terms.refunds, earlier) >= refund_percent(terms.refunds, day)
@@ -29,6 +30,17 @@ pub proof fn insurance_follows_from_the_day_before(terms: Terms, courses: [Cours
     } else {
       insurance(terms, courses, :start_of(day))
     }
+}
+
+pub proof fn scholarships_move_only_through_the_census(terms: Terms, courses: [Course], day: Date) {
+  spec before = awarded(terms, courses, :start_of(day))
+  spec after = awarded(terms, courses, :end_of(day))
+  claim if terms.census is some(census) and day > census {
+    after == before
+  } else {
+    after == terms.cents_awarded(tenths_held(courses, :end_of(day), :total))
+      and before == terms.cents_awarded(tenths_held(courses, :start_of(day), :total))
+  }
 }
 
 // Between one day that has changes and the next, the student owes the same.
