@@ -6,7 +6,7 @@ It's written in Stet, whose pages are experimental. It has been tried only in Ch
 
     stet run --watch    # serves the page, and needs Node 22.15 or later
     stet prove
-    stet test           # some of the tests need Chromium
+    stet test --scripts # some of the tests need Chromium, and one needs Python
     stet release        # writes the site to site/dist
 
 ## Using it
@@ -22,17 +22,33 @@ The first visit opens a made-up example, in which a student drops chemistry in t
 
 ## The rules that it keeps
 
-These are proved for any terms, courses and dates, in site/src/rules. They say nothing of a sum that's too large for 64 bits, which stops with an error.
+### Proved
+
+These are proved for any terms, courses and dates, in site/src/rules.
 
 - **A drop that stays within the flat-rate range refunds no tuition.** If the credits are in the range before and after a day's changes, that day's tuition adjustment is zero.
 - **Falling below a stated minimum always brings a warning, even when it saves money.** Every point in the term at which total or in-person credits are short is covered by a warning with the right number of credits, and no other point is.
-- **The original bill plus the dated adjustments equals the final bill exactly.** Each day that has an add or a drop has one adjustment.
-- A rise in the price of tuition is charged in full, and a fall is refunded at that day's rate, to the nearest cent. The rate never grows as the days pass, and fewer credits never have a higher price.
-- No order of adds and drops charges insurance or term fees twice.
+- **The original bill plus the dated adjustments equals the final bill exactly,** in total and on each line. Each day that has an add or a drop has one adjustment, and the lines that are chosen to go under it add up to it.
+- Each line of the original bill is the school's price for the courses on the registration.
+- A rise in the price of tuition is charged in full, and a fall is refunded at that day's rate, to the nearest cent. The rate never grows as the days pass, and fewer credits never have a higher price. The final tuition is the school's price for the final credits, plus what wasn't refunded.
+- An add is charged its course's fee, and the late-add fee if it's late. A drop gets its course's fee back at the day's rate, unless the school keeps it. A day's drops never get back more than their fees, so those of the remaining courses are always charged in full.
+- Insurance is on the final bill just if the student needs it at the end, or began a day needing it after its deadline. Term fees are on it just if the student has credits at the end, or began a day with some once the refund was below 100%. Neither is charged twice.
+- Scholarships follow the credits through the census, or all term if that's blank. No later add or drop moves them.
+- The outlook for an add or a drop, from which the chart and the table of other dates are drawn, has each date that the change may have just once, and no other. It runs to the last day of classes, from no later than the first day or any deadline. Each date has the final bill and the "Met" or "Not met" that moving the change there gives. Its effect is that bill less the bill without the change.
+- Moving or canceling a change leaves the other courses and the terms alone.
 
-The claims and the code share one definition of which courses are held on a day, and one of the price outside the flat range. Those two are only tested. So are the amounts of fees, when insurance is charged or refunded, how scholarships move, and the outlook for other dates. The final bill is also compared with a slow day-by-day model, on generated baskets at one school.
+**Where the proofs stop.** They're about values, so nothing that's drawn is proved, and nor is it that a view passes the rules the right plan. They say nothing of a sum that's too large for 64 bits, which stops with an error. They show that the bill follows this project's reading of the terms, given below, and not that a school reads them that way. The claims have their own definitions of which courses are held and of each price, and the code is proved to agree with those. Keep the two apart.
 
-Nothing that's drawn is proved. Page tests read back the figures, warnings, bars and printout, and try the forms, dragging, undo, files and two tabs at once.
+### Checked as it runs
+
+The limits on amounts, credits and deadlines are checked whenever a form, a file or a saved plan is read. So is it that refunds shrink, that no two courses share a code, and that none is dropped before it's added.
+
+### Only tested
+
+- **What the student sees.** For generated schools and baskets of up to six courses, a page test reads back every warning, each day's lines, both bills, every row of the other dates, and the chart's description and stripes. It compares them with a slow day-by-day model, and adds up the figures as they're shown. The sheet is read in the same way with its print styles, for one plan. How it breaks into sheets of paper isn't tested.
+- **The rest of the page,** by examples: the wording of reasons and terms, the table of courses, the size and place of bars, adding and editing courses, the forms, dragging, undo, files, two tabs at once, and printing while a date is being typed.
+
+The same model is a second opinion on the proved bill, for every line of every day. slow/plant_mistakes.py plants mistakes in the views and the rules, and checks that tests catch each one.
 
 ## How it reads a school's terms
 
@@ -41,6 +57,7 @@ The brief leaves these open, and schools differ, so check them against yours. Th
 - A day's adds and drops are priced together, so a swap of equal credits on one day costs no tuition and leaves no gap. A change counts from its own day, and a deadline includes its day.
 - A refund is a share of the fall in price, and half a cent rounds up. Credits that are added back later are charged in full.
 - A load below the flat-rate range is priced by the credit, but never above the flat rate.
+- The fees of the courses that are dropped on one day are added up before their refund is rounded.
 - Term fees come back only if every credit is dropped while the refund is 100%.
 - Insurance is charged from its stated credits up. Below them, it comes back only through its own deadline.
 - A scholarship follows the credits through the census date, and is then fixed. If scholarships outweigh the charges, the bill is shown as negative.
@@ -50,7 +67,7 @@ The brief leaves these open, and schools differ, so check them against yours. Th
 
 ## The code
 
-- site/src/rules has the rules and their claims, with no vars or views. Start at statement.stet and minimums.stet.
+- site/src/rules has the rules and their claims, with no vars or views. Start at statement.stet and minimums.stet. policy.stet says what's owed, for the claims, and model.tests has the slow model.
 - site/src/state.stet has the saved plan, and every way to change it.
 - site/src/views has the views, each with its styles and tests beside it.
 
