@@ -1,6 +1,6 @@
 import test_tabs { css, open_tab }
 import ../example { spring }
-import ../steps { dropping_on, open_plan, rows, warnings }
+import ../steps { dropping_on, equation, open_plan, rows, warnings }
 
 with test_tabs
 
@@ -63,4 +63,18 @@ test "the other dates say which of them would meet the minimums" {
   expect both_tables[0] == "Jan 14 – Jan 19 | Not met | −$180.00 | $12,850.00"
   expect both_tables[1] == "Jan 20 – Jan 24 | Met | −$180.00 | $12,850.00"
   expect both_tables.last() == "Mar 1 – May 7 | Not met | +$2,925.00 | $14,887.00"
+}
+
+test "a form that's open isn't printed over the warnings" {
+  tab = open_tab("/")
+  tab.click("Edit terms")
+  tab.type("Flat rate", "15000")
+  expect tab.is_visible(css("dialog"))
+  tab.set_printing(true)
+  expect warnings(tab).size == 2
+  expect not tab.is_visible(css("dialog"))
+
+  tab.set_printing(false)
+  tab.click("Save terms")
+  expect equation(tab) == "$13,630.00 −$1,428.00 $12,202.00"
 }
