@@ -78,3 +78,22 @@ test "a form that's open isn't printed over the warnings" {
   tab.click("Save terms")
   expect equation(tab) == "$13,630.00 −$1,428.00 $12,202.00"
 }
+
+test "the paper has the comparison and nothing else, whatever is open" {
+  tab = open_tab("/")
+
+  // With no room to save, a change brings up a notice.
+  tab.set_storage_full(true)
+  (clicks, opened) = each(
+    ("Edit terms", "dialog"),
+    ("Add a course", "dialog"),
+    ("File", "[role=menu]"),
+    ("File, New student", "dialog"),
+    ("Drop MATH 221", "#notices"),
+  )
+  for target in clicks.split_text(", ") { tab.click(target) }
+  expect tab.is_visible(css(opened))
+
+  tab.set_printing(true)
+  expect tab.texts(css("body")) == tab.texts(css(".sheet"))
+}
