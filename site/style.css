@@ -19,7 +19,6 @@
   --gutter: max(1rem, (100% - 80rem) / 2, 2%);
 }
 
-:root:has(:modal) { overflow: hidden }
 html, body { background: var(--desk) }
 h1, h2, h3, p { margin: 0 }
 h1, h2 { font-family: var(--serif); letter-spacing: 0 }
@@ -86,12 +85,15 @@ main, [role="tabpanel"] { margin: 0; padding: 0 }
 .fields .field-error { grid-column: 1 / -1; order: 1 }
 
 @media screen {
+  :root:has(:modal) { overflow: hidden }
   .print-only { display: none }
 }
 
 @media print {
   html, body { background: none; color-scheme: light }
-  .masthead, .toasts { display: none }
+
+  /* Only the main part is printed, since a dialog or a notice would cover the warnings. */
+  body :not(main, main *, :has(main)) { display: none !important }
 }
 
 @page { margin: 14mm }

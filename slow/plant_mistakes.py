@@ -36,7 +36,7 @@ MISTAKES = [
     ("the chart stripes only savings", ANY_SHEET, "views/chart.stet",
      "{period.falls_short}", "{period.falls_short and period.effect < 0}"),
     ("paper has only three warnings", PAPER, "../style.css",
-     ".masthead, .toasts {", ".masthead, .toasts, .standing li:nth-child(n + 4) {"),
+     "body :not(main,", ".standing li:nth-child(n + 4), body :not(main,"),
     ("the other dates stop at 25 rows", LONG_TABLE, "views/comparison.stet",
      "max(count, 1)", "count.clamp(1, 25)"),
 
