@@ -1,5 +1,5 @@
 import test_tabs { css, open_tab }
-import ./steps { equation }
+import ./steps { equation, warnings }
 
 with test_tabs
 
@@ -38,4 +38,39 @@ test "the page goes on working when the browser can't save" {
   tab.click("Keep CHEM 110")
   expect equation(tab) == "$13,030.00 $0.00 $13,030.00"
   expect tab.has_text(css("#notices"), "save")
+}
+
+test "saving a course's title doesn't undo another tab's move of it online" {
+  (first, second) = (open_tab("/"), open_tab("/"))
+  first.click("Keep CHEM 110")
+  first.click("Edit CS 201")
+  first.type("Title", "Algorithms")
+  second.click("Edit CS 201")
+  second.type("Taught", "Online")
+  second.click("Save course")
+  first.click("Save course")
+  expect second.texts(css(".course .name"))[0] == "CS 201 Algorithms"
+  expect warnings(second) == ["In-person credits: 8 from registration on. The minimum is 9."]
+}
+
+test "saving a course that another tab has renamed doesn't count it twice" {
+  (first, second) = (open_tab("/"), open_tab("/"))
+  first.click("Edit CHEM 110")
+  second.click("Edit CHEM 110")
+  second.type("Code", "CHEM 111")
+  second.click("Save course")
+  first.click("Save course")
+  expect second.texts(css(".load")) == ["15 → 11 credits"] and warnings(second).size == 2
+  expect first.has_text(css("dialog"), "This course has been removed or renamed in another tab.")
+}
+
+test "a new student gets the terms that another tab saved while the question was open" {
+  (first, second) = (open_tab("/"), open_tab("/"))
+  first.click("File")
+  first.click("New student")
+  second.click("Edit terms")
+  second.type("Total credits", "15")
+  second.click("Save terms")
+  first.click("Replace this plan")
+  expect second.texts(css(".terms dd"))[1] == "15 credits, with 9 in person."
 }
