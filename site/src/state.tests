@@ -1,5 +1,5 @@
 import test_tabs { css, open_tab }
-import ./steps { equation, warnings }
+import ./steps { DialogEdit, equation, warnings }
 
 with test_tabs
 
@@ -73,4 +73,23 @@ test "a new student gets the terms that another tab saved while the question was
   second.click("Save terms")
   first.click("Replace this plan")
   expect second.texts(css(".terms dd"))[1] == "15 credits, with 9 in person."
+}
+
+test "an edit that's open during another tab's gives the same plan as one that's made after it" {
+  set_time_limit(120s)
+  (mine, theirs) = (each(DialogEdit.all), each(DialogEdit.all))
+
+  // A course can't be added twice, and a new student leaves none to edit.
+  if mine == theirs or theirs == :new_student { return }
+
+  (first, second) = (open_tab("/"), open_tab("/"))
+  mine.begin(first)
+  theirs.make(second)
+  mine.finish(first)
+
+  alone = open_tab("/", browser: "alone")
+  theirs.make(alone)
+  mine.make(alone)
+  expect alone.stored(:local, "plan") is not none
+  expect first.stored(:local, "plan") == alone.stored(:local, "plan")
 }

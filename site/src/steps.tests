@@ -31,3 +31,44 @@ pub fn dropping_on(day: Date, also: [Course] = []) -> Plan {
 pub fn rows(tab: BrowserTab, selector: Str, width: Int) -> List<Text> {
   tab.texts(css("{selector} td")).chunks(width).map(row => row.join(" | "))
 }
+
+// Each of these is made in a dialog, and counts once its last button is pressed.
+pub table DialogEdit | button: Str | last_button: Str {
+  title | "Edit CHEM 110" | "Save course"
+  credits | "Edit CHEM 110" | "Save course"
+  mode | "Edit CHEM 110" | "Save course"
+  fee | "Edit CHEM 110" | "Save course"
+  late_add | "Edit CHEM 110" | "Save course"
+  new_course | "Add a course" | "Save course"
+  minimum | "Edit terms" | "Save terms"
+  scholarship | "Edit terms" | "Save terms"
+  new_student | "File" | "Replace this plan"
+}
+
+pub fn DialogEdit.begin(self, tab: BrowserTab) {
+  tab.click(@button)
+  match self {
+    :title => tab.type("Title", "Chemistry")
+    :credits => tab.type("Credits", "2.5")
+    :mode => tab.type("Taught", "Online")
+    :fee => tab.type("Course fee", "200")
+    :late_add => tab.click("Added after the original registration")
+    :new_course => tab.type("Code", "ART")
+    :minimum => tab.type("Total credits", "15")
+    :scholarship => tab.click("Remove scholarship 1")
+    :new_student => tab.click("New student")
+  }
+}
+
+pub fn DialogEdit.finish(self, tab: BrowserTab) {
+  tab.click(@last_button)
+
+  // The terms stop once, to show what another tab has changed.
+  if tab.is_visible(css(".terms-dialog")) { tab.click(@last_button) }
+  expect tab.count(css("dialog")) == 0
+}
+
+pub fn DialogEdit.make(self, tab: BrowserTab) {
+  @begin(tab)
+  @finish(tab)
+}

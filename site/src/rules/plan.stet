@@ -155,6 +155,18 @@ pub fn Plan.remove(edit self, code: Str) { @courses.retain(course => course.code
 // Puts a course in place of the one whose code is `replacing`, or else at the end. Returns false if
 // another course has its code, however that's capitalized.
 pub fn Plan.put(edit self, course: Course, replacing: Text? = none) -> Bool {
+  spec before = old self
+  claim @student == before.student and @terms == before.terms
+  claim if not result { @courses == before.courses }
+  claim if result and replacing is none { @courses == before.courses + [course] }
+
+  // An edit never adds a course, or changes any other.
+  claim if result and replacing is some(code) {
+    @courses.size == before.courses.size and every at, other in before.courses {
+      @courses[at] == if other.code == code { course } else { other }
+    }
+  }
+
   key = unicode.name_key(course.code)
   if @courses.any(other => other.code != replacing and unicode.name_key(other.code) == key) {
     return false
