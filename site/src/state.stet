@@ -107,6 +107,8 @@ pub fn put_course(course: Course, replacing: Text?) -> Bool {
 
 pub fn replace_plan(next: Plan) { change_plan(plan => plan = next) }
 
+pub fn start_next_student() { change_plan(plan => plan = plan.for_next_student()) }
+
 pub fn set_terms(entered: Terms) { change_plan(plan => plan.terms = entered) }
 
 // A name is saved at each key, but is one step to undo.

@@ -152,10 +152,17 @@ spec fn is_canceled(before: Plan, after: Plan, change: Change) -> Bool {
 
 pub fn Plan.remove(edit self, code: Str) { @courses.retain(course => course.code != code) }
 
-// Puts a course in place of the one whose code is `replacing`, or else at the end. Returns false if
-// another course has its code, however that's capitalized.
+// Puts a course in place of the one whose code is `replacing`, or at the end if that's none.
+// Returns false if the one to replace is gone, or if another has its code, however that's
+// capitalized.
 pub fn Plan.put(edit self, course: Course, replacing: Text? = none) -> Bool {
   spec before = old self
+  spec is_gone = replacing is some(code) and not before.courses.any(other => other.code == code)
+  spec is_taken = any other in before.courses {
+    other.code != replacing and unicode.name_key(other.code) == unicode.name_key(course.code)
+  }
+
+  claim result == not (is_gone or is_taken)
   claim @student == before.student and @terms == before.terms
   claim if not result { @courses == before.courses }
   claim if result and replacing is none { @courses == before.courses + [course] }
@@ -172,7 +179,8 @@ pub fn Plan.put(edit self, course: Course, replacing: Text? = none) -> Bool {
     return false
   }
 
-  if @courses.find_where(other => other.code == replacing) is some(at) {
+  if replacing is some(code) {
+    at = @courses.find_where(other => other.code == code) else return false
     @courses[at] = course
   } else {
     @courses.push(course)
@@ -182,7 +190,7 @@ pub fn Plan.put(edit self, course: Course, replacing: Text? = none) -> Bool {
 }
 
 // Scholarships and a waiver belong to one student, so the next doesn't inherit them.
-pub fn Plan.for_next_student(self) -> Plan {
+pub fn Plan.for_next_student(take self) -> Plan {
   insurance = Insurance { ..@terms.insurance, is_waived: false }
   Plan { terms: Terms { ..@terms, insurance, scholarships: [] } }
 }

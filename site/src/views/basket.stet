@@ -18,7 +18,7 @@ pub view Basket() {
     <ul class="courses">
       for course in state.plan.courses { <CourseRow course={course}/> }
     </ul>
-    <button class="add" on.click={course_form.open_new(added: none)}>
+    <button class="add" on.click={course_form.open_new()}>
       <Icon name={icons.plus}/>"Add a course"
     </button>
   </section>

@@ -105,3 +105,15 @@ test "a late add can be made part of the original registration" {
   tab.click("Save course")
   expect equation(tab) == "$13,030.00 −$108.00 $12,922.00" and warnings(tab).is_empty()
 }
+
+test "late adds can be entered one after another" {
+  tab = open_tab("/")
+  tab.click("Add a course")
+  tab.click("Added after the original registration")
+  fill(tab, [("Code", "ART 1"), ("Added on", "2027-02-06")])
+  tab.click("Save and add another")
+  expect tab.is_checked("Added after the original registration")
+  tab.type("Code", "ART 2")
+  tab.click("Save course")
+  expect tab.texts(css(".course .badge")) == ["Drop Feb 3", "Add Feb 6", "Add Feb 3"]
+}

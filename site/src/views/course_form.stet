@@ -10,8 +10,8 @@ import ../rules/span { whole_term }
 import ../state
 import ../words
 
-// `course` is none for a new course.
-data Opened { course: Course?, added: Date?, suggested: Date }
+// `course` is as it was when the form opened, or none for a new course.
+data Opened { course: Course?, suggested: Date }
 
 type Then = close | add_another
 
@@ -27,13 +27,15 @@ data Entry {
 
 var opened: Opened? = none
 
-pub fn open_new(added: Date?) {
-  @opened = Opened { course: none, added, suggested: state.suggested_date() }
+pub fn open_new() {
+  @opened = Opened { course: none, suggested: state.suggested_date() }
 }
 
 pub fn open_for(course: Course) {
-  @opened = Opened { course, added: course.added, suggested: state.suggested_date() }
+  @opened = Opened { course, suggested: state.suggested_date() }
 }
+
+fn as_saved(code: Text?) -> Course? { state.saved.course(try code) }
 
 // `before` is the course as it's now saved, if it's being edited.
 fn Entry.course(self, before: Course?) -> Course {
@@ -60,7 +62,12 @@ fn Entry.course(self, before: Course?) -> Course {
 }
 
 fn save(replacing: Text?, entry: Entry) {
-  course = entry.course(if replacing is some(code) { state.plan.course(code) } else { none })
+  before = as_saved(replacing)
+  if replacing is not none and before is none {
+    fail calls.invalid("This course has been removed or renamed in another tab.")
+  }
+
+  course = entry.course(before)
   if not state.put_course(course, replacing) {
     fail calls.invalid("That course is already in the basket.", field: "code")
   }
@@ -75,15 +82,17 @@ fn save(replacing: Text?, entry: Entry) {
 }
 
 pub view CourseDialog() {
-  if @opened is some(Opened { course, added, suggested }) {
+  if @opened is some(Opened { course, suggested }) {
     <dialog.AlertDialog role="dialog" aria-label="Course" on.close={@opened = none}>
-      <CourseForm course={course} added={added} suggested={suggested}/>
+      // A field follows the saved course until it's edited, so another tab's changes are kept.
+      <CourseForm course={as_saved(course?.code) else course} suggested={suggested}/>
     </dialog.AlertDialog>
   }
 }
 
-view CourseForm(course: Course?, added: Date?, suggested: Date) {
-  var is_added_later = added is not none
+view CourseForm(course: Course?, suggested: Date) {
+  var switched_to: Bool? = none
+  live is_added_later = @switched_to else (course?.added is not none)
 
   <form
     on.submit={
@@ -129,14 +138,14 @@ view CourseForm(course: Course?, added: Date?, suggested: Date) {
       </label>
     </div>
     <label>
-      <input type="checkbox" role="switch" checked={edit @is_added_later}/>
+      <input type="checkbox" role="switch" checked={@is_added_later} on.change={@switched_to = checked}/>
       "Added after the original registration"
     </label>
     // With the switch off, this clears the date.
     <input type="hidden" name="added"/>
     if @is_added_later {
       <label>
-        "Added on" <input name="added" type="date" value="{added else suggested}" required/>
+        "Added on" <input name="added" type="date" value="{course?.added else suggested}" required/>
       </label>
     }
     <footer>

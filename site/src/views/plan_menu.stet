@@ -12,23 +12,23 @@ import ../state
 // A new key replaces the file field, so that the same file can be chosen again.
 var files_chosen = 0
 
-action ask_to_replace(next: Plan, question: Text, detail: Text) {
+action ask_to_replace(next: Plan, question: Text) {
   skip if running
 
+  detail = "It takes the place of these courses and the school's terms."
   if await dialog.confirm(question, detail: detail, accept: "Replace this plan") {
     state.replace_plan(next)
   }
 }
 
-fn start_new_student() {
-  ask_to_replace(
-    state.plan.for_next_student(),
-    "Start a new student?",
-    "This clears the name, courses, scholarships and insurance waiver. The school's other terms stay.",
-  )
-}
+action start_new_student() {
+  skip if running
 
-const replaces_everything = "It takes the place of these courses and the school's terms."
+  detail = "This clears the name, courses, scholarships and insurance waiver. The school's other terms stay."
+  if await dialog.confirm("Start a new student?", detail: detail, accept: "Replace this plan") {
+    state.start_next_student()
+  }
+}
 
 action open_file(file: File) {
   queue if running
@@ -36,7 +36,7 @@ action open_file(file: File) {
   text = await Files.read_text(file)
   @files_chosen += 1
   if json.try_decode<Plan>(text else "") is some(opened) {
-    ask_to_replace(opened, "Open this file?", replaces_everything)
+    ask_to_replace(opened, "Open this file?")
   } else {
     toasts.show("That file isn't a plan that this page can read.", kind: :error)
   }
@@ -55,9 +55,7 @@ pub view PlanMenu() {
     <menus.MenuItem on.click={start_new_student()}>"New student"</menus.MenuItem>
     <menus.MenuItem on.click={download()}>"Save to a file"</menus.MenuItem>
     <menus.MenuItem on.click={Window.click_match("#plan-file", 0)}>"Open a file"</menus.MenuItem>
-    <menus.MenuItem
-      on.click={ask_to_replace(example_plan(), "Load the example?", replaces_everything)}
-    >
+    <menus.MenuItem on.click={ask_to_replace(example_plan(), "Load the example?")}>
       "Load the example"
     </menus.MenuItem>
   </menus.Menu>
