@@ -1,5 +1,7 @@
+import json
 import test_tabs { css, open_tab }
-import ./steps { DialogEdit, equation, warnings }
+import ./example { spring }
+import ./steps { DialogEdit, dropping_on, equation, open_plan, saved_plan, warnings }
 
 with test_tabs
 
@@ -75,21 +77,28 @@ test "a new student gets the terms that another tab saved while the question was
   expect second.texts(css(".terms dd"))[1] == "15 credits, with 9 in person."
 }
 
-test "an edit that's open during another tab's gives the same plan as one that's made after it" {
-  set_time_limit(120s)
-  (mine, theirs) = (each(DialogEdit.all), each(DialogEdit.all))
+test "an edit in any dialog keeps every other that's made while it's open" {
+  mine = each(DialogEdit.all)
+  tab = open_tab("/")
+  mine.begin(tab)
 
-  // A course can't be added twice, and a new student leaves none to edit.
-  if mine == theirs or theirs == :new_student { return }
+  var due = example_plan()
+  for theirs in DialogEdit.all {
+    // A new student would leave no course to edit.
+    if theirs != mine and theirs != :new_student { theirs.apply(edit due) }
+  }
 
-  (first, second) = (open_tab("/"), open_tab("/"))
-  mine.begin(first)
-  theirs.make(second)
-  mine.finish(first)
+  tab.store(:local, "plan", json.encode(due))
+  mine.finish(tab)
+  mine.apply(edit due)
+  expect saved_plan(tab) == due
+}
 
-  alone = open_tab("/", browser: "alone")
-  theirs.make(alone)
-  mine.make(alone)
-  expect alone.stored(:local, "plan") is not none
-  expect first.stored(:local, "plan") == alone.stored(:local, "plan")
+test "a course's form keeps the date that another tab slides its add to" {
+  art = Course { code: "ART", credits: 1, added: spring(2, 3) }
+  (first, second) = (open_plan(dropping_on(spring(2, 3), also: [art])), open_tab("/"))
+  first.click("Edit ART")
+  second.type("Slide Add ART", "25")
+  first.click("Save course")
+  expect second.value("Date of Add ART") == "2027-02-08"
 }

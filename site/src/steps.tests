@@ -28,6 +28,8 @@ pub fn dropping_on(day: Date, also: [Course] = []) -> Plan {
   plan
 }
 
+pub fn saved_plan(tab: BrowserTab) -> Plan? { json.try_decode<Plan>(try tab.stored(:local, "plan")) }
+
 pub fn rows(tab: BrowserTab, selector: Str, width: Int) -> List<Text> {
   tab.texts(css("{selector} td")).chunks(width).map(row => row.join(" | "))
 }
@@ -68,7 +70,21 @@ pub fn DialogEdit.finish(self, tab: BrowserTab) {
   expect tab.count(css("dialog")) == 0
 }
 
-pub fn DialogEdit.make(self, tab: BrowserTab) {
-  @begin(tab)
-  @finish(tab)
+// This is what the edit should do to the example.
+pub fn DialogEdit.apply(self, edit plan: Plan) {
+  match self {
+    :title => plan.courses[1].title = "Chemistry"
+    :credits => plan.courses[1].credits = 2.5
+    :mode => plan.courses[1].mode = :online
+    :fee => plan.courses[1].fee = 200
+    :late_add => plan.courses[1].added = plan.courses[1].dropped
+    :new_course => plan.courses.push(Course { code: "ART", credits: 3 })
+    :minimum => plan.terms.minimums.total = 15
+    :scholarship => _ = plan.terms.scholarships.remove(0)
+    :new_student => {
+      plan.student = ""
+      plan.courses.clear()
+      plan.terms.scholarships.clear()
+    }
+  }
 }
