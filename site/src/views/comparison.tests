@@ -97,3 +97,17 @@ test "the paper has the comparison and nothing else, whatever is open" {
   tab.set_printing(true)
   expect tab.texts(css("body")) == tab.texts(css(".sheet"))
 }
+
+test "a drop that's left over from last year's term is pointed out on paper" {
+  tab = open_tab("/")
+  tab.click("Edit terms")
+  tab.type("First day of classes", "2028-01-17")
+  tab.click("Move the other dates with the first day")
+  tab.click("Save terms")
+  tab.set_printing(true)
+  expect rows(tab, ".course-table", 5)[1]
+    == "CHEM 110 General Chemistry | In person | Drop Feb 3, 2027 | 4 | –"
+  expect tab.texts(css(".outside")) == [
+    "Drop CHEM 110 is dated Feb 3, 2027, which is outside the term. The bill goes by that date.",
+  ]
+}
