@@ -1,5 +1,6 @@
 import test_tabs { css, open_tab }
 import ../example { spring }
+import ../rules/span { shifted }
 import ../steps { dropping_on, equation, open_plan, rows, warnings }
 
 with test_tabs
@@ -110,4 +111,23 @@ test "a drop that's left over from last year's term is pointed out on paper" {
   expect tab.texts(css(".outside")) == [
     "Drop CHEM 110 is dated Feb 3, 2027, which is outside the term. The bill goes by that date.",
   ]
+}
+
+test "a date has its year, unless it's the only one of that name in the term" {
+  // The term's dates start on January 14, so the longest of these have some names twice.
+  var plan = dropping_on(spring(2, 3))
+  plan.terms.calendar.last_day = shifted(spring(1, 14), each(113, 364, 365, 370))
+  in_term = spring(1, 14).through(plan.terms.calendar.last_day)
+  days = [-365, -345, -1, 0, 5, 6, 20, 113, 114, 364, 365, 370, 371, 385].map(
+    offset => shifted(spring(1, 14), offset)
+  )
+  plan.courses = days.map(day => Course { code: "ANY {day}", credits: 1, added: day, dropped: day })
+
+  tab = open_plan(plan)
+  tab.click("Comparison")
+  notes = tab.texts(css(".course-table td:nth-child(3)"))
+  for at, day in days {
+    namesakes = in_term.filter(other => other.month == day.month and other.day == day.day)
+    expect notes[at].ends_with(", {day.year}") == (namesakes != [day])
+  }
 }

@@ -7,14 +7,16 @@ import ../rules/courses { Course }
 import ../rules/model { bursars_account, bursars_days }
 import ../rules/plan { Kind, Plan }
 import ../rules/samples { Entry, School }
-import ../rules/span { whole_term }
+import ../rules/span { Span, whole_term }
 import ../rules/terms { RefundStep }
 import ../steps { open_plan, warnings }
 
 with test_tabs
 
-fn day_name(day: Date) -> Text {
-  "{["Jan", "Feb", "Mar", "Apr", "May"][day.month - 1]} {day.day}"
+// A student would take a date with no year to be in the term.
+fn day_name(day: Date, term: Span) -> Text {
+  name = "{["Jan", "Feb", "Mar", "Apr", "May"][day.month - 1]} {day.day}"
+  if term.first <= day <= term.last { name } else { "{name}, {day.year}" }
 }
 
 fn number(tenths: Int) -> Text {
@@ -45,7 +47,7 @@ fn lines(bill: Bill) -> List<(Text, Int)> {
 fn total(bill: Bill) -> Int { lines(bill).sum(line => line.1) }
 
 // Goes through the days, and words a warning each time that a short load ends.
-fn warnings_about(label: Str, courses: [Course], least: Int) -> List<Text> {
+fn warnings_about(label: Str, courses: [Course], least: Int, term: Span) -> List<Text> {
   var found = List<Text>(), since = "registration", through = "registration"
   var held = courses.filter(it => it.added is none).sum(it => it.credits.units)
   rule = "The minimum is {number(least)}."
@@ -57,10 +59,10 @@ fn warnings_about(label: Str, courses: [Course], least: Int) -> List<Text> {
     if today != held {
       when = if since == through { "on {since}" } else { "from {since} through {through}" }
       if held < least { found.push("{label}: {number(held)} {when}. {rule}") }
-      (held, since) = (today, day_name(day))
+      (held, since) = (today, day_name(day, term))
     }
 
-    through = day_name(day)
+    through = day_name(day, term)
   }
 
   if held < least {
@@ -72,8 +74,9 @@ fn warnings_about(label: Str, courses: [Course], least: Int) -> List<Text> {
 
 fn due_warnings(plan: Plan) -> List<Text> {
   in_person = plan.courses.filter(course => course.mode == :in_person)
-  warnings_about("Total credits", plan.courses, plan.terms.minimums.total.units)
-    + warnings_about("In-person credits", in_person, plan.terms.minimums.in_person.units)
+  term = whole_term(plan.terms)
+  warnings_about("Total credits", plan.courses, plan.terms.minimums.total.units, term)
+    + warnings_about("In-person credits", in_person, plan.terms.minimums.in_person.units, term)
 }
 
 fn expect_every_shortfall(tab: BrowserTab, plan: Plan) {
@@ -83,13 +86,33 @@ fn expect_every_shortfall(tab: BrowserTab, plan: Plan) {
   expect tab.is_visible("Meets the school's credit minimums") == due.is_empty()
 }
 
+fn expect_dates_outside_the_term(tab: BrowserTab, plan: Plan) {
+  term = whole_term(plan.terms)
+  var due = List<Text>()
+  for course in plan.courses {
+    for (verb, date) in [("Add", course.added), ("Drop", course.dropped)] {
+      day = date else continue
+      if term.first <= day <= term.last { continue }
+      due.push(
+        "{verb} {course.code} is dated {day_name(day, term)}, which is outside the term. "
+          + "The bill goes by that date."
+      )
+    }
+  }
+
+  expect tab.texts(css(".outside")) == due
+}
+
 fn expect_days_to_add_up(tab: BrowserTab, plan: Plan) {
   account = bursars_account(plan.terms, plan.courses)
   day_totals = amounts(tab, ".ledger .day .effect")
   expect day_totals.size == account.days.size
   for at, (day, change) in account.days {
     entry = ".ledger > li:nth-child({at + 1})"
-    expect tab.has_text(css(".sheet {entry} .day small"), ", {day_name(day)} ·")
+    expect tab.has_text(
+      css(".sheet {entry} .day small"),
+      ", {day_name(day, whole_term(plan.terms))} ·",
+    )
     (reasons, figures) =
       (tab.texts(css("{entry} .reason small")), amounts(tab, "{entry} .reason .effect"))
     expect figures.sum() == day_totals[at]
@@ -164,12 +187,13 @@ fn due_tables(plan: Plan) -> List<(Text, List<Row>)> {
   due
 }
 
-fn Row.dates(self) -> Text {
-  if @first == @last { day_name(@first) } else { "{day_name(@first)} – {day_name(@last)}" }
+fn Row.dates(self, term: Span) -> Text {
+  (first, last) = (day_name(@first, term), day_name(@last, term))
+  if @first == @last { first } else { "{first} – {last}" }
 }
 
-fn Row.printed(self) -> (Text, Text, Int, Int) {
-  dates = if @is_planned { "{@dates()} (planned)" } else { @dates() }
+fn Row.printed(self, term: Span) -> (Text, Text, Int, Int) {
+  dates = if @is_planned { "{@dates(term)} (planned)" } else { @dates(term) }
   (dates, if @is_short { "Not met" } else { "Met" }, @effect, @final)
 }
 
@@ -182,14 +206,18 @@ fn expect_other_dates(tab: BrowserTab, plan: Plan) {
     expect tab.texts(css("{section} h3")) == ["{heading} on another date"]
     cells = tab.texts(css("{section} td"))
     expect cells.chunks(4).map(row => (row[0], row[1], cents(row[2]), cents(row[3])))
-      == due_here.map(row => row.printed())
+      == due_here.map(row => row.printed(whole_term(plan.terms)))
   }
 }
 
-fn Row.spoken(self) -> Text {
-  if @effect == 0 { return "{@dates()}: doesn't change the bill." }
+fn Row.spoken(self, term: Span) -> Text {
+  if @effect == 0 { return "{@dates(term)}: doesn't change the bill." }
   dollars = "${(@effect.abs() / 100).with_commas()}.{(@effect.abs() % 100).zero_pad(2)}"
-  if @effect < 0 { "{@dates()}: saves {dollars}." } else { "{@dates()}: costs {dollars} more." }
+  if @effect < 0 {
+    "{@dates(term)}: saves {dollars}."
+  } else {
+    "{@dates(term)}: costs {dollars} more."
+  }
 }
 
 // Until another is chosen, the chart is of the first change. A narrow bar has no room for its
@@ -197,7 +225,8 @@ fn Row.spoken(self) -> Text {
 fn expect_true_chart(tab: BrowserTab, plan: Plan) {
   (_, due) = due_tables(plan).first() else return
   if not tab.is_checked("Whole term") { tab.click("Whole term") }
-  expect tab.attribute(css(".chart"), "aria-label") == due.map(row => row.spoken()).join(" ")
+  expect tab.attribute(css(".chart"), "aria-label")
+    == due.map(row => row.spoken(whole_term(plan.terms))).join(" ")
   expect tab.count(css(".column")) == due.size
   for at, row in due {
     // The line at zero comes before the bars.
@@ -209,6 +238,7 @@ fn expect_true_chart(tab: BrowserTab, plan: Plan) {
 
 fn expect_true_sheet(tab: BrowserTab, plan: Plan) {
   expect_every_shortfall(tab, plan)
+  expect_dates_outside_the_term(tab, plan)
   expect_days_to_add_up(tab, plan)
   expect_both_bills(tab, plan)
   expect_other_dates(tab, plan)
