@@ -2,7 +2,7 @@
 import locale
 import time { Date }
 import ./rules/amounts { Credits, Money }
-import ./rules/span { Span }
+import ./rules/span { Span, whole_term }
 import ./state
 
 // A brief amount leaves off its cents if it has none. It's never rounded.
@@ -31,7 +31,9 @@ pub fn credits(count: Credits) -> Text {
   if count == 1 { "1 credit" } else { "{number(count)} credits" }
 }
 
-pub fn day(date: Date) -> Text { locale.date(date, :month_and_day) }
+pub fn day(date: Date) -> Text {
+  locale.date(date, if whole_term(state.terms).implies_year_of(date) { :month_and_day } else { :medium })
+}
 
 pub fn days(span: Span) -> Text {
   if span.first == span.last { day(span.first) } else { "{day(span.first)} – {day(span.last)}" }

@@ -11,6 +11,16 @@ pub fn Span.nearest(self, day: Date) -> Date { min(max(day, @first), @last) }
 pub fn Span.offset_of(self, day: Date) -> Int { time.days_between(@first, day) }
 pub fn Span.day_at(self, offset: Int) -> Date { @nearest(shifted(@first, offset)) }
 
+// This is true if someone who's told just the month and the day would find this one in the span.
+pub fn Span.implies_year_of(self, day: Date) -> Bool {
+  for year in @first.year..=@last.year {
+    namesake = Date.of(year, day.month, day.day) else continue
+    if namesake != day and @has(namesake) { return false }
+  }
+
+  @has(day)
+}
+
 fn Span.days(self) -> List<Date> {
   claim result.size > 0 and result[0] == @first and result[result.size - 1] == @last
   claim every at in 1..result.size {
