@@ -83,3 +83,20 @@ test "a saved date from another term is still billed, and is pointed out" {
   expect tab.is_visible("This date is outside the term.")
   expect equation(tab) == "$13,030.00 −$2,280.00 $10,750.00"
 }
+
+test "a typed date that's on the bill is still there after a reload" {
+  tab = open_tab("/")
+  tab.type(field, "2027-01-20")
+  expect equation(tab) == "$13,030.00 −$2,280.00 $10,750.00"
+  tab.reload()
+  expect equation(tab) == "$13,030.00 −$2,280.00 $10,750.00"
+}
+
+test "printing doesn't save the first digit of a date that's after the term" {
+  tab = open_tab("/")
+  tab.focus(field)
+  for key in ["0", "5", "2", "0"] { tab.press(key) }
+  tab.set_printing(true)
+  tab.set_printing(false)
+  expect tab.value(field) == "2027-02-03"
+}
