@@ -1,7 +1,7 @@
-import test_tabs { BrowserTab, css, open_tab }
+import test_tabs { BrowserTab, css, open_blank_tab, open_tab }
 import ../example { spring }
 import ../rules/courses { Course }
-import ../steps { dropping_on, equation, open_plan, warnings }
+import ../steps { dropping_on, equation, open_plan, saved_plan, warnings }
 
 with test_tabs
 
@@ -99,4 +99,26 @@ test "printing doesn't save the first digit of a date that's after the term" {
   tab.set_printing(true)
   tab.set_printing(false)
   expect tab.value(field) == "2027-02-03"
+}
+
+type Ending = enter | leave_field | print | hide | reload | close
+
+test "however the typing ends, a date is saved just if all of it fits" {
+  // Each of these passes through a date that fits.
+  (keys, due) = each(("0120", spring(1, 20)), ("0520", spring(2, 3)), ("0431", spring(2, 3)))
+  tab = open_plan(dropping_on(spring(2, 3)))
+  tab.focus(field)
+  for key in keys.chars { tab.press("{key}") }
+  expect equation(tab) != "$13,030.00 −$1,068.00 $11,962.00"
+
+  match each(Ending.all) {
+    :enter => tab.press("enter")
+    :leave_field => tab.focus(slider)
+    :print => tab.set_printing(true)
+    :hide => tab.hide()
+    :reload => tab.reload()
+    :close => tab.close()
+  }
+
+  expect saved_plan(open_blank_tab()) == dropping_on(due)
 }
