@@ -11,6 +11,8 @@ import ./rules/span { Span, whole_term }
 import ./rules/statement { Statement }
 import ./rules/terms { Terms }
 
+data Slide { change: Change, day: Date, should_save: Bool = true }
+
 // After another tab's change, Undo would erase that tab's work.
 live store = storage.slot("plan", example_plan(), on.outside_change: @history.clear())
 var history = undo.History<Plan>.new()
@@ -18,7 +20,7 @@ var is_naming = false
 var last_touched: Change? = none
 
 // A date that's being dragged shows everywhere at once, but is saved only when it's let go.
-var sliding: (Change, Date)? = none
+var sliding: Slide? = none
 
 pub live saved = @store.value
 pub live is_unreadable = @store.is_unreadable
@@ -33,8 +35,17 @@ pub live changes = @plan.changes()
 // This is the add or drop that the adviser is looking at.
 pub live selected: Change? = @changes.first_where(it => it == @last_touched) else @changes.first()
 
-fn with_slide(plan: Plan, slide: (Change, Date)?) -> Plan {
-  if slide is some((change, day)) { plan.with_date(change, day) } else { plan }
+// Printing or leaving the page doesn't take the focus from a date that's being typed. If that stayed
+// unsaved it would be lost, or the sheet's other dates would disagree with its bill.
+task finish_slide_in_time {
+  loop {
+    await Window.wait_for(["beforeprint", "visibilitychange", "pagehide"])
+    finish_slide()
+  }
+}
+
+fn with_slide(plan: Plan, slide: Slide?) -> Plan {
+  if slide is some(Slide { change, day, .. }) { plan.with_date(change, day) } else { plan }
 }
 
 fn save(next: Plan) {
@@ -79,13 +90,18 @@ pub fn set_date(change: Change, day: Date) {
 pub fn select(change: Change) { @last_touched = change }
 
 pub fn slide(change: Change, day: Date) {
-  if @sliding is some((other, _)) and other != change { finish_slide() }
-  @sliding = (change, day)
+  if @sliding is some(other) and other.change != change { finish_slide() }
+  @sliding = Slide { change, day }
   @last_touched = change
 }
 
 pub fn finish_slide() {
-  if @sliding.take() is some((change, day)) { set_date(change, day) }
+  if @sliding.take() is some(ended) and ended.should_save { set_date(ended.change, ended.day) }
+}
+
+// The date goes on showing until the slide moves or ends, but it won't be saved.
+pub fn withhold_slide() {
+  if edit @sliding is some(current) { current.should_save = false }
 }
 
 pub fn abandon_slide() { @sliding = none }

@@ -14,15 +14,6 @@ import ./totals { BillTable, Effect, Equation }
 import ./warnings { Warnings, count_label }
 
 pub view Comparison() {
-  // The other dates go by the saved plan. Printing doesn't take the focus from a field, so a date
-  // that's being typed has to be saved first, or they would disagree with the rest of the sheet.
-  task save_before_printing {
-    loop {
-      await Window.wait_for(["beforeprint"])
-      state.finish_slide()
-    }
-  }
-
   <article class="sheet">
     <header>
       <div>

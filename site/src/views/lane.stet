@@ -74,8 +74,8 @@ view DateField(change: Change, day: Date) {
 
   fn try_date() {
     @is_edited = true
-    date = @entered else return
-    if not @term.has(date) or not state.plan.allows(change, date) { return }
+    date = @entered else return state.withhold_slide()
+    if not @term.has(date) or not state.plan.allows(change, date) { return state.withhold_slide() }
     if @is_typing { state.slide(change, date) } else { state.set_date(change, date) }
   }
 
