@@ -117,3 +117,17 @@ test "late adds can be entered one after another" {
   tab.click("Save course")
   expect tab.texts(css(".course .badge")) == ["Drop Feb 3", "Add Feb 6", "Add Feb 3"]
 }
+
+test "Escape asks before it throws away a half-filled course" {
+  tab = open_tab("/")
+  tab.click("Add a course")
+  tab.type("Code", "ART 1")
+  tab.press("escape")
+  tab.click("Keep editing")
+  expect tab.value("Code") == "ART 1"
+
+  // Once that's saved, there's nothing to lose.
+  tab.click("Save and add another")
+  tab.press("escape")
+  expect tab.count(css("dialog")) == 0
+}

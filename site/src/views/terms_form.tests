@@ -104,3 +104,11 @@ test "a save stops once if another tab has changed the terms, and then keeps bot
   first.click("Save terms")
   expect equation(second) == "$13,131.00 −$1,068.00 $12,063.00"
 }
+
+test "a reload asks before it throws away a half-filled form" {
+  tab = open_tab("/")
+  tab.click("Edit terms")
+  tab.type("Flat rate", "15000")
+  tab.reload()
+  expect tab.browser_messages() == ["Leave site?"]
+}
