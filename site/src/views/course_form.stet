@@ -2,13 +2,13 @@
 import calls
 import time { Date }
 import unicode
-import widgets/dialog
 import widgets/toasts
 import ../rules/amounts { Price, StatedCredits }
 import ../rules/courses { Code, Course, Mode, are_in_order }
 import ../rules/span { whole_term }
 import ../state
 import ../words
+import ./form_dialog { FormDialog }
 
 // `course` is as it was when the form opened, or none for a new course.
 data Opened { course: Course?, suggested: Date }
@@ -83,10 +83,10 @@ fn save(replacing: Text?, entry: Entry) {
 
 pub view CourseDialog() {
   if @opened is some(Opened { course, suggested }) {
-    <dialog.AlertDialog role="dialog" aria-label="Course" on.close={@opened = none}>
+    <FormDialog form_id="course" question="Discard your changes to this course?" aria-label="Course" on.close={@opened = none}>
       // A field follows the saved course until it's edited, so another tab's changes are kept.
       <CourseForm course={as_saved(course?.code) else course} suggested={suggested}/>
-    </dialog.AlertDialog>
+    </FormDialog>
   }
 }
 
@@ -95,6 +95,7 @@ view CourseForm(course: Course?, suggested: Date) {
   live is_added_later = @switched_to else (course?.added is not none)
 
   <form
+    id="course"
     on.submit={
       save(course?.code, form)
       form.reset()

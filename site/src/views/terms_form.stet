@@ -4,10 +4,10 @@ import editing { Draft }
 import form_state
 import icons { Icon }
 import time { Date }
-import widgets/dialog
 import ../rules/span { shifted }
 import ../rules/terms { Currency, Terms, WhenShort }
 import ../state
+import ./form_dialog { FormDialog }
 
 // Taking an Edit makes the form stop and say so, if another tab has changed the terms meanwhile.
 fn save(terms: calls.Edit<Terms>) { state.set_terms(form_state.typed(terms)) }
@@ -15,28 +15,12 @@ fn save(terms: calls.Edit<Terms>) { state.set_terms(form_state.typed(terms)) }
 pub view TermsDialog(on.close) {
   var draft = Draft.of(state.terms)
 
-  // Escape is easy to press by mistake, and this is a long form.
-  action ask_to_close() {
-    skip if running
-
-    if form_state.is_dirty("terms") {
-      is_sure = await dialog.confirm(
-        "Discard your changes to the terms?",
-        accept: "Discard",
-        decline: "Keep editing",
-        is_destructive: true,
-      )
-      if not is_sure { return }
-    }
-
-    await on.close()
-  }
-
-  <dialog.AlertDialog
-    role="dialog"
+  <FormDialog
+    form_id="terms"
+    question="Discard your changes to the terms?"
     class="terms-dialog"
     aria-label="The school's terms"
-    on.close={ask_to_close()}
+    on.close={on.close()}
   >
     <form
       edits={edit @draft}
@@ -58,7 +42,7 @@ pub view TermsDialog(on.close) {
         <button type="button" class="ghost" on.click={on.close()}>"Cancel"</button>
       </footer>
     </form>
-  </dialog.AlertDialog>
+  </FormDialog>
 }
 
 view TermFields(edit draft: Draft<Terms>) {
