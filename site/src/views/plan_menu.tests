@@ -60,3 +60,10 @@ test "a file or a saved plan that can't be read is reported" {
   tab.reload()
   expect tab.is_visible("The saved plan couldn't be read, so this is the example.")
 }
+
+test "a file that has a course twice is refused, however it's capitalized" {
+  tab = open_tab("/")
+  open(tab, json.encode(example_plan()).replace("MATH 221", "cs 201"))
+  expect tab.count(css("dialog")) == 0
+  expect tab.has_text(css(".toasts"), "That file isn't a plan that this page can read.")
+}
