@@ -35,8 +35,8 @@ pub live changes = @plan.changes()
 // This is the add or drop that the adviser is looking at.
 pub live selected: Change? = @changes.first_where(it => it == @last_touched) else @changes.first()
 
-// Printing or leaving the page doesn't take the focus from a date that's being typed. If that stayed
-// unsaved it would be lost, or the sheet's other dates would disagree with its bill.
+// Printing or leaving the page doesn't take the focus from a date that's being typed. If that
+// stayed unsaved it would be lost, or the sheet's other dates would disagree with its bill.
 task finish_slide_in_time {
   loop {
     await Window.wait_for(["beforeprint", "visibilitychange", "pagehide"])

@@ -28,23 +28,25 @@ pub fn dropping_on(day: Date, also: [Course] = []) -> Plan {
   plan
 }
 
-pub fn saved_plan(tab: BrowserTab) -> Plan? { json.try_decode<Plan>(try tab.stored(:local, "plan")) }
+pub fn saved_plan(tab: BrowserTab) -> Plan? {
+  json.try_decode<Plan>(try tab.stored(:local, "plan"))
+}
 
 pub fn rows(tab: BrowserTab, selector: Str, width: Int) -> List<Text> {
   tab.texts(css("{selector} td")).chunks(width).map(row => row.join(" | "))
 }
 
 // Each of these is made in a dialog, and counts once its last button is pressed.
-pub table DialogEdit | button: Str | last_button: Str {
-  title | "Edit CHEM 110" | "Save course"
-  credits | "Edit CHEM 110" | "Save course"
-  mode | "Edit CHEM 110" | "Save course"
-  fee | "Edit CHEM 110" | "Save course"
-  late_add | "Edit CHEM 110" | "Save course"
-  new_course | "Add a course" | "Save course"
-  minimum | "Edit terms" | "Save terms"
-  scholarship | "Edit terms" | "Save terms"
-  new_student | "File" | "Replace this plan"
+pub table DialogEdit | button: Str     | last_button: Str {
+  title              | "Edit CHEM 110" | "Save course"
+  credits            | "Edit CHEM 110" | "Save course"
+  mode               | "Edit CHEM 110" | "Save course"
+  fee                | "Edit CHEM 110" | "Save course"
+  late_add           | "Edit CHEM 110" | "Save course"
+  new_course         | "Add a course"  | "Save course"
+  minimum            | "Edit terms"    | "Save terms"
+  scholarship        | "Edit terms"    | "Save terms"
+  new_student        | "File"          | "Replace this plan"
 }
 
 pub fn DialogEdit.begin(self, tab: BrowserTab) {

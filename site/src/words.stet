@@ -32,7 +32,10 @@ pub fn credits(count: Credits) -> Text {
 }
 
 pub fn day(date: Date) -> Text {
-  locale.date(date, if whole_term(state.terms).implies_year_of(date) { :month_and_day } else { :medium })
+  locale.date(
+    date,
+    if whole_term(state.terms).implies_year_of(date) { :month_and_day } else { :medium },
+  )
 }
 
 pub fn days(span: Span) -> Text {

@@ -83,7 +83,12 @@ fn save(replacing: Text?, entry: Entry) {
 
 pub view CourseDialog() {
   if @opened is some(Opened { course, suggested }) {
-    <FormDialog form_id="course" question="Discard your changes to this course?" aria-label="Course" on.close={@opened = none}>
+    <FormDialog
+      form_id="course"
+      question="Discard your changes to this course?"
+      aria-label="Course"
+      on.close={@opened = none}
+    >
       // A field follows the saved course until it's edited, so another tab's changes are kept.
       <CourseForm course={as_saved(course?.code) else course} suggested={suggested}/>
     </FormDialog>
@@ -139,7 +144,12 @@ view CourseForm(course: Course?, suggested: Date) {
       </label>
     </div>
     <label>
-      <input type="checkbox" role="switch" checked={@is_added_later} on.change={@switched_to = checked}/>
+      <input
+        type="checkbox"
+        role="switch"
+        checked={@is_added_later}
+        on.change={@switched_to = checked}
+      />
       "Added after the original registration"
     </label>
     // With the switch off, this clears the date.
