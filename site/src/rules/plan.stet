@@ -11,6 +11,19 @@ pub data Plan { student: Text = "", terms: Terms, courses: List<Course> = [] }
 
 pub Plan is Json
 
+pub fn Plan.from_file(text: Str) -> Plan? {
+  // A file can't bring in two courses that `put` would take for the same one.
+  claim if result is some(plan) {
+    every later in 0..plan.courses.size {
+      every earlier in 0..later {
+        unicode.name_key(plan.courses[earlier].code) != unicode.name_key(plan.courses[later].code)
+      }
+    }
+  }
+
+  json.try_decode<Plan>(text)
+}
+
 pub table Kind | verb: Str | doing: Str {
   add          | "Add"     | "Adding"
   drop         | "Drop"    | "Dropping"

@@ -35,7 +35,7 @@ action open_file(file: File) {
 
   text = await Files.read_text(file)
   @files_chosen += 1
-  if json.try_decode<Plan>(text else "") is some(opened) {
+  if Plan.from_file(text else "") is some(opened) {
     ask_to_replace(opened, "Open this file?")
   } else {
     toasts.show("That file isn't a plan that this page can read.", kind: :error)
