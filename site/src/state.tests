@@ -102,3 +102,13 @@ test "a course's form keeps the date that another tab slides its add to" {
   first.click("Save course")
   expect second.value("Date of Add ART") == "2027-02-08"
 }
+
+test "a name that's typed over after another tab's change can be undone" {
+  (first, second) = (open_tab("/"), open_tab("/"))
+  first.type("Student's name", "Wei Chen")
+  second.click("Keep CHEM 110")
+  first.type("Student's name", "x")
+  expect first.is_enabled("Undo")
+  first.click("Undo")
+  expect first.value("Student's name") == "Wei Chen"
+}
