@@ -112,3 +112,24 @@ test "a name that's typed over after another tab's change can be undone" {
   first.click("Undo")
   expect first.value("Student's name") == "Wei Chen"
 }
+
+test "after another tab's change, Undo takes back just what has been done since" {
+  tab = open_tab("/")
+  tab.type("Student's name", "Wei Chen")
+  theirs = Plan { ..example_plan(), student: "Amara Obi" }
+  tab.store(:local, "plan", json.encode(theirs))
+
+  match each(0..4) {
+    0 => tab.type("Slide Drop CHEM 110", "25")
+    1 => tab.click("Keep CHEM 110")
+    2 => {
+      DialogEdit.minimum.begin(tab)
+      DialogEdit.minimum.finish(tab)
+    }
+    else => tab.type("Student's name", "x")
+  }
+
+  expect saved_plan(tab) != theirs and tab.is_enabled("Undo")
+  tab.click("Undo")
+  expect saved_plan(tab) == theirs and tab.is_disabled("Undo")
+}
