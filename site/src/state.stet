@@ -14,7 +14,7 @@ import ./rules/terms { Terms }
 data Slide { change: Change, day: Date, should_save: Bool = true }
 
 // After another tab's change, Undo would erase that tab's work.
-live store = storage.slot("plan", example_plan(), on.outside_change: @history.clear())
+live store = storage.slot("plan", example_plan(), on.outside_change: forget_history())
 var history = undo.History<Plan>.new()
 var is_naming = false
 var last_touched: Change? = none
@@ -46,6 +46,11 @@ task finish_slide_in_time {
 
 fn with_slide(plan: Plan, slide: Slide?) -> Plan {
   if slide is some(Slide { change, day, .. }) { plan.with_date(change, day) } else { plan }
+}
+
+fn forget_history() {
+  @history.clear()
+  @is_naming = false
 }
 
 fn save(next: Plan) {
