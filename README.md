@@ -9,6 +9,15 @@ It's written in Stet, whose pages are experimental. It has been tried only in Ch
     stet test --scripts # some of the tests need Chromium, and one needs Python
     stet release        # writes the site to site/dist
 
+## Questions for the owner
+
+The brief doesn't settle these, and the proofs permit each result. Settle them before the page is released to students. The figures are the example's.
+
+1. **Does a student who drops everything after the census keep their scholarships?** Here they do, so leaving on Mar 1 costs $13,030, and a day earlier $16,530. With a census on Jan 20, leaving on Jan 22 gives a bill of −$3,500. The alternative is that they're lost, or cut by the refund's share, once no credits are left.
+2. **Are credits that are dropped and later replaced paid for twice?** Here they are. Dropping chemistry on Feb 15 and adding four credits on Feb 16 makes the tuition $17,250, though the flat rate is $14,400. The alternative is to count what the school kept toward the new credits.
+3. **May a drop within the flat-rate range be said to save money?** Dropping MATH 221 on Jan 20 refunds nothing, but "saves $1,140", since it makes the later refund for chemistry larger. The alternative is to give just that day's adjustment as its effect.
+4. **Is part-time tuition capped at the flat rate?** Here it is, so 11 credits at $1,400 cost $14,400. The form says so, but the printed terms don't. The alternative is $15,400, and then a drop could raise the tuition.
+
 ## Using it
 
 The first visit opens a made-up example, in which a student drops chemistry in the third week.
@@ -18,7 +27,9 @@ The first visit opens a made-up example, in which a student drops chemistry in t
 3. **Slide the date.** The chart shows what that change does to the bill on every day, and is striped where the plan would fall below a minimum.
 4. **Print** the comparison. It has both bills, the warnings, the reason for each adjustment, and what other dates would cost.
 
-**File** starts a new student, or saves a plan to open later. Undo goes back a step at a time, until the page is reloaded or another tab changes the plan.
+**File** starts a new student, or saves a plan to open later. Undo goes back a step at a time, until the page is reloaded or another tab changes the plan. Escape and a reload both ask before they throw away a half-filled form, though a phone's browser may not.
+
+Every tab shows the same plan. Saving a form keeps what another tab has changed meanwhile, and a course that has been removed or renamed there can't be saved.
 
 ## The rules that it keeps
 
@@ -35,7 +46,8 @@ These are proved for any terms, courses and dates, in site/src/rules.
 - Insurance is on the final bill just if the student needs it at the end, or began a day needing it after its deadline. Term fees are on it just if the student has credits at the end, or began a day with some once the refund was below 100%. Neither is charged twice.
 - Scholarships follow the credits through the census, or all term if that's blank. No later add or drop moves them.
 - The outlook for an add or a drop, from which the chart and the table of other dates are drawn, has each date that the change may have just once, and no other. It runs to the last day of classes, from no later than the first day or any deadline. Each date has the final bill and the "Met" or "Not met" that moving the change there gives. Its effect is that bill less the bill without the change.
-- Moving or canceling a change leaves the other courses and the terms alone.
+- Moving or canceling a change leaves the other courses and the terms alone. So does adding or editing a course, and an edit never adds one.
+- A file that opens never has two courses whose codes differ only in case or in the spaces round them.
 
 **Where the proofs stop.** They're about values, so nothing that's drawn is proved, and nor is it that a view passes the rules the right plan. They say nothing of a sum that's too large for 64 bits, which stops with an error. They show that the bill follows this project's reading of the terms, given below, and not that a school reads them that way. The claims have their own definitions of which courses are held and of each price, and the code is proved to agree with those. Keep the two apart.
 
@@ -45,8 +57,8 @@ The limits on amounts, credits and deadlines are checked whenever a form, a file
 
 ### Only tested
 
-- **What the student sees.** For generated schools and baskets of up to six courses, a page test reads back every warning, each day's lines, both bills, every row of the other dates, and the chart's description and stripes. It compares them with a slow day-by-day model, and adds up the figures as they're shown. The sheet is read in the same way with its print styles, for one plan. How it breaks into sheets of paper isn't tested.
-- **The rest of the page,** by examples: the wording of reasons and terms, the table of courses, the size and place of bars, adding and editing courses, the forms, dragging, undo, files, two tabs at once, and printing while a date is being typed.
+- **What the student sees.** For generated schools and baskets of up to six courses, a page test reads back every warning, every notice of a date outside the term, each day's lines, both bills, every row of the other dates, and the chart's description and stripes. It compares them with a slow day-by-day model, and adds up the figures as they're shown. The sheet is read in the same way with its print styles, for one plan. No test covers how it breaks into sheets of paper, which has only been looked at, on A4.
+- **The rest of the page,** by examples: the wording of reasons and terms, the table of courses, the size and place of bars, adding and editing courses, the forms, dragging, undo, files, two tabs at once, which dates have a year, and printing or leaving with a form open or a date half typed.
 
 The same model is a second opinion on the proved bill, for every line of every day. slow/plant_mistakes.py plants mistakes in the views and the rules, and checks that tests catch each one.
 
@@ -63,7 +75,7 @@ The brief leaves these open, and schools differ, so check them against yours. Th
 - A scholarship follows the credits through the census date, and is then fixed. If scholarships outweigh the charges, the bill is shown as negative.
 - A course is either in person or online. Enter a hybrid one as whichever the school counts it.
 - The warnings know of no exemptions, such as an approved reduced load.
-- A term lasts up to a year, and its deadlines fall within it or the 120 days before. Moving the term doesn't move the adds and drops, and any that end up outside it are marked.
+- A term lasts up to a year, and its deadlines fall within it or the 120 days before. Moving the term doesn't move the adds and drops, and any that end up outside it are marked, on paper too. A date has its year if it's outside the term, or if the term has two of that name.
 
 ## The code
 
