@@ -9,14 +9,14 @@ It's written in Stet, whose pages are experimental. It has been tried only in Ch
     stet test --scripts # some of the tests need Chromium, and one needs Python
     stet release        # writes the site to site/dist
 
-## Questions for the owner
+## Four rules from the owner
 
-The brief doesn't settle these, and the proofs permit each result. Settle them before the page is released to students. The figures are the example's.
+The figures are the example's.
 
-1. **Does a student who drops everything after the census keep their scholarships?** Here they do, so leaving on Mar 1 costs $13,030, and a day earlier $16,530. With a census on Jan 20, leaving on Jan 22 gives a bill of −$3,500. The alternative is that they're lost, or cut by the refund's share, once no credits are left.
-2. **Are credits that are dropped and later replaced paid for twice?** Here they are. Dropping chemistry on Feb 15 and adding four credits on Feb 16 makes the tuition $17,250, though the flat rate is $14,400. The alternative is to count what the school kept toward the new credits.
-3. **May a drop within the flat-rate range be said to save money?** Dropping MATH 221 on Jan 20 refunds nothing, but "saves $1,140", since it makes the later refund for chemistry larger. The alternative is to give just that day's adjustment as its effect.
-4. **Is part-time tuition capped at the flat rate?** Here it is, so 11 credits at $1,400 cost $14,400. The form says so, but the printed terms don't. The alternative is $15,400, and then a drop could raise the tuition.
+1. **Replaced credits are charged once.** When the price rises after a fall, only what was refunded for that part of the price is charged. The latest fall is undone first, and then earlier ones. If only part of a fall is undone, its refund is worked out again on what's left of it, at its own day's rate, and the difference is charged. Any price above the highest so far is charged in full. When less than the rise is charged, the reason under Tuition gives the rise, and how much of it the school had already kept.
+2. **A change's effect says what it rests on.** The day's part is that day's adjustment with the change, less that day's adjustment without it, and the later part is the rest. Whenever the later part isn't zero, both are given, over the chart and above that change's other dates on the sheet. So dropping MATH 221 on Jan 20 saves $1,140.00, and "That's $0.00 on Jan 20, and −$1,140.00 through later adds and drops."
+3. **Scholarships stay fixed after the census, even for a student who leaves.** A school may take them back, and the bill doesn't allow for that. So whenever a plan ends with no credits and its final bill still has scholarships, a notice beside the credit warnings gives the bill without them, whatever the minimums are.
+4. **Part-time tuition is capped at the flat rate,** so 11 credits at $1,400 cost $14,400. The terms in words always say so.
 
 ## Using it
 
@@ -25,7 +25,7 @@ The first visit opens a made-up example, in which a student drops chemistry in t
 1. **Edit terms** to enter the school's prices, deadlines, scholarships and credit minimums.
 2. **Add a course** for each one on the registration. Then press **Drop** beside one, or add another with a later date.
 3. **Slide the date.** The chart shows what that change does to the bill on every day, and is striped where the plan would fall below a minimum.
-4. **Print** the comparison. It has both bills, the warnings, the reason for each adjustment, and what other dates would cost.
+4. **Print** the comparison. It has both bills, the warnings, the reason for each adjustment, and what other dates would cost. All of it prints, however many pages that takes.
 
 **File** starts a new student, or saves a plan to open later. Undo goes back a step at a time, until the page is reloaded or another tab changes the plan. Escape and a reload both ask before they throw away a half-filled form, though a phone's browser may not.
 
@@ -67,8 +67,7 @@ The same model is a second opinion on the proved bill, for every line of every d
 The brief leaves these open, and schools differ, so check them against yours. The page gives an estimate, and not a bill or immigration advice.
 
 - A day's adds and drops are priced together, so a swap of equal credits on one day costs no tuition and leaves no gap. A change counts from its own day, and a deadline includes its day.
-- A refund is a share of the fall in price, and half a cent rounds up. Credits that are added back later are charged in full.
-- A load below the flat-rate range is priced by the credit, but never above the flat rate.
+- A refund is a share of the fall in price, and half a cent rounds up.
 - The fees of the courses that are dropped on one day are added up before their refund is rounded.
 - Term fees come back only if every credit is dropped while the refund is 100%.
 - Insurance is charged from its stated credits up. Below them, it comes back only through its own deadline.
