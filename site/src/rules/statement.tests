@@ -1,5 +1,6 @@
 import time { Date }
 import ../example { basket, lakeside, spring }
+import ./amounts { StatedCredits }
 
 // Returns the example's fifteen credits with just these courses dropped.
 fn dropping(codes: [Str], day: Date) -> List<Course> {
@@ -9,6 +10,17 @@ fn dropping(codes: [Str], day: Date) -> List<Course> {
 
 fn changes(courses: [Course]) -> List<Bill> {
   Statement(lakeside(), courses).adjustments.map(it => it.change)
+}
+
+fn tuition_changes(courses: [Course]) -> List<Money> { changes(courses).map(it => it.tuition) }
+
+fn final_tuition_and_bill(courses: [Course]) -> (Money, Money) {
+  final = Statement(lakeside(), courses).final
+  (final.tuition, final.total())
+}
+
+fn biology(credits: StatedCredits, added: Date) -> Course {
+  Course { code: "BIO 120", credits, added }
 }
 
 test "a third-week drop below the flat rate gets 60% back, and loses some scholarship" {
@@ -33,6 +45,63 @@ test "a swap on one day changes no tuition, but a day apart it does" {
   expect changes(basket() + [lab]) == [Bill { course_fees: -58, late_fees: 75 }]
   expect changes(basket() + [Course { ..lab, added: spring(2, 4) }])[1]
     == Bill { tuition: 2850, course_fees: 50, late_fees: 75, scholarships: -750 }
+}
+
+test "credits that replace dropped ones are charged only what was refunded" {
+  courses = basket() + [biology(4, spring(2, 4))]
+  expect tuition_changes(courses) == [-1710, 1710]
+  expect final_tuition_and_bill(courses) == (14_400, 12_997)
+}
+
+test "a price above the highest so far is charged in full" {
+  courses = basket() + [biology(8, spring(2, 4))]
+  expect tuition_changes(courses) == [-1710, 2510]
+  expect final_tuition_and_bill(courses) == (15_200, 13_797)
+}
+
+test "credits that got no refund are replaced for no tuition" {
+  courses = dropping(["CHEM 110"], spring(2, 15)) + [biology(4, spring(2, 16))]
+  expect tuition_changes(courses) == [0, 0]
+  expect final_tuition_and_bill(courses) == (14_400, 13_105)
+}
+
+test "a rise undoes the latest fall first, and then earlier ones" {
+  var dropped = dropping(["CHEM 110"], spring(1, 27))
+  dropped[2].dropped = spring(2, 10)
+
+  in_part = dropped + [biology(2, spring(2, 16))]
+  expect tuition_changes(in_part) == [-2280, -1260, 840]
+  expect final_tuition_and_bill(in_part) == (11_700, 11_261)
+  statement = Statement(lakeside(), in_part)
+  expect statement.price_of_final_credits == 10_500 and statement.kept_tuition == 1200
+
+  in_full = dropped + [biology(4, spring(2, 16))]
+  expect tuition_changes(in_full) == [-2280, -1260, 3540]
+  expect final_tuition_and_bill(in_full) == (14_400, 12_961)
+}
+
+test "adding credits and dropping them at the same rate leaves the tuition as it was" {
+  dropped = dropping(["CHEM 110", "MATH 221"], spring(2, 3))
+  expect Statement(lakeside(), dropped).final.tuition == 10_800
+
+  courses = dropped + [Course { ..biology(2, spring(2, 4)), dropped: spring(2, 5) }]
+  expect tuition_changes(courses) == [-3600, 1260, -1260]
+  expect final_tuition_and_bill(courses) == (10_800, 10_897)
+}
+
+test "what's left of a fall has its refund rounded again" {
+  var terms = lakeside()
+  terms.tuition.per_credit_below = 0.01
+  courses = [
+    Course { code: "ART", credits: 3, dropped: spring(2, 3) },
+    Course { code: "BIO", credits: 1, added: spring(2, 20) },
+    Course { code: "GEO", credits: 1, added: spring(2, 21) },
+    Course { code: "LAW", credits: 1, added: spring(2, 22) },
+  ]
+
+  // At 60%, falls of 3, 2 and 1 cents get back 2, 1 and 1.
+  expect Statement(terms, courses).adjustments.map(it => it.change.tuition)
+    == [-0.02, 0.01, 0, 0.01]
 }
 
 test "scholarships are fixed from the day after the census" {
