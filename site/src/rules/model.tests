@@ -49,6 +49,8 @@ fn awarded_cents(terms: Terms, tenths: Int) -> Int {
 // These are the student's courses, and what's on each line of the bill so far.
 data Books {
   roster: List<Course>,
+  // Each fall in price that isn't undone yet has its cents and its day's rate. The latest is last.
+  falls: List<(Int, Int)> = [],
   tuition: Int,
   course_fees: Int,
   term_fees: Int,
@@ -70,6 +72,19 @@ fn Books.new(terms: Terms, roster: [Course]) -> Books {
   }
 }
 
+fn Books.charge_rise(edit self, rise: Int) {
+  var rest = rise
+  while rest > 0 {
+    (fall, rate) = @falls.pop() else break
+    left = max(fall - rest, 0)
+    @tuition += rounded(fall * rate, 100) - rounded(left * rate, 100)
+    if left > 0 { @falls.push((left, rate)) }
+    rest -= fall - left
+  }
+
+  @tuition += rest
+}
+
 fn Books.post(edit self, terms: Terms, courses: [Course], day: Date) {
   joined = courses.filter(course => course.added == day and course.dropped != day)
   left = @roster.filter(course => course.dropped == day)
@@ -78,7 +93,13 @@ fn Books.post(edit self, terms: Terms, courses: [Course], day: Date) {
   (tenths, rate) = (tenths_of(@roster), refund_rate(terms, day))
 
   rise = tuition_cents(terms.tuition, tenths) - last_price
-  @tuition += if rise > 0 { rise } else { -rounded(-rise * rate, 100) }
+  if rise < 0 {
+    @falls.push((-rise, rate))
+    @tuition -= rounded(-rise * rate, 100)
+  } else {
+    @charge_rise(rise)
+  }
+
   @course_fees += fees_of(joined)
   if terms.refunds_course_fees { @course_fees -= rounded(fees_of(left) * rate, 100) }
   if day > terms.late_add.free_through { @late_fees += joined.size * terms.late_add.fee.units }

@@ -1,8 +1,9 @@
 // The term's bill from start to finish: the original, each dated adjustment, and the final bill.
+import time { Date }
 import ./adjustment { Adjustment, adjust }
 import ./amounts { Money }
 import ./bill { Bill, Line, at_registration }
-import ./courses { AsOf, Course, after_days, change_days, fees_held, load, tenths_held }
+import ./courses { AsOf, Course, after_days, change_days, fees_held, has_happened, load, tenths_held }
 import ./policy
 import ./terms { Terms }
 
@@ -56,6 +57,10 @@ pub fn Statement.new(terms: Terms, courses: [Course]) -> Statement {
     }
   }
 
+  // No credits are paid for twice, or not at all, either in the end or after any day.
+  claim is_fair_tuition(terms, courses, :finish, result.final.tuition.units)
+  claim is_fair_each_day(terms, courses, result.original, result.adjustments)
+
   // No order of adds and drops charges insurance or term fees twice.
   claim result.final.charges_once(terms)
 
@@ -101,4 +106,26 @@ spec fn is_in_flat_range(terms: Terms, courses: [Course], as_of: AsOf) -> Bool {
   terms.tuition.flat_from.units
     <= tenths_held(courses, as_of, :total)
     <= terms.tuition.flat_to.units
+}
+
+// Tuition is at least the price of the credits that remain, and at most the price of those that
+// were held at registration or at the end of some day so far.
+spec fn is_fair_tuition(terms: Terms, courses: [Course], as_of: AsOf, cents: Int) -> Bool {
+  is_within_a_price = cents <= policy.tuition(terms, courses, :registration) or any day: Date {
+    has_happened(day, as_of) and cents <= policy.tuition(terms, courses, :end_of(day))
+  }
+
+  cents >= policy.tuition(terms, courses, as_of) and is_within_a_price
+}
+
+spec fn is_fair_each_day(
+  terms: Terms,
+  courses: [Course],
+  original: Bill,
+  adjustments: [Adjustment],
+) -> Bool {
+  every at, latest in adjustments {
+    so_far = original.tuition.units + adjustments[..at + 1].sum(it => it.change.tuition.units)
+    is_fair_tuition(terms, courses, :end_of(latest.day), so_far)
+  }
 }
