@@ -41,7 +41,8 @@ These are proved for any terms, courses and dates, in site/src/rules.
 - **Falling below a stated minimum always brings a warning, even when it saves money.** Every point in the term at which total or in-person credits are short is covered by a warning with the right number of credits, and no other point is.
 - **The original bill plus the dated adjustments equals the final bill exactly,** in total and on each line. Each day that has an add or a drop has one adjustment, and the lines that are chosen to go under it add up to it.
 - Each line of the original bill is the school's price for the courses on the registration.
-- A rise in the price of tuition is charged in full, and a fall is refunded at that day's rate, to the nearest cent. The rate never grows as the days pass, and fewer credits never have a higher price. The final tuition is the school's price for the final credits, plus what wasn't refunded.
+- **Tuition is never less than the price of the credits that remain, and never more than the price of the most credits held** at registration or at the end of any day so far. That holds after each day's adjustment, and on the final bill.
+- A fall in the price of tuition is refunded at that day's rate, to the nearest cent, and a rise is charged as rule 1 says. The rate never grows as the days pass, and fewer credits never have a higher price. The final tuition is the school's price for the final credits, plus what wasn't refunded.
 - An add is charged its course's fee, and the late-add fee if it's late. A drop gets its course's fee back at the day's rate, unless the school keeps it. A day's drops never get back more than their fees, so those of the remaining courses are always charged in full.
 - Insurance is on the final bill just if the student needs it at the end, or began a day needing it after its deadline. Term fees are on it just if the student has credits at the end, or began a day with some once the refund was below 100%. Neither is charged twice.
 - Scholarships follow the credits through the census, or all term if that's blank. No later add or drop moves them.

@@ -44,6 +44,10 @@ fn why_tuition(terms: Terms, adjustment: Adjustment) -> Text {
 
   fall = tuition.price(before) - tuition.price(after)
   if fall == 0 { return "The price is the same for {credits(after)}." }
+  if fall < 0 and adjustment.kept_tuition < 0 {
+    return "The price rises by {money(-fall)}, and the school had already kept {money(-adjustment.kept_tuition)} of that."
+  }
+
   if fall < 0 {
     return "The price rises to {money(tuition.price(after))} for {credits(after)}."
   }

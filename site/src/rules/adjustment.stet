@@ -4,6 +4,7 @@ import time { Date }
 import ./amounts { Money, Percent, share }
 import ./bill { Bill, Line }
 import ./courses { Course, Load, fees_held, load, tenths_held }
+import ./falls { Fall, cents_kept_above, undo_up_to }
 import ./policy
 import ./terms { Terms, refund_percent }
 
@@ -13,7 +14,8 @@ pub data Adjustment {
   after: Load,
   percent: Percent,
   change: Bill,
-  // This is the tuition that the school keeps for credits that are no longer taken.
+  // This is the tuition that the school keeps for credits that are no longer taken. It's negative
+  // when what was kept earlier pays for part of a rise.
   kept_tuition: Money,
 }
 
@@ -24,10 +26,22 @@ pub spec fn Adjustment.describes_its_day(self, terms: Terms, courses: [Course]) 
     and @percent == refund_percent(terms.refunds, @day)
 }
 
-// `billed` is the bill as the day begins.
-pub fn adjust(terms: Terms, courses: [Course], day: Date, billed: Bill) -> Adjustment {
+// `billed` and `falls` are as the day begins, and `falls` is left as the day ends.
+pub fn adjust(
+  terms: Terms,
+  courses: [Course],
+  day: Date,
+  billed: Bill,
+  edit falls: List<Fall>,
+) -> Adjustment {
   proved require billed.term_fees.units == policy.term_fees(terms, courses, :start_of(day))
   proved require billed.insurance.units == policy.insurance(terms, courses, :start_of(day))
+  proved require policy.are_falls(falls, terms, courses, :start_of(day))
+  proved require policy.kept_follows_from_the_day_before(terms, courses, day)
+  claim policy.are_falls(falls, terms, courses, :end_of(day))
+  claim result.kept_tuition.units
+    == policy.kept_above(terms, courses, :end_of(day), 0)
+      - policy.kept_above(terms, courses, :start_of(day), 0)
   claim result.day == day and result.describes_its_day(terms, courses)
   claim every line: Line {
     result.change.cents_on(line) == policy.change(terms, courses, day, line)
@@ -38,20 +52,22 @@ pub fn adjust(terms: Terms, courses: [Course], day: Date, billed: Bill) -> Adjus
   spec fall =
     policy.tuition(terms, courses, :start_of(day)) - policy.tuition(terms, courses, :end_of(day))
   spec refund = -result.change.tuition.units
-  claim result.kept_tuition >= 0 and refund + result.kept_tuition.units == fall
+  claim refund + result.kept_tuition.units == fall
+  claim if fall == 0 { refund == 0 }
 
   claim if billed.charges_once(terms) { billed.plus(result.change).charges_once(terms) }
 
   before = load(courses, :start_of(day))
   after = load(courses, :end_of(day))
   percent = refund_percent(terms.refunds, day)
-  repriced = terms.tuition.price(after.credits) - terms.tuition.price(before.credits)
+  (old_price, new_price) = (terms.tuition.price(before.credits), terms.tuition.price(after.credits))
+  repriced = new_price - old_price
 
   proof policy.term_fees_follow_from_the_day_before(terms, courses, day)
   proof policy.insurance_follows_from_the_day_before(terms, courses, day)
   proof policy.scholarships_move_only_through_the_census(terms, courses, day)
   change = Bill {
-    tuition: if repriced >= 0 { repriced } else { -share(-repriced, percent, 100) },
+    tuition: tuition_change(edit falls, old_price, new_price, percent),
     course_fees: course_fee_change(terms, courses, day),
     term_fees: term_fee_change(terms, after, percent, billed.term_fees),
     late_fees: late_fees(terms, courses, day),
@@ -66,6 +82,13 @@ pub fn adjust(terms: Terms, courses: [Course], day: Date, billed: Bill) -> Adjus
   prove change.scholarships.units == policy.change(terms, courses, day, :scholarships)
 
   Adjustment { day, before, after, percent, change, kept_tuition: change.tuition - repriced }
+}
+
+fn tuition_change(edit falls: List<Fall>, from: Money, to: Money, percent: Percent) -> Money {
+  if to >= from { return to - from - undo_up_to(edit falls, to) }
+  fall = Fall { from, to, percent }
+  falls.push(fall)
+  -fall.refund()
 }
 
 fn course_fee_change(terms: Terms, courses: [Course], day: Date) -> Money {

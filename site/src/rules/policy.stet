@@ -3,9 +3,10 @@
 import time { Date }
 import ./bill { Line }
 import ./courses {
-  AsOf, Course, after_days, are_change_days, credits_hold_until_next_change, fees_held,
+  AsOf, Course, after_days, are_change_days, change_days, credits_hold_until_next_change, fees_held,
   has_happened, tenths_held,
 }
+import ./falls { Fall, cents_kept_above }
 import ./terms { Terms, refund_percent, refunds_only_shrink }
 
 part proofs/policy
@@ -28,12 +29,63 @@ pub spec fn tuition(terms: Terms, courses: [Course], as_of: AsOf) -> Int {
   terms.tuition.cents_for(tenths_held(courses, as_of, :total))
 }
 
-// A rise in price is charged in full, and a fall is refunded at the day's rate.
+// Tuition is at least the price of the credits that remain, and at most the price of those that
+// were held at registration or at the end of some day so far.
+pub spec fn is_fair_tuition(terms: Terms, courses: [Course], as_of: AsOf, cents: Int) -> Bool {
+  opaque
+
+  is_within_a_price = cents <= tuition(terms, courses, :registration) or any day: Date {
+    has_happened(day, as_of) and cents <= tuition(terms, courses, :end_of(day))
+  }
+
+  cents >= tuition(terms, courses, as_of) and is_within_a_price
+}
+
+// A fall in price is refunded at the day's rate. A rise is charged, less what the school had kept
+// of that part of the price.
 pub spec fn tuition_change(terms: Terms, courses: [Course], day: Date) -> Int {
   opaque
 
-  rise = tuition(terms, courses, :end_of(day)) - tuition(terms, courses, :start_of(day))
-  if rise >= 0 { rise } else { -refund_of(-rise, terms, day) }
+  (from, to) = (tuition(terms, courses, :start_of(day)), tuition(terms, courses, :end_of(day)))
+  if to < from { return -refund_of(from - to, terms, day) }
+  already_kept = kept_above(terms, courses, :start_of(day), from)
+    - kept_above(terms, courses, :start_of(day), to)
+  to - from - already_kept
+}
+
+// This is what the school would still keep of the falls so far, if the price now rose to `price`.
+pub spec fn kept_above(terms: Terms, courses: [Course], as_of: AsOf, price: Int) -> Int {
+  opaque
+
+  days = change_days(courses)
+  kept_of_first(terms, courses, days, days.count(day => has_happened(day, as_of)), price)
+}
+
+// These falls are just what's left of those up to that point.
+pub spec fn are_falls(falls: [Fall], terms: Terms, courses: [Course], as_of: AsOf) -> Bool {
+  opaque
+
+  every price: Int {
+    cents_kept_above(falls, price) == kept_above(terms, courses, as_of, price)
+  }
+}
+
+// Goes back through the first `done` of these days. All that's left of a day's fall is the part
+// that's above every later price.
+spec fn kept_of_first(
+  terms: Terms,
+  courses: [Course],
+  days: [Date],
+  done: Int,
+  later_price: Int,
+) -> Int {
+  claim result >= 0
+
+  if done <= 0 or done > days.size { return 0 }
+  day = days[done - 1]
+  floor = max(later_price, tuition(terms, courses, :end_of(day)))
+  left = max(tuition(terms, courses, :start_of(day)) - floor, 0)
+  left - refund_of(left, terms, day) + kept_of_first(terms, courses, days, done - 1, floor)
 }
 
 // This is to the nearest cent, and half a cent rounds up.

@@ -1,9 +1,9 @@
 // The term's bill from start to finish: the original, each dated adjustment, and the final bill.
-import time { Date }
 import ./adjustment { Adjustment, adjust }
 import ./amounts { Money }
 import ./bill { Bill, Line, at_registration }
-import ./courses { AsOf, Course, after_days, change_days, fees_held, has_happened, load, tenths_held }
+import ./courses { AsOf, Course, after_days, change_days, fees_held, load, tenths_held }
+import ./falls { Fall }
 import ./policy
 import ./terms { Terms }
 
@@ -58,7 +58,7 @@ pub fn Statement.new(terms: Terms, courses: [Course]) -> Statement {
   }
 
   // No credits are paid for twice, or not at all, either in the end or after any day.
-  claim is_fair_tuition(terms, courses, :finish, result.final.tuition.units)
+  claim policy.is_fair_tuition(terms, courses, :finish, result.final.tuition.units)
   claim is_fair_each_day(terms, courses, result.original, result.adjustments)
 
   // No order of adds and drops charges insurance or term fees twice.
@@ -71,27 +71,40 @@ pub fn Statement.new(terms: Terms, courses: [Course]) -> Statement {
   original = at_registration(terms, courses)
   days = change_days(courses)
   var adjustments = List<Adjustment>(), billed = original
-  var kept_tuition = Money(0)
+  var falls = List<Fall>(), kept_tuition = Money(0)
+  proof policy.nothing_has_fallen_at_registration(terms, courses, days)
   for at, day in days {
     // The bill so far adds up, and is what the student owes after the days that are done.
     invariant original.cents() + adjustments.sum(it => it.change.cents()) == billed.cents()
     invariant adjustments.map(it => it.day) == days[..at]
     invariant billed.tuition.units
       == policy.tuition(terms, courses, after_days(days, at)) + kept_tuition.units
+    invariant kept_tuition.units == policy.kept_above(terms, courses, after_days(days, at), 0)
+    invariant policy.are_falls(falls, terms, courses, after_days(days, at))
+    invariant is_fair_each_day(terms, courses, original, adjustments)
+    invariant billed.tuition.units
+      == original.tuition.units + adjustments.sum(it => it.change.tuition.units)
     invariant billed.term_fees.units == policy.term_fees(terms, courses, after_days(days, at))
     invariant billed.insurance.units == policy.insurance(terms, courses, after_days(days, at))
     invariant billed.scholarships.units == -policy.awarded(terms, courses, after_days(days, at))
     invariant billed.course_fees.units >= fees_held(courses, after_days(days, at))
 
     proof policy.nothing_moves_until_next_change(terms, courses, days, at, :start_of(day))
+    proof policy.falls_hold_until_next_change(terms, courses, days, at, :start_of(day), falls)
+    proof policy.kept_follows_on_each_day(terms, courses, days, at)
+    proof policy.price_plus_kept_is_fair(terms, courses, days, at + 1, :end_of(day))
     proof policy.no_fee_is_over_refunded(terms, courses, day)
-    next = adjust(terms, courses, day, billed)
+    next = adjust(terms, courses, day, billed, edit falls)
+    prove next.change.scholarships.units == policy.change(terms, courses, day, :scholarships)
     billed = billed.plus(next.change)
     kept_tuition += next.kept_tuition
+    proof stays_fair(terms, courses, original, adjustments, next)
     adjustments.push(next)
   }
 
   proof policy.nothing_moves_until_next_change(terms, courses, days, days.size, :finish)
+  proof policy.falls_hold_until_next_change(terms, courses, days, days.size, :finish, falls)
+  proof policy.price_plus_kept_is_fair(terms, courses, days, days.size, :finish)
   price_of_final_credits = terms.tuition.price(load(courses, :finish).credits)
   Statement { original, adjustments, final: billed, price_of_final_credits, kept_tuition }
 }
@@ -108,24 +121,38 @@ spec fn is_in_flat_range(terms: Terms, courses: [Course], as_of: AsOf) -> Bool {
     <= terms.tuition.flat_to.units
 }
 
-// Tuition is at least the price of the credits that remain, and at most the price of those that
-// were held at registration or at the end of some day so far.
-spec fn is_fair_tuition(terms: Terms, courses: [Course], as_of: AsOf, cents: Int) -> Bool {
-  is_within_a_price = cents <= policy.tuition(terms, courses, :registration) or any day: Date {
-    has_happened(day, as_of) and cents <= policy.tuition(terms, courses, :end_of(day))
-  }
-
-  cents >= policy.tuition(terms, courses, as_of) and is_within_a_price
-}
-
 spec fn is_fair_each_day(
   terms: Terms,
   courses: [Course],
   original: Bill,
   adjustments: [Adjustment],
 ) -> Bool {
+  opaque
+
   every at, latest in adjustments {
     so_far = original.tuition.units + adjustments[..at + 1].sum(it => it.change.tuition.units)
-    is_fair_tuition(terms, courses, :end_of(latest.day), so_far)
+    policy.is_fair_tuition(terms, courses, :end_of(latest.day), so_far)
   }
+}
+
+proof fn stays_fair(
+  terms: Terms,
+  courses: [Course],
+  original: Bill,
+  earlier: [Adjustment],
+  next: Adjustment,
+) {
+  spec so_far = original.tuition.units + earlier.sum(it => it.change.tuition.units)
+
+  require is_fair_each_day(terms, courses, original, earlier)
+  require policy.is_fair_tuition(
+    terms,
+    courses,
+    :end_of(next.day),
+    so_far + next.change.tuition.units,
+  )
+
+  claim is_fair_each_day(terms, courses, original, earlier + [next])
+
+  prove every at in 0..earlier.size { (earlier + [next])[..at + 1] == earlier[..at + 1] }
 }

@@ -44,7 +44,7 @@ test "a swap on one day changes no tuition, but a day apart it does" {
   lab = Course { code: "BIO", credits: 4, fee: 50, added: spring(2, 3) }
   expect changes(basket() + [lab]) == [Bill { course_fees: -58, late_fees: 75 }]
   expect changes(basket() + [Course { ..lab, added: spring(2, 4) }])[1]
-    == Bill { tuition: 2850, course_fees: 50, late_fees: 75, scholarships: -750 }
+    == Bill { tuition: 1710, course_fees: 50, late_fees: 75, scholarships: -750 }
 }
 
 test "credits that replace dropped ones are charged only what was refunded" {

@@ -46,8 +46,8 @@ test "a replacement that's added later leaves a gap to warn about" {
   ])
   tab.click("Save course")
 
-  // The add costs 2,850 + 20 + 75, and brings back 750 of scholarships.
-  expect equation(tab) == "$13,030.00 +$1,127.00 $14,157.00"
+  // The add costs 1,710 + 20 + 75, and brings back 750 of scholarships.
+  expect equation(tab) == "$13,030.00 −$13.00 $13,017.00"
   expect warnings(tab)[0] == "Total credits: 11 from Feb 3 through Feb 5. The minimum is 12."
 }
 

@@ -41,10 +41,10 @@ test "the chart follows the selected change, and compares it with the rest of th
   expect not tab.is_visible("Below a credit minimum")
 
   // By the day of the drop, it gives up a refund of 1,710 and keeps 750 of scholarships. After
-  // that it costs the whole 2,850, and leaves a gap. It's 75 more from February, and after the
+  // that it pays that refund back, and leaves a gap. It's 75 more from February, and after the
   // census it no longer brings the scholarships back.
-  expect tab.texts(css(".column")) == ["+$960", "+$1,035", "+$2,175", "+$2,925"]
-  expect tab.texts(css(".column.short")) == ["+$2,175", "+$2,925"]
+  expect tab.texts(css(".column")) == ["+$960", "+$1,035", "+$1,035", "+$1,785"]
+  expect tab.texts(css(".column.short")) == ["+$1,035", "+$1,785"]
   expect tab.texts(css(".column.current")) == ["+$960"]
 }
 

@@ -63,7 +63,7 @@ test "the other dates say which of them would meet the minimums" {
   both_tables = rows(tab, ".dates-table", 4)
   expect both_tables[0] == "Jan 14 – Jan 19 | Not met | −$180.00 | $12,850.00"
   expect both_tables[1] == "Jan 20 – Jan 24 | Met | −$180.00 | $12,850.00"
-  expect both_tables.last() == "Mar 1 – May 7 | Not met | +$2,925.00 | $14,887.00"
+  expect both_tables.last() == "Mar 1 – May 7 | Not met | +$1,785.00 | $13,747.00"
 }
 
 test "a form that's open isn't printed over the warnings" {

@@ -1,7 +1,8 @@
 import test_tabs { css, open_tab }
 import ../example { spring }
+import ../rules/amounts { Credits }
 import ../rules/courses { Course }
-import ../steps { dropping_on, open_plan }
+import ../steps { dropping_on, equation, open_plan, warnings }
 
 with test_tabs
 
@@ -10,18 +11,59 @@ test "each day's adjustment is listed in order, with its reasons" {
   tab = open_plan(dropping_on(spring(2, 7), also: [art]))
   expect tab.texts(css(".ledger .day")) == [
     "Drop CHEM 110 Sun, Feb 7 · week 3 · 15 → 11 credits −$1,068.00",
-    "Add ART 1 Mon, Feb 8 · week 4 · 11 → 12 credits +$2,195.00",
+    "Add ART 1 Mon, Feb 8 · week 4 · 11 → 12 credits +$1,055.00",
   ]
   expect tab.texts(css(".reason")) == [
     "Tuition The price falls by $2,850.00, and 60% of that is refunded. −$1,710.00",
     "Course fees The $180.00 fee for CHEM 110 is refunded at 60%. −$108.00",
     "Scholarships Global Merit Award needs 12 credits, so it's cut to $2,750.00. "
       + "Dean's Grant needs 12 credits, so it's lost. +$750.00",
-    "Tuition The price rises to $14,400.00 for 12 credits. +$2,850.00",
+    "Tuition The price rises by $2,850.00, and the school had already kept $1,140.00 of that. "
+      + "+$1,710.00",
     "Course fees The $20.00 fee for ART 1 is charged. +$20.00",
     "Late-add fees Adds are free only through Jan 31. +$75.00",
     "Scholarships Global Merit Award rises to $3,000.00. Dean's Grant rises to $500.00. −$750.00",
   ]
+}
+
+test "a rise says how much of it was already kept, unless it's charged in full" {
+  (dropped, added, credits, reason, bill) = each(
+    (
+      spring(2, 3),
+      spring(2, 4),
+      4,
+      "rises by $2,850.00, and the school had already kept $1,140.00 of that. +$1,710.00",
+      "$12,997.00",
+    ),
+    (
+      spring(2, 3),
+      spring(2, 4),
+      8,
+      "rises by $3,650.00, and the school had already kept $1,140.00 of that. +$2,510.00",
+      "$13,797.00",
+    ),
+    (
+      spring(2, 15),
+      spring(2, 16),
+      4,
+      "rises by $2,850.00, and the school had already kept $2,850.00 of that. $0.00",
+      "$13,105.00",
+    ),
+    (
+      spring(1, 20),
+      spring(1, 21),
+      4,
+      "rises to $14,400.00 for 15 credits. +$2,850.00",
+      "$12,850.00",
+    ),
+  )
+  biology = Course { code: "BIO 120", credits: Credits(credits), added }
+  tab = open_plan(dropping_on(dropped, also: [biology]))
+  expect tab.texts(css(".ledger > li:last-child .reason"))[0] == "Tuition The price {reason}"
+  expect equation(tab).ends_with(" {bill}")
+
+  // Both minimums are still missed on the day of the drop.
+  expect warnings(tab).size == 2
 }
 
 test "a drop within the flat rate says why nothing comes back" {
