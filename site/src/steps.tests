@@ -28,6 +28,11 @@ pub fn dropping_on(day: Date, also: [Course] = []) -> Plan {
   plan
 }
 
+// Returns the example with a second drop, which stays in the flat-rate range if it comes first.
+pub fn dropping_math_on(day: Date) -> Plan {
+  example_plan().with_date(Change { code: "MATH 221", kind: :drop }, day)
+}
+
 pub fn saved_plan(tab: BrowserTab) -> Plan? {
   json.try_decode<Plan>(try tab.stored(:local, "plan"))
 }

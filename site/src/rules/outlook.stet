@@ -1,4 +1,4 @@
-// What the final bill would be if one add or drop had each other date.
+// What one add or drop does to the final bill, and what it would do on each other date.
 import fields
 import time { Date }
 import ./amounts { Money }
@@ -31,6 +31,32 @@ pub fn outcome(plan: Plan) -> Outcome {
 }
 
 pub fn outcome_without(plan: Plan, change: Change) -> Outcome { outcome(plan.without(change)) }
+
+// A change moves its own day's adjustment, and may also move those of later adds and drops.
+pub data EffectParts { day: Date, on_the_day: Money, later: Money }
+
+pub fn effect_parts(plan: Plan, change: Change) -> EffectParts? {
+  claim result?.day == plan.date_of(change)
+  claim if result is some(parts) {
+    parts.on_the_day.units
+      == cents_adjusted(plan, parts.day) - cents_adjusted(plan.without(change), parts.day)
+  }
+
+  // The two parts add up to the effect exactly.
+  claim if result is some(parts) {
+    parts.on_the_day + parts.later == final_bill(plan) - final_bill(plan.without(change))
+  }
+
+  day = try plan.date_of(change)
+  rest = plan.without(change)
+  (planned, without) = (Statement(plan.terms, plan.courses), Statement(rest.terms, rest.courses))
+  on_the_day = planned.adjusted_on(day) - without.adjusted_on(day)
+  EffectParts { day, on_the_day, later: planned.final.total() - without.final.total() - on_the_day }
+}
+
+spec fn cents_adjusted(plan: Plan, day: Date) -> Int {
+  Statement(plan.terms, plan.courses).cents_adjusted_on(day)
+}
 
 // Returns none for a date that the change can't have.
 fn outcome_on(plan: Plan, change: Change, day: Date) -> Outcome? {

@@ -1,4 +1,5 @@
 // The term's bill from start to finish: the original, each dated adjustment, and the final bill.
+import time { Date }
 import ./adjustment { Adjustment, adjust }
 import ./amounts { Money }
 import ./bill { Bill, Line, at_registration }
@@ -113,6 +114,22 @@ pub fn Statement.adjusted_by(self) -> Money {
   claim result.units == @adjustments.sum(it => it.change.cents())
 
   @final.total() - @original.total()
+}
+
+// This is zero on a day that has no add or drop.
+pub fn Statement.adjusted_on(self, day: Date) -> Money {
+  claim result.units == @cents_adjusted_on(day)
+
+  var adjusted = Money(0)
+  for it in @adjustments {
+    if it.day == day { adjusted += it.change.total() }
+  }
+
+  adjusted
+}
+
+pub spec fn Statement.cents_adjusted_on(self, day: Date) -> Int {
+  @adjustments.sum(it => if it.day == day { it.change.cents() } else { 0 })
 }
 
 spec fn is_in_flat_range(terms: Terms, courses: [Course], as_of: AsOf) -> Bool {

@@ -3,6 +3,7 @@
 
 /* Its height is reserved, so that a longer sentence doesn't move a slider that's being dragged. */
 .verdict { min-height: 3.4rem }
+.verdict.may-split { min-height: 6.3rem }
 .verdict p { font-size: 1.15rem; overflow-wrap: anywhere }
 .sentence { margin-right: 0.6rem }
 .verdict .badge { vertical-align: 0.1rem }
@@ -92,9 +93,14 @@
 @container (width < 3.4rem) { .column span { font-size: 0.62rem } }
 @container (width < 2.2rem) { .column:not(.current) span { display: none } }
 
+@media (width >= 80rem) { .verdict.may-split { min-height: 4.7rem } }
+
 @media (width < 40rem) {
   .verdict { min-height: 6rem }
+  .verdict.may-split { min-height: 8.8rem }
   .verdict p { font-size: 1.05rem }
   .legend { display: flex; flex-wrap: wrap; font-size: 0.72rem }
   .legend p:first-child { display: none }
 }
+
+@media (width < 22rem) { .verdict.may-split { min-height: 10.3rem } }

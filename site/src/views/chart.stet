@@ -2,7 +2,7 @@
 import icons { Icon }
 import time { Date }
 import ../rules/amounts { Money }
-import ../rules/outlook { Period, outcome_without, periods }
+import ../rules/outlook { Period, effect_parts, outcome_without, periods }
 import ../rules/plan { Change }
 import ../rules/span { Span, shifted, whole_term }
 import ../state
@@ -14,8 +14,9 @@ pub view Outlook(change: Change, day: Date, shown: Span) {
   live all_periods = periods(state.saved, change, whole_term(state.terms))
   live without = outcome_without(state.saved, change).final
   live final = state.statement.final.total()
+  live parts = effect_parts(state.plan, change)
 
-  <div class="verdict">
+  <div class="verdict" class.may-split={state.changes.size > 1}>
     <p>
       <span class="sentence">
         "{change.kind.doing} {change.code} on {words.weekday_and_day(day)} "
@@ -23,6 +24,7 @@ pub view Outlook(change: Change, day: Date, shown: Span) {
           {words.effect(@final - @without)}
         </strong>
         "."
+        if @parts is some(parts) and words.split_effect(parts) is some(split) { " {split}" }
       </span>
       if state.is_short {
         <span class="badge warning">

@@ -1,7 +1,7 @@
 import test_tabs { BrowserTab, css, open_tab }
 import ../example { spring }
 import ../rules/courses { Course }
-import ../steps { dropping_on, equation, open_plan }
+import ../steps { dropping_math_on, dropping_on, equation, open_plan }
 
 with test_tabs
 
@@ -31,6 +31,45 @@ test "the verdict gives the effect, and how long it holds" {
   expect verdict(tab)
     == "Dropping CHEM 110 on Mon, Mar 1 doesn't change the bill. "
       + "No later date in the term changes that."
+}
+
+test "a saving that comes through a later drop says so, and follows the slider" {
+  tab = open_plan(dropping_math_on(spring(1, 20)))
+  tab.click("Show Drop MATH 221")
+  expect tab.texts(css(".sentence")) == [
+    "Dropping MATH 221 on Wed, Jan 20 saves $1,140.00. "
+      + "That's $0.00 on Jan 20, and −$1,140.00 through later adds and drops.",
+  ]
+
+  // The slider is still held on each of these days.
+  tab.point_at(css(".selected .slider"), x_of(tab, 12.5), 18.0)
+  tab.pointer_down()
+  expect tab.texts(css(".sentence"))[0]
+    .ends_with(". That's $0.00 on Jan 26, and −$1,140.00 through later adds and drops.")
+  tab.point_at(css(".selected .slider"), x_of(tab, 20.5), 18.0)
+  expect tab.texts(css(".sentence")) == ["Dropping MATH 221 on Wed, Feb 3 saves $1,140.00."]
+}
+
+test "a saving that a later add takes part of says so" {
+  biology = Course { code: "BIO 120", credits: 4, added: spring(2, 4) }
+  expect open_plan(dropping_on(spring(2, 3), also: [biology])).texts(css(".sentence")) == [
+    "Dropping CHEM 110 on Wed, Feb 3 saves $908.00. "
+      + "That's −$1,068.00 on Feb 3, and +$160.00 through later adds and drops.",
+  ]
+}
+
+test "a slider stays where it is when the sentence about later changes comes or goes" {
+  tab = open_plan(dropping_math_on(spring(1, 20)))
+  tab.click("Show Drop MATH 221")
+  for width in [320, 360, 640, 1024, 1280] {
+    tab.resize(width, 900)
+    drops = ["6", "20", "50"].map(offset => {
+      tab.type("Slide Drop MATH 221", offset)
+      tab.bounding_box(css(".selected .slider")).y - tab.bounding_box(css(".verdict")).y
+    })
+
+    expect (width, drops.max()) == (width, drops.min())
+  }
 }
 
 test "the chart follows the selected change, and compares it with the rest of the plan" {

@@ -4,6 +4,7 @@
 h2 { font-size: 1.6rem; overflow-wrap: anywhere }
 h3 { margin-bottom: 0.35rem; font: 700 1.1rem var(--serif); break-after: avoid }
 .sheet > section { break-inside: avoid }
+.split { margin-bottom: 0.35rem; break-after: avoid }
 
 .halves {
   display: grid;

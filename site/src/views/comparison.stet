@@ -3,7 +3,7 @@ import fields
 import extra/data_table
 import ../rules/courses { AsOf, Count, Course, load }
 import ../rules/minimums { minimum }
-import ../rules/outlook { periods }
+import ../rules/outlook { effect_parts, periods }
 import ../rules/plan { Change, Plan }
 import ../rules/span { whole_term }
 import ../state
@@ -106,6 +106,7 @@ view CourseTable() {
 fn all_on_one_page(count: Int) -> data_table.Query { data_table.Query { page_size: max(count, 1) } }
 
 view OtherDates(change: Change) {
+  live parts = effect_parts(state.saved, change)
   live rows = periods(state.saved, change, whole_term(state.terms))
   live columns = [
     data_table.column("dates", "Dates", has_data: false),
@@ -116,6 +117,9 @@ view OtherDates(change: Change) {
   live table =
     data_table.table(@rows, row => "{row.span.first}", @columns, query: all_on_one_page(@rows.size))
 
+  if @parts is some(parts) and words.split_effect(parts) is some(split) {
+    <p class="split">{split}</p>
+  }
   <data_table.Table
     table={@table}
     label="Other dates to {change.label()}"

@@ -1,7 +1,7 @@
 import test_tabs { css, open_tab }
 import ../example { spring }
 import ../rules/span { shifted }
-import ../steps { dropping_on, equation, open_plan, rows, warnings }
+import ../steps { dropping_math_on, dropping_on, equation, open_plan, rows, warnings }
 
 with test_tabs
 
@@ -35,6 +35,17 @@ test "the comparison lists what every other date would do" {
     "Feb 15 – Feb 28 | Not met | +$750.00 | $13,780.00",
     "Mar 1 – May 7 | Not met | $0.00 | $13,030.00",
   ]
+}
+
+test "the sheet splits an effect that rests on a later change, above its other dates" {
+  tab = open_plan(dropping_math_on(spring(1, 20)))
+  tab.set_printing(true)
+  expect tab.texts(css("section:has(.dates-table) > :is(h3, p)")) == [
+    "Dropping CHEM 110 on another date",
+    "Dropping MATH 221 on another date",
+    "That's $0.00 on Jan 20, and −$1,140.00 through later adds and drops.",
+  ]
+  expect tab.count(css(".split + * table")) == 1
 }
 
 test "printing from the plan gives the comparison, with its warnings" {

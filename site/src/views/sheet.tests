@@ -4,7 +4,7 @@ import time { Date }
 import ../example { example_plan, spring }
 import ../rules/bill { Bill }
 import ../rules/courses { Course }
-import ../rules/model { bursars_account, bursars_days }
+import ../rules/model { Account, bursars_account, bursars_days }
 import ../rules/plan { Kind, Plan }
 import ../rules/samples { Entry, School }
 import ../rules/span { Span, whole_term }
@@ -27,6 +27,15 @@ fn number(tenths: Int) -> Text {
 fn cents(text: Str) -> Int {
   digits = text.replace("−", "-").replace("$", "").replace(",", "").replace(".", "")
   digits.to_int() else panic("that isn't an amount")
+}
+
+fn dollars(cents: Int) -> Text {
+  "${(cents.abs() / 100).with_commas()}.{(cents.abs() % 100).zero_pad(2)}"
+}
+
+fn signed(cents: Int) -> Text {
+  sign = if cents < 0 { "−" } else if cents > 0 { "+" } else { "" }
+  "{sign}{dollars(cents)}"
 }
 
 fn amounts(tab: BrowserTab, selector: Str) -> List<Int> {
@@ -144,12 +153,27 @@ fn expect_both_bills(tab: BrowserTab, plan: Plan) {
 
 data Row { first: Date, last: Date, is_planned: Bool, is_short: Bool, effect: Int, final: Int }
 
+fn account_without(plan: Plan, at: Int, kind: Kind) -> Account {
+  var without = copy plan.courses
+  if kind == :add { _ = without.remove(at) } else { without[at].dropped = none }
+  bursars_account(plan.terms, without)
+}
+
+// The later part is added up from the later days, so this also checks that no earlier one moves.
+fn due_split(plan: Plan, at: Int, kind: Kind, day: Date) -> Text? {
+  days = bursars_account(plan.terms, plan.courses).days.map(it => (it.0, total(it.1)))
+    + account_without(plan, at, kind).days.map(it => (it.0, -total(it.1)))
+  on_the_day = days.filter(it => it.0 == day).sum(it => it.1)
+  later = days.filter(it => it.0 > day).sum(it => it.1)
+  if later == 0 { return none }
+  "That's {signed(on_the_day)} on {day_name(day, whole_term(plan.terms))}, "
+    + "and {signed(later)} through later adds and drops."
+}
+
 // Asks the bursar about every date that the add or the drop of one course could have.
 fn due_rows(plan: Plan, at: Int, kind: Kind) -> List<Row> {
   course = plan.courses[at]
-  var without = copy plan.courses
-  if kind == :add { _ = without.remove(at) } else { without[at].dropped = none }
-  baseline = total(bursars_account(plan.terms, without).final)
+  baseline = total(account_without(plan, at, kind).final)
 
   term = whole_term(plan.terms)
   var due = List<Row>(), moved = copy plan
@@ -174,13 +198,18 @@ fn due_rows(plan: Plan, at: Int, kind: Kind) -> List<Row> {
   due
 }
 
-// There's one for each add and drop, with its heading.
-fn due_tables(plan: Plan) -> List<(Text, List<Row>)> {
-  var due = List<(Text, List<Row>)>()
+// There's one for each add and drop, with its heading and any sentence that splits its effect.
+fn due_tables(plan: Plan) -> List<(Text, Text?, List<Row>)> {
+  var due = List<(Text, Text?, List<Row>)>()
   for at, course in plan.courses {
-    if course.added is not none { due.push(("Adding {course.code}", due_rows(plan, at, :add))) }
-    if course.dropped is not none {
-      due.push(("Dropping {course.code}", due_rows(plan, at, :drop)))
+    if course.added is some(day) {
+      due.push(("Adding {course.code}", due_split(plan, at, :add, day), due_rows(plan, at, :add)))
+    }
+
+    if course.dropped is some(day) {
+      due.push(
+        ("Dropping {course.code}", due_split(plan, at, :drop, day), due_rows(plan, at, :drop))
+      )
     }
   }
 
@@ -200,10 +229,11 @@ fn Row.printed(self, term: Span) -> (Text, Text, Int, Int) {
 fn expect_other_dates(tab: BrowserTab, plan: Plan) {
   due = due_tables(plan)
   expect tab.count(css(".dates-table")) == due.size
-  for at, (heading, due_here) in due {
+  for at, (heading, split, due_here) in due {
     // The courses have the first section.
     section = ".sheet > section:nth-of-type({at + 2})"
     expect tab.texts(css("{section} h3")) == ["{heading} on another date"]
+    expect tab.texts(css("{section} > p")).first() == split
     cells = tab.texts(css("{section} td"))
     expect cells.chunks(4).map(row => (row[0], row[1], cents(row[2]), cents(row[3])))
       == due_here.map(row => row.printed(whole_term(plan.terms)))
@@ -212,18 +242,18 @@ fn expect_other_dates(tab: BrowserTab, plan: Plan) {
 
 fn Row.spoken(self, term: Span) -> Text {
   if @effect == 0 { return "{@dates(term)}: doesn't change the bill." }
-  dollars = "${(@effect.abs() / 100).with_commas()}.{(@effect.abs() % 100).zero_pad(2)}"
   if @effect < 0 {
-    "{@dates(term)}: saves {dollars}."
+    "{@dates(term)}: saves {dollars(@effect)}."
   } else {
-    "{@dates(term)}: costs {dollars} more."
+    "{@dates(term)}: costs {dollars(@effect)} more."
   }
 }
 
 // Until another is chosen, the chart is of the first change. A narrow bar has no room for its
 // amount, so those are read from the chart's description.
 fn expect_true_chart(tab: BrowserTab, plan: Plan) {
-  (_, due) = due_tables(plan).first() else return
+  (_, split, due) = due_tables(plan).first() else return
+  expect tab.texts(css(".sentence"))[0].cut_text(". ").1 == split
   if not tab.is_checked("Whole term") { tab.click("Whole term") }
   expect tab.attribute(css(".chart"), "aria-label")
     == due.map(row => row.spoken(whole_term(plan.terms))).join(" ")
