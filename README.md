@@ -46,6 +46,7 @@ These are proved for any terms, courses and dates, in site/src/rules.
 - An add is charged its course's fee, and the late-add fee if it's late. A drop gets its course's fee back at the day's rate, unless the school keeps it. A day's drops never get back more than their fees, so those of the remaining courses are always charged in full.
 - Insurance is on the final bill just if the student needs it at the end, or began a day needing it after its deadline. Term fees are on it just if the student has credits at the end, or began a day with some once the refund was below 100%. Neither is charged twice.
 - Scholarships follow the credits through the census, or all term if that's blank. No later add or drop moves them.
+- The figures for rule 3's notice are given just when a bill has scholarships and the courses end with no credits. They're that bill's scholarships, and its total without them.
 - The outlook for an add or a drop, from which the chart and the table of other dates are drawn, has each date that the change may have just once, and no other. It runs to the last day of classes, from no later than the first day or any deadline. Each date has the final bill and the "Met" or "Not met" that moving the change there gives. Its effect is that bill less the bill without the change.
 - **An effect's two parts add up to it exactly,** and the day's part is that day's adjustment with the change, less that day's adjustment without it. That the rest all comes on later days is only tested.
 - Moving or canceling a change leaves the other courses and the terms alone. So does adding or editing a course, and an edit never adds one.
@@ -59,7 +60,7 @@ The limits on amounts, credits and deadlines are checked whenever a form, a file
 
 ### Only tested
 
-- **What the student sees.** For generated schools and baskets of up to six courses, a page test reads back every warning, every notice of a date outside the term, each day's lines, both bills, every row of the other dates, each effect's two parts, and the chart's description and stripes. It compares them with a slow day-by-day model, and adds up the figures as they're shown. The sheet is read in the same way with its print styles, for one plan. No test covers how it breaks into sheets of paper, which has only been looked at, on A4.
+- **What the student sees.** For generated schools and baskets of up to six courses, a page test reads back every warning, every notice of scholarships at risk or of a date outside the term, each day's lines, both bills, every row of the other dates, each effect's two parts, and the chart's description and stripes. It compares them with a slow day-by-day model, and adds up the figures as they're shown. The sheet is read in the same way with its print styles, for one plan. No test covers how it breaks into sheets of paper, which has only been looked at, on A4.
 - **The rest of the page,** by examples: the wording of reasons and terms, the table of courses, the size and place of bars, adding and editing courses, the forms, dragging, undo, files, two tabs at once, which dates have a year, and printing or leaving with a form open or a date half typed.
 
 The same model is a second opinion on the proved bill, for every line of every day. slow/plant_mistakes.py plants mistakes in the views and the rules, and checks that tests catch each one.

@@ -129,3 +129,17 @@ pub fn at_registration(terms: Terms, courses: [Course]) -> Bill {
     scholarships: -terms.awards(credits),
   }
 }
+
+// A school may take scholarships back from a student who leaves, though its terms fix them.
+pub data AtRisk { scholarships: Money, bill_without: Money }
+
+pub fn at_risk(final: Bill, courses: [Course]) -> AtRisk? {
+  claim (result is not none) == (tenths_held(courses, :finish, :total) == 0 and final.scholarships != 0)
+  claim if result is some(it) {
+    it.scholarships.units == -final.scholarships.units
+      and it.bill_without.units == final.cents() + it.scholarships.units
+  }
+
+  if load(courses, :finish).credits > 0 or final.scholarships == 0 { return none }
+  AtRisk { scholarships: -final.scholarships, bill_without: final.total() - final.scholarships }
+}

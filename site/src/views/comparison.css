@@ -1,4 +1,5 @@
 .sheet > :not(header) { margin-top: 1.4rem }
+.sheet > :global(.leaving) { margin-top: 0.5rem }
 .sheet > header { margin-bottom: 1.1rem }
 .sheet > header p { margin-bottom: 0.9rem }
 h2 { font-size: 1.6rem; overflow-wrap: anywhere }

@@ -95,6 +95,21 @@ fn expect_every_shortfall(tab: BrowserTab, plan: Plan) {
   expect tab.is_visible("Meets the school's credit minimums") == due.is_empty()
 }
 
+fn expect_scholarships_at_risk(tab: BrowserTab, plan: Plan) {
+  final = bursars_account(plan.terms, plan.courses).final
+  awarded = -final.scholarships.units
+  var due = List<Text>()
+  if awarded > 0 and plan.courses.all(it => it.dropped is not none or it.credits == 0) {
+    without = total(Bill { ..final, scholarships: 0 })
+    due.push(
+      "The student ends with no credits, and this bill still counts {dollars(awarded)} of scholarships. "
+        + "If the school takes them back, the bill is {dollars(without)}."
+    )
+  }
+
+  expect tab.texts(css(".leaving")) == due
+}
+
 fn expect_dates_outside_the_term(tab: BrowserTab, plan: Plan) {
   term = whole_term(plan.terms)
   var due = List<Text>()
@@ -268,6 +283,7 @@ fn expect_true_chart(tab: BrowserTab, plan: Plan) {
 
 fn expect_true_sheet(tab: BrowserTab, plan: Plan) {
   expect_every_shortfall(tab, plan)
+  expect_scholarships_at_risk(tab, plan)
   expect_dates_outside_the_term(tab, plan)
   expect_days_to_add_up(tab, plan)
   expect_both_bills(tab, plan)

@@ -1,5 +1,6 @@
-// The warnings about credit minimums, which the plan and the printed comparison share.
+// The warnings about credits, which the plan and the printed comparison share.
 import icons { Icon }
+import ../rules/bill { at_risk }
 import ../rules/courses { Count }
 import ../rules/minimums { Stretch, minimum, shortfalls }
 import ../rules/span { shifted }
@@ -53,5 +54,11 @@ pub view Warnings() {
         </p>
       </div>
     </div>
+  }
+  if at_risk(state.statement.final, state.plan.courses) is some(risk) {
+    <p class="alert warning leaving">
+      "The student ends with no credits, and this bill still counts {words.money(risk.scholarships)} of scholarships. "
+      "If the school takes them back, the bill is {words.money(risk.bill_without)}."
+    </p>
   }
 }
