@@ -2,7 +2,6 @@
 import locale
 import time { Date }
 import ./rules/amounts { Credits, Money }
-import ./rules/outlook { EffectParts }
 import ./rules/span { Span, whole_term }
 import ./state
 
@@ -21,13 +20,6 @@ pub fn signed_money(amount: Money, is_brief: Bool = false) -> Text {
 pub fn effect(amount: Money) -> Text {
   if amount == 0 { return "doesn't change the bill" }
   if amount < 0 { "saves {money(-amount)}" } else { "costs {money(amount)} more" }
-}
-
-// An effect that all falls on its own day needs no more words.
-pub fn split_effect(parts: EffectParts) -> Text? {
-  if parts.later == 0 { return none }
-  "That's {signed_money(parts.on_the_day)} on {day(parts.day)}, "
-    + "and {signed_money(parts.later)} through later adds and drops."
 }
 
 pub fn number(credits: Credits) -> Text {

@@ -7,6 +7,7 @@ import ../rules/plan { Change }
 import ../rules/span { Span, shifted, whole_term }
 import ../state
 import ../words { money }
+import ./totals { SplitEffect }
 import ./track { Band, Track, middle_of }
 
 pub view Outlook(change: Change, day: Date, shown: Span) {
@@ -24,7 +25,7 @@ pub view Outlook(change: Change, day: Date, shown: Span) {
           {words.effect(@final - @without)}
         </strong>
         "."
-        if @parts is some(parts) and words.split_effect(parts) is some(split) { " {split}" }
+        if @parts is some(parts) and parts.later != 0 { " " <SplitEffect parts={parts}/> }
       </span>
       if state.is_short {
         <span class="badge warning">

@@ -10,7 +10,7 @@ import ../state
 import ../words
 import ./ledger { Ledger }
 import ./terms_summary { TermsSummary }
-import ./totals { BillTable, Effect, Equation }
+import ./totals { BillTable, Effect, Equation, SplitEffect }
 import ./warnings { Warnings, count_label }
 
 pub view Comparison() {
@@ -117,8 +117,8 @@ view OtherDates(change: Change) {
   live table =
     data_table.table(@rows, row => "{row.span.first}", @columns, query: all_on_one_page(@rows.size))
 
-  if @parts is some(parts) and words.split_effect(parts) is some(split) {
-    <p class="split">{split}</p>
+  if @parts is some(parts) and parts.later != 0 {
+    <p class="split"><SplitEffect parts={parts}/></p>
   }
   <data_table.Table
     table={@table}

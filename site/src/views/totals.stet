@@ -3,6 +3,7 @@ import fields
 import extra/data_table
 import ../rules/amounts { Money }
 import ../rules/bill { Line }
+import ../rules/outlook { EffectParts }
 import ../state
 import ../words { money, signed_money }
 
@@ -65,4 +66,9 @@ pub view Effect(amount: Money) {
   <span class="effect" class.saves={amount < 0} class.costs={amount > 0}>
     {signed_money(amount)}
   </span>
+}
+
+pub view SplitEffect(parts: EffectParts) {
+  "That's " <Effect amount={parts.on_the_day}/> " on {words.day(parts.day)}, "
+  "and " <Effect amount={parts.later}/> " through later adds and drops."
 }
