@@ -60,6 +60,18 @@ test "printing from the plan gives the comparison, with its warnings" {
   ]
 }
 
+test "part-time tuition stops at the flat rate, and the printed terms say so" {
+  var plan = dropping_on(spring(2, 3))
+  plan.terms.tuition.per_credit_below = 1400
+  tab = open_plan(plan)
+  tab.set_printing(true)
+  expect rows(tab, ".bill", 4)[0] == "Tuition | $14,400.00 | $0.00 | $14,400.00"
+  expect tab.texts(css(".equation .final dd")) == ["$13,672.00"]
+  expect tab.texts(css(".terms dd"))[2]
+    == "$14,400 flat for 12–18 credits. "
+      + "$1,400 a credit below that, up to the flat rate, and $800 for each one above."
+}
+
 test "a long basket loses no rows" {
   labs = List.filled_by(30, i => Course { code: "LAB {i}", credits: 0.5 })
   tab = open_plan(dropping_on(spring(2, 3), also: labs))

@@ -36,7 +36,8 @@ fn price(amount: Money) -> Text { words.money(amount, is_brief: true) }
 fn tuition(terms: Terms) -> Text {
   rates = terms.tuition
   "{price(rates.flat_rate)} flat for {number(rates.flat_from)}–{credits(rates.flat_to)}. "
-    + "{price(rates.per_credit_below)} a credit below that, and {price(rates.per_credit_above)} for each one above."
+    + "{price(rates.per_credit_below)} a credit below that, up to the flat rate, "
+    + "and {price(rates.per_credit_above)} for each one above."
 }
 
 fn refunds(terms: Terms) -> Text {
