@@ -1,0 +1,100 @@
+#!/usr/bin/env python3
+"""Prints the built page to a PDF, and looks there for every word of the comparison.
+
+A page test can't do this. Its set_printing applies the print styles, but makes no pages, and it
+reads text that's clipped as if it showed.
+"""
+import json
+import re
+import sys
+import unicodedata
+
+from support.pdf import Pdf
+from support.printer import print_after
+
+# The words are taken from the markup, so that no style can hide them from the test as well.
+REPORT_WORDS = """
+await control("Edit CS 201");
+addEventListener("beforeprint", () => {
+  const texts = document.createTreeWalker(document.querySelector(".sheet"), NodeFilter.SHOW_TEXT);
+  const found = [];
+  while (texts.nextNode()) found.push(texts.currentNode.data);
+  console.log(`sheet <${JSON.stringify(found)}>`);
+});
+"""
+
+LAST_WORDS = "It isn't the school's bill, or immigration advice."
+
+# Each of its lists and tables is longer than a page, and it has every kind of notice.
+LONG_PLAN = """
+const day = offset => new Date(Date.UTC(2027, 0, 18 + offset)).toISOString().slice(0, 10);
+plan.terms.refunds =
+  Array.from({ length: 50 }, (_, id) => ({ id, through: day(id), percent: 100 - id }));
+plan.terms.census = day(0);
+for (const [at, course] of plan.courses.entries()) course.dropped = day(at == 0 ? -30 : 2 * at);
+for (let at = 0; at < 40; at++) {
+  const dates = at < 4 ? { added: day(11 + at), dropped: day(20 + at) } : { credits: "0" };
+  plan.courses.push({ ...plan.courses[1], code: `LAB ${at}`, dropped: null, ...dates });
+}
+"""
+
+ON_A4 = """
+const paper = new CSSStyleSheet();
+paper.replaceSync("@page { size: A4 }");
+document.adoptedStyleSheets = [paper];
+"""
+
+
+def with_plan(edits):
+    """Returns steps that edit the example, as another tab would."""
+    return f"""
+(await control("Drop MATH 221")).click();
+while (!localStorage.plan) await new Promise(resume => setTimeout(resume, 50));
+const plan = JSON.parse(localStorage.plan);
+{edits}
+localStorage.plan = JSON.stringify(plan);
+dispatchEvent(new StorageEvent("storage", {{
+  key: "plan", newValue: localStorage.plan, storageArea: localStorage,
+}}));
+"""
+
+
+# Each has a name, its steps, some words that show that the steps worked, and its fewest pages.
+CASES = [
+    ("the example", "", "Dropping CHEM 110", 2),
+    ("a long plan", with_plan(LONG_PLAN) + ON_A4, "If the school takes them back", 10),
+]
+
+
+def without_spaces(text):
+    return "".join(unicodedata.normalize("NFKC", text).split())
+
+
+def problems(steps, telltale, fewest_pages):
+    log, printed = print_after(steps + REPORT_WORDS)
+    report = re.search(r"sheet <(.*)>", log)
+    if not report:
+        yield f"the page didn't report its sheet:\n{log}"
+        return
+
+    texts = json.loads(report[1])
+    pages = [without_spaces(page) for page in Pdf(printed).pages()]
+    if len(pages) < fewest_pages:
+        yield f"it should take at least {fewest_pages} pages, but took {len(pages)}"
+
+    paper = "".join(pages)
+    for text in (telltale, LAST_WORDS):
+        if without_spaces(text) not in paper:
+            yield f"the paper doesn't say: {text}"
+
+    # The paper has the words in another order, and repeats a table's headings on each page.
+    words = " ".join(texts).split()
+    sheet = " ".join(map(without_spaces, words))
+    lost = [it for it in dict.fromkeys(sheet.split()) if paper.count(it) < sheet.count(it)]
+    if lost:
+        yield f"{len(lost)} words are on the paper too few times: {' '.join(lost[:30])}"
+
+
+found = [f"In {name}, {problem}" for name, *case in CASES for problem in problems(*case)]
+if found:
+    sys.exit("\n".join(found))
