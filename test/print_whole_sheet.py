@@ -38,6 +38,10 @@ for (let at = 0; at < 40; at++) {
 }
 """
 
+LONG_TITLE = """
+plan.courses[0].title = "https://catalog.example/" + "computer_science/".repeat(10);
+"""
+
 ON_A4 = """
 const paper = new CSSStyleSheet();
 paper.replaceSync("@page { size: A4 }");
@@ -63,6 +67,7 @@ dispatchEvent(new StorageEvent("storage", {{
 CASES = [
     ("the example", "", "Dropping CHEM 110", 2),
     ("a long plan", with_plan(LONG_PLAN) + ON_A4, "If the school takes them back", 10),
+    ("a plan with a long title", with_plan(LONG_TITLE), "catalog.example", 2),
 ]
 
 

@@ -72,6 +72,20 @@ test "part-time tuition stops at the flat rate, and the printed terms say so" {
       + "$1,400 a credit below that, up to the flat rate, and $800 for each one above."
 }
 
+// This is A4, less its margins.
+const paper_width = 688
+
+test "a bill of large amounts doesn't cover the adjustments on paper" {
+  var plan = dropping_on(spring(2, 3))
+  plan.terms.tuition.flat_rate = 10_000_000
+  plan.terms.currency = :nzd
+  tab = open_plan(plan)
+  tab.resize(paper_width, 1000)
+  tab.set_printing(true)
+  expect not tab.bounding_box(css(".sheet .bill table"))
+    .overlaps(tab.bounding_box(css(".sheet .ledger")))
+}
+
 test "a long basket loses no rows" {
   labs = List.filled_by(30, i => Course { code: "LAB {i}", credits: 0.5 })
   tab = open_plan(dropping_on(spring(2, 3), also: labs))
