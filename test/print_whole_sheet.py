@@ -42,6 +42,17 @@ LONG_TITLE = """
 plan.courses[0].title = "https://catalog.example/" + "computer_science/".repeat(10);
 """
 
+# Everything that can be typed is too wide for the paper.
+WIDE_PLAN = """
+const word = letter => letter.repeat(200);
+plan.student = word("A");
+Object.assign(plan.terms, { school: word("B"), term: word("C"), currency: "nzd" });
+plan.terms.scholarships[0].name = word("D");
+plan.terms.tuition.flat_rate = "10000000";
+Object.assign(plan.courses[1], { code: word("E"), title: word("F"), dropped: "2027-01-02" });
+for (const course of plan.courses) course.fee = "10000000";
+"""
+
 ON_A4 = """
 const paper = new CSSStyleSheet();
 paper.replaceSync("@page { size: A4 }");
@@ -68,6 +79,7 @@ CASES = [
     ("the example", "", "Dropping CHEM 110", 2),
     ("a long plan", with_plan(LONG_PLAN) + ON_A4, "If the school takes them back", 10),
     ("a plan with a long title", with_plan(LONG_TITLE), "catalog.example", 2),
+    ("a wide plan", with_plan(WIDE_PLAN) + ON_A4, "which is outside the term", 2),
 ]
 
 
