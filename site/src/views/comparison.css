@@ -42,4 +42,9 @@ h3 { margin-bottom: 0.35rem; font: 700 1.1rem var(--serif); break-after: avoid }
   .sheet, .sheet :global(:is(td, th)) { font-size: 0.78rem }
   .sheet :global(:is(td, th)) { padding: 0.2rem 0.25rem }
   .sheet > :not(header) { margin-top: 1rem }
+
+  /* Paper doesn't scroll, so a long word breaks, and a wide bill gets a row to itself. */
+  h3, p, .course-table :global(td:first-child) { overflow-wrap: anywhere }
+  .halves { display: flex; flex-wrap: wrap }
+  .halves > section { flex: 1 1 20rem }
 }
