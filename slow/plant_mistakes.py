@@ -3,6 +3,7 @@
 
 Run it from the project's top. Give it a word to plant only the mistakes with that in their name.
 """
+import os
 import subprocess
 import sys
 import tempfile
@@ -15,6 +16,13 @@ LONG_TABLE = ["test", "site/src/views/sheet.tests", "--only", "shrinks every day
 CHART = ["test", "site/src/views/chart.tests"]
 COMPARISON = ["test", "site/src/views/comparison.tests"]
 LEDGER = ["test", "site/src/views/ledger.tests"]
+WARNINGS = ["test", "site/src/views/warnings.tests"]
+WHOLE_SHEET = "test/print_whole_sheet.py"
+
+
+def print_style(rule):
+    return WHOLE_SHEET, "views/comparison.css", "@media print {", "@media print {\n  " + rule
+
 
 # Each has a name, the check that has to catch it, a file in site/src, and the right and wrong text.
 MISTAKES = [
@@ -39,7 +47,26 @@ MISTAKES = [
      "body :not(main,", ".standing li:nth-child(n + 4), body :not(main,"),
     ("the other dates stop at 25 rows", LONG_TABLE, "views/comparison.stet",
      "max(count, 1)", "count.clamp(1, 25)"),
+    ("the sheet splits only an effect whose later part saves", ANY_SHEET, "views/comparison.stet",
+     "parts.later != 0", "parts.later < 0"),
+    ("the chart's split doesn't follow the slider", CHART, "views/chart.stet",
+     "effect_parts(state.plan,", "effect_parts(state.saved,"),
+    ("a student who leaves is warned only below a minimum", WARNINGS, "views/warnings.stet",
+     "is some(risk)", "is some(risk) and state.is_short"),
 
+    ("print stops after a page", *print_style(".sheet { max-height: 100vh; overflow: hidden }")),
+    ("print stops after 3 pages", *print_style(".sheet { max-height: 300vh; overflow: clip }")),
+    ("print is in a box that scrolls", *print_style(":global(main) { height: 100vh; overflow: auto }")),
+    ("print is fixed to one page", *print_style(".sheet { position: fixed }")),
+    ("print clips the last line", *print_style(".sheet { clip-path: inset(0 0 1rem) }")),
+    ("print cuts a long section", *print_style("section { max-height: 90vh; overflow: hidden }")),
+    ("print runs off the side", *print_style(".sheet { width: 200vw }")),
+    ("print hides the terms", *print_style("section:last-of-type { visibility: hidden }")),
+    ("print loses a row", *print_style(".dates-table :global(tr:nth-child(30)) { display: none }")),
+
+    ("a rise undoes only the falls that it passes", MODEL, "rules/falls.stet",
+     "if left != fall {", "if left.to == left.from {"),
+    ("a fall can be undone twice", MODEL, "rules/falls.stet", "rest.push(left)", "rest.push(fall)"),
     ("a waiver is ignored", MODEL, "rules/terms.stet",
      "not @is_waived and credits > 0", "credits > 0"),
     ("a blank census fixes the scholarships", MODEL, "rules/terms.stet",
@@ -61,6 +88,17 @@ def stet(arguments, clone):
     return subprocess.run(["stet", *arguments], cwd=clone, capture_output=True, text=True)
 
 
+def is_caught(clone, check):
+    if check != WHOLE_SHEET:
+        run = stet(check, clone)
+        return ": failed: " in run.stdout + run.stderr
+
+    stet(["build", "--dev"], clone).check_returncode()
+    environment = {**os.environ, "SITE": f"{clone}/site/tmp/site"}
+    run = subprocess.run([check], cwd=clone, env=environment, capture_output=True, text=True)
+    return "too few times" in run.stderr
+
+
 def verdict(clone, check, name, right, wrong):
     file = Path(clone, "site/src", name)
     source = file.read_text("utf-8")
@@ -71,8 +109,7 @@ def verdict(clone, check, name, right, wrong):
     try:
         if stet(["check"], clone).returncode != 0:
             return "DOESN'T COMPILE"
-        run = stet(check, clone)
-        return "caught" if ": failed: " in run.stdout + run.stderr else "MISSED"
+        return "caught" if is_caught(clone, check) else "MISSED"
     finally:
         file.write_text(source, "utf-8")
 

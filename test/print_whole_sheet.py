@@ -14,7 +14,7 @@ from support.printer import print_after
 
 # The words are taken from the markup, so that no style can hide them from the test as well.
 REPORT_WORDS = """
-await control("Edit CS 201");
+await control("Screens");
 addEventListener("beforeprint", () => {
   const texts = document.createTreeWalker(document.querySelector(".sheet"), NodeFilter.SHOW_TEXT);
   const found = [];
@@ -53,6 +53,11 @@ Object.assign(plan.courses[1], { code: word("E"), title: word("F"), dropped: "20
 for (const course of plan.courses) course.fee = "10000000";
 """
 
+SHOW_COMPARISON = """
+await control("Screens");
+document.querySelector("[role=tab][aria-selected=false]").click();
+"""
+
 ON_A4 = """
 const paper = new CSSStyleSheet();
 paper.replaceSync("@page { size: A4 }");
@@ -77,6 +82,7 @@ dispatchEvent(new StorageEvent("storage", {{
 # Each has a name, its steps, some words that show that the steps worked, and its fewest pages.
 CASES = [
     ("the example", "", "Dropping CHEM 110", 2),
+    ("the example, from its own tab", SHOW_COMPARISON + ON_A4, "Dropping CHEM 110", 2),
     ("a long plan", with_plan(LONG_PLAN) + ON_A4, "If the school takes them back", 10),
     ("a plan with a long title", with_plan(LONG_TITLE), "catalog.example", 2),
     ("a wide plan", with_plan(WIDE_PLAN) + ON_A4, "which is outside the term", 2),
