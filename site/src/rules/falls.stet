@@ -31,8 +31,6 @@ pub fn undo_up_to(edit falls: List<Fall>, price: Money) -> Money {
 
   var rest = List<Fall>(), already_kept = Money(0)
   for at, fall in falls {
-    invariant already_kept.units
-      == cents_kept_above(falls[..at], 0) - cents_kept_above(falls[..at], price.units)
     invariant every later: Int {
       cents_kept_above(rest, later) == cents_kept_above(falls[..at], max(later, price.units))
     }

@@ -170,6 +170,4 @@ proof fn stays_fair(
   )
 
   claim is_fair_each_day(terms, courses, original, earlier + [next])
-
-  prove every at in 0..earlier.size { (earlier + [next])[..at + 1] == earlier[..at + 1] }
 }

@@ -17,6 +17,7 @@ pub proof fn term_fees_follow_from_the_day_before(terms: Terms, courses: [Course
       refund_percent(terms.refunds, earlier) >= refund_percent(terms.refunds, day)
     }
   } by {
+    // A later day never has a higher rate.
     refunds_only_shrink(terms.refunds, earlier, day)
   }
 }
@@ -91,10 +92,6 @@ proof fn counts_the_days_done(courses: [Course], days: [Date], done: Size, as_of
   claim days.count(day => has_happened(day, as_of)) == done
 
   prove every at, day in days { has_happened(day, as_of) == (at < done) }
-  prove days[..done].count(day => has_happened(day, as_of)) == done
-  prove days[done..].count(day => has_happened(day, as_of)) == 0
-
-  count_join(days[..done], days[done..], day => has_happened(day, as_of))
 }
 
 pub proof fn falls_hold_until_next_change(
@@ -122,8 +119,6 @@ pub proof fn nothing_has_fallen_at_registration(terms: Terms, courses: [Course],
   require days == change_days(courses)
   claim are_falls([], terms, courses, :registration)
   claim kept_above(terms, courses, :registration, 0) == 0
-
-  counts_the_days_done(courses, days, 0, :registration)
 }
 
 // A day's fall joins the earlier ones, and its rise undoes what's below the new price.
