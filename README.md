@@ -2,11 +2,11 @@
 
 A course basket for an international student and their adviser. It shows the term's bill, and what adding or dropping a class on a given date would do to it. It's a web page with no server, and the plan stays in the browser.
 
-It's written in Stet, whose pages are experimental. It has been tried only in Chromium.
+It's written in Stet, whose pages are experimental. It's meant for Chromium, and has been tried only there.
 
     stet run --watch    # serves the page, and needs Node 22.15 or later
     stet prove
-    stet test --scripts # some of the tests need Chromium, and one needs Python
+    stet test --scripts # some of the tests need Chromium, and two need Python
     stet release        # writes the site to site/dist
 
 ## Four rules from the owner
@@ -29,7 +29,7 @@ The first visit opens a made-up example, in which a student drops chemistry in t
 
 **File** starts a new student, or saves a plan to open later. Undo goes back a step at a time, until the page is reloaded or another tab changes the plan. Escape and a reload both ask before they throw away a half-filled form, though a phone's browser may not.
 
-Every tab shows the same plan. Saving a form keeps what another tab has changed meanwhile, and a course that has been removed or renamed there can't be saved.
+Every tab shows the same plan. Saving a form keeps what another tab has changed meanwhile, and a course that has been removed or renamed there can't be saved. If two tabs change the same field, the last save wins.
 
 ## The rules that it keeps
 
@@ -60,7 +60,8 @@ The limits on amounts, credits and deadlines are checked whenever a form, a file
 
 ### Only tested
 
-- **What the student sees.** For generated schools and baskets of up to six courses, a page test reads back every warning, every notice of scholarships at risk or of a date outside the term, each day's lines, both bills, every row of the other dates, each effect's two parts, and the chart's description and stripes. It compares them with a slow day-by-day model, and adds up the figures as they're shown. The sheet is read in the same way with its print styles, for one plan. No test covers how it breaks into sheets of paper, which has only been looked at, on A4.
+- **What the student sees.** For generated schools and baskets of up to six courses, a page test reads back every warning, every notice of scholarships at risk or of a date outside the term, each day's lines, both bills, every row of the other dates, each effect's two parts, and the chart's description and stripes. It compares them with a slow day-by-day model, and adds up the figures as they're shown. The sheet is read in the same way with its print styles, for one plan.
+- **The whole comparison reaches paper.** test/print_whole_sheet.py has Chromium print PDFs of the example, a plan of ten pages or more, and plans with overlong words and amounts, on Letter or A4. Every word of the sheet has to be drawn there as often as it's on the sheet, inside the page and unclipped. It wouldn't notice text that's covered or too faint to read, or an awkward page break.
 - **The rest of the page,** by examples: the wording of reasons and terms, the table of courses, the size and place of bars, adding and editing courses, the forms, dragging, undo, files, two tabs at once, which dates have a year, and printing or leaving with a form open or a date half typed.
 
 The same model is a second opinion on the proved bill, for every line of every day. slow/plant_mistakes.py plants mistakes in the views and the rules, and checks that tests catch each one.
@@ -81,7 +82,7 @@ The brief leaves these open, and schools differ, so check them against yours. Th
 
 ## The code
 
-- site/src/rules has the rules and their claims, with no vars or views. Start at statement.stet and minimums.stet. policy.stet says what's owed, for the claims, and model.tests has the slow model.
+- site/src/rules has the rules and their claims, with no vars or views. Start at statement.stet and minimums.stet. falls.stet decides what a rise is charged, policy.stet says what's owed, for the claims, and model.tests has the slow model.
 - site/src/state.stet has the saved plan, and every way to change it.
 - site/src/views has the views, each with its styles and tests beside it.
 

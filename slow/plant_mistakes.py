@@ -56,9 +56,9 @@ MISTAKES = [
 
     ("print stops after a page", *print_style(".sheet { max-height: 100vh; overflow: hidden }")),
     ("print stops after 3 pages", *print_style(".sheet { max-height: 300vh; overflow: clip }")),
-    ("print is in a box that scrolls", *print_style(":global(main) { height: 100vh; overflow: auto }")),
+    ("print is in a box that scrolls", *print_style(".sheet { height: 90vh; overflow: auto }")),
     ("print is fixed to one page", *print_style(".sheet { position: fixed }")),
-    ("print clips the last line", *print_style(".sheet { clip-path: inset(0 0 1rem) }")),
+    ("print clips each last line", *print_style("section { clip-path: inset(0 0 1.5rem) }")),
     ("print cuts a long section", *print_style("section { max-height: 90vh; overflow: hidden }")),
     ("print runs off the side", *print_style(".sheet { width: 200vw }")),
     ("print hides the terms", *print_style("section:last-of-type { visibility: hidden }")),

@@ -55,8 +55,10 @@ class Pdf:
         return self.objects[re.search(rf"{name} (\d+) 0 R", owner)[1]]
 
     def stream(self, source):
-        packed = source.split("stream\n", 1)[1].encode("latin-1")
-        return zlib.decompressobj().decompress(packed).decode("latin-1")
+        head, body = source.split("stream\n", 1)
+        if "/FlateDecode" not in head:
+            return body
+        return zlib.decompressobj().decompress(body.encode("latin-1")).decode("latin-1")
 
     def letters(self, font):
         table = self.stream(self.named(font, "/ToUnicode")).split("endcodespacerange")[1]
