@@ -15,7 +15,7 @@ The figures are the example's.
 
 1. **Replaced credits are charged once.** When the price rises after a fall, only what was refunded for that part of the price is charged. The latest fall is undone first, and then earlier ones. If only part of a fall is undone, its refund is worked out again on what's left of it, at its own day's rate, and the difference is charged. Any price above the highest so far is charged in full. When less than the rise is charged, the reason under Tuition gives the rise, and how much of it the school had already kept.
 2. **A change's effect says what it rests on.** The day's part is that day's adjustment with the change, less that day's adjustment without it, and the later part is the rest. Whenever the later part isn't zero, both are given, over the chart and above that change's other dates on the sheet. So dropping MATH 221 on Jan 20 saves $1,140.00, and "That's $0.00 on Jan 20, and −$1,140.00 through later adds and drops."
-3. **Scholarships stay fixed after the census, even for a student who leaves.** A school may take them back, and the bill doesn't allow for that. So whenever a plan ends with no credits and its final bill still has scholarships, a notice beside the credit warnings gives the bill without them, whatever the minimums are.
+3. **Scholarships stay fixed after the census, even for a student who leaves.** A school may take them back, and the bill doesn't allow for that. So whenever a plan ends with no credits and its final bill still has scholarships, a notice with the credit warnings, on the page and on paper, gives the bill without them, whatever the minimums are.
 4. **Part-time tuition is capped at the flat rate,** so 11 credits at $1,400 cost $14,400. The terms in words always say so.
 
 ## Using it
@@ -46,7 +46,7 @@ These are proved for any terms, courses and dates, in site/src/rules.
 - An add is charged its course's fee, and the late-add fee if it's late. A drop gets its course's fee back at the day's rate, unless the school keeps it. A day's drops never get back more than their fees, so those of the remaining courses are always charged in full.
 - Insurance is on the final bill just if the student needs it at the end, or began a day needing it after its deadline. Term fees are on it just if the student has credits at the end, or began a day with some once the refund was below 100%. Neither is charged twice.
 - Scholarships follow the credits through the census, or all term if that's blank. No later add or drop moves them.
-- The figures for rule 3's notice are given just when a bill has scholarships and the courses end with no credits. They're that bill's scholarships, and its total without them.
+- The figures for rule 3's notice are worked out just when a bill has scholarships and the plan ends with no credits. They're that bill's scholarships, and its total without them.
 - The outlook for an add or a drop, from which the chart and the table of other dates are drawn, has each date that the change may have just once, and no other. It runs to the last day of classes, from no later than the first day or any deadline. Each date has the final bill and the "Met" or "Not met" that moving the change there gives. Its effect is that bill less the bill without the change.
 - **An effect's two parts add up to it exactly,** and the day's part is that day's adjustment with the change, less that day's adjustment without it. That the rest all comes on later days is only tested.
 - Moving or canceling a change leaves the other courses and the terms alone. So does adding or editing a course, and an edit never adds one.
