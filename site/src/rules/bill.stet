@@ -134,7 +134,8 @@ pub fn at_registration(terms: Terms, courses: [Course]) -> Bill {
 pub data AtRisk { scholarships: Money, bill_without: Money }
 
 pub fn at_risk(final: Bill, courses: [Course]) -> AtRisk? {
-  claim (result is not none) == (tenths_held(courses, :finish, :total) == 0 and final.scholarships != 0)
+  claim (result is not none)
+    == (tenths_held(courses, :finish, :total) == 0 and final.scholarships != 0)
   claim if result is some(it) {
     it.scholarships.units == -final.scholarships.units
       and it.bill_without.units == final.cents() + it.scholarships.units
