@@ -14,7 +14,7 @@ It's written in Stet, whose pages are experimental. It's meant for Chromium, and
 The figures are the example's.
 
 1. **Replaced credits are charged once.** When the price rises after a fall, only what was refunded for that part of the price is charged. The latest fall is undone first, and then earlier ones. If only part of a fall is undone, its refund is worked out again on what's left of it, at its own day's rate, and the difference is charged. Any price above the highest so far is charged in full. When less than the rise is charged, the reason under Tuition gives the rise, and how much of it the school had already kept.
-2. **A change's effect says what it rests on.** The day's part is that day's adjustment with the change, less that day's adjustment without it, and the later part is the rest. Whenever the later part isn't zero, both are given, over the chart and above that change's other dates on the sheet. So dropping MATH 221 on Jan 20 saves $1,140.00, and "That's $0.00 on Jan 20, and −$1,140.00 through later adds and drops."
+2. **A change's effect says what it rests on.** The day's part is that day's adjustment with the change, less that day's adjustment without it, and the later part is the rest. Whenever the later part isn't zero, both are given, over the chart and above that change's other dates on the sheet. The whole effect comes first, so for dropping MATH 221 on Jan 20 the sheet says "As planned, it saves $1,140.00. That's $0.00 on Jan 20, and −$1,140.00 through later adds and drops."
 3. **Scholarships stay fixed after the census, even for a student who leaves.** A school may take them back, and the bill doesn't allow for that. So whenever a plan ends with no credits and its final bill still has scholarships, a notice with the credit warnings, on the page and on paper, gives the bill without them, whatever the minimums are.
 4. **Part-time tuition is capped at the flat rate,** so 11 credits at $1,400 cost $14,400. The terms in words always say so.
 
@@ -30,6 +30,22 @@ The first visit opens a made-up example, in which a student drops chemistry in t
 **File** starts a new student, or saves a plan to open later. Undo goes back a step at a time, until the page is reloaded or another tab changes the plan. Escape and a reload both ask before they throw away a half-filled form, though a phone's browser may not.
 
 Every tab shows the same plan. Saving a form keeps what another tab has changed meanwhile, and a course that has been removed or renamed there can't be saved. If two tabs change the same field, the last save wins.
+
+## Options
+
+A plan holds one to four named options, such as keeping a class, dropping it and swapping it. One is open, and both screens show it. Older plans and files, the example and a new student have just "Option 1".
+
+- **Options share the student, the terms and the registration,** which is the courses with no add date. Editing or removing one of those does so in every option. Each option has its own drops and added courses, and changing them never changes another.
+- Two options may add the same code, but a code that any option adds can't be registered. With several options, a course can't be switched between registered and added.
+- **New option** opens one with no adds or drops, and **Copy option** opens a copy of the open one. Both go last, under the first free name of "Option 1", "Option 2" and so on. The open one can be renamed, or deleted unless it's the only one.
+- Names are trimmed, have 1 to 30 characters, and differ from each other and from "No changes", ignoring case.
+- Making, renaming or deleting an option is a step to undo, but opening one isn't. Undoing or redoing an option's edit opens it.
+- A course's form saves to the option that it was opened in, and is refused if that's gone.
+
+With two or more options, the comparison begins with **Options side by side**, which has a column for "No changes" and one for each option. A column's bill, credits and warnings are just what that option gives as a plan by itself. The open option's sheet follows, under its name.
+
+- **Same bill through** puts all of an option's changes off together, a day at a time. It gives the first change's last date before the final bill differs, and the difference. If any change would pass the last day of classes first, it stops there and gives the date alone.
+- Every column's warnings and notices are under the table. The cheapest column that has none is marked **Lowest bill with no warning**, and so is any that ties with it. If there's no such column, the sheet says "Every choice has a warning."
 
 ## The rules that it keeps
 
