@@ -103,4 +103,5 @@
   .legend p:first-child { display: none }
 }
 
+@media (width < 24rem) { .verdict { min-height: 7.3rem } }
 @media (width < 22rem) { .verdict.may-split { min-height: 10.3rem } }

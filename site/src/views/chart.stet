@@ -46,7 +46,7 @@ pub view Outlook(change: Change, day: Date, shown: Span) {
 fn what_comes_next(all_periods: [Period], day: Date, final: Money) -> Text {
   next = all_periods.first_where(period => period.span.first > day and period.final != final)
     else return "No later date in the term changes that."
-  "That holds through {words.weekday_and_day(shifted(next.span.first, -1))}. "
+  "The final bill holds through {words.weekday_and_day(shifted(next.span.first, -1))}. "
     + "A day later, the bill is {money((next.final - final).abs())} "
     + if next.final > final { "higher." } else { "lower." }
 }

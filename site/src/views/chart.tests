@@ -20,12 +20,12 @@ test "the verdict gives the effect, and how long it holds" {
   tab = open_tab("/")
   expect verdict(tab)
     == "Dropping CHEM 110 on Wed, Feb 3 saves $1,068.00. "
-      + "That holds through Sun, Feb 7. A day later, the bill is $606.00 higher."
+      + "The final bill holds through Sun, Feb 7. A day later, the bill is $606.00 higher."
   expect tab.is_visible("Below a credit minimum")
   tab.type("Slide Drop CHEM 110", "32")
   expect verdict(tab)
     == "Dropping CHEM 110 on Mon, Feb 15 costs $750.00 more. "
-      + "That holds through Sun, Feb 28. A day later, the bill is $750.00 lower."
+      + "The final bill holds through Sun, Feb 28. A day later, the bill is $750.00 lower."
   expect tab.texts(css(".cursor span")) == ["Feb 15 · final bill $13,780.00"]
   tab.type("Slide Drop CHEM 110", "46")
   expect verdict(tab)
@@ -66,6 +66,19 @@ test "a slider stays where it is when the sentence about later changes comes or 
     drops = ["6", "20", "50"].map(offset => {
       tab.type("Slide Drop MATH 221", offset)
       tab.bounding_box(css(".selected .slider")).y - tab.bounding_box(css(".verdict")).y
+    })
+
+    expect (width, drops.max()) == (width, drops.min())
+  }
+}
+
+test "a plan's only slider stays where it is, however long the sentence over the chart is" {
+  tab = open_tab("/")
+  for width in [320, 360, 400, 640, 1024, 1280] {
+    tab.resize(width, 900)
+    drops = ["6", "32", "50"].map(offset => {
+      tab.type("Slide Drop CHEM 110", offset)
+      tab.bounding_box(css(".slider")).y - tab.bounding_box(css(".verdict")).y
     })
 
     expect (width, drops.max()) == (width, drops.min())

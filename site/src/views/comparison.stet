@@ -118,7 +118,10 @@ view OtherDates(change: Change) {
     data_table.table(@rows, row => "{row.span.first}", @columns, query: all_on_one_page(@rows.size))
 
   if @parts is some(parts) and parts.later != 0 {
-    <p class="split"><SplitEffect parts={parts}/></p>
+    <p class="split">
+      "As planned, it {words.effect(parts.on_the_day + parts.later)}. "
+      <SplitEffect parts={parts}/>
+    </p>
   }
   <data_table.Table
     table={@table}

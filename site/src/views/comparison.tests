@@ -43,7 +43,7 @@ test "the sheet splits an effect that rests on a later change, above its other d
   expect tab.texts(css("section:has(.dates-table) > :is(h3, p)")) == [
     "Dropping CHEM 110 on another date",
     "Dropping MATH 221 on another date",
-    "That's $0.00 on Jan 20, and −$1,140.00 through later adds and drops.",
+    "As planned, it saves $1,140.00. That's $0.00 on Jan 20, and −$1,140.00 through later adds and drops.",
   ]
   expect tab.count(css(".split + * table")) == 1
 }

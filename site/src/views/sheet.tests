@@ -38,6 +38,11 @@ fn signed(cents: Int) -> Text {
   "{sign}{dollars(cents)}"
 }
 
+fn effect_in_words(cents: Int) -> Text {
+  if cents == 0 { return "doesn't change the bill" }
+  if cents < 0 { "saves {dollars(cents)}" } else { "costs {dollars(cents)} more" }
+}
+
 fn amounts(tab: BrowserTab, selector: Str) -> List<Int> {
   tab.texts(css(selector)).map(text => cents(text))
 }
@@ -213,17 +218,18 @@ fn due_rows(plan: Plan, at: Int, kind: Kind) -> List<Row> {
   due
 }
 
-// There's one for each add and drop, with its heading and any sentence that splits its effect.
-fn due_tables(plan: Plan) -> List<(Text, Text?, List<Row>)> {
-  var due = List<(Text, Text?, List<Row>)>()
+// There's one for each add and drop, with its heading, its effect and any sentence that splits that.
+fn due_tables(plan: Plan) -> List<(Text, Int, Text?, List<Row>)> {
+  final = total(bursars_account(plan.terms, plan.courses).final)
+  var due = List<(Text, Int, Text?, List<Row>)>()
   for at, course in plan.courses {
-    if course.added is some(day) {
-      due.push(("Adding {course.code}", due_split(plan, at, :add, day), due_rows(plan, at, :add)))
-    }
-
-    if course.dropped is some(day) {
+    for (doing, kind, date) in [
+      ("Adding", Kind.add, course.added), ("Dropping", Kind.drop, course.dropped),
+    ] {
+      day = date else continue
+      whole = final - total(account_without(plan, at, kind).final)
       due.push(
-        ("Dropping {course.code}", due_split(plan, at, :drop, day), due_rows(plan, at, :drop))
+        ("{doing} {course.code}", whole, due_split(plan, at, kind, day), due_rows(plan, at, kind))
       )
     }
   }
@@ -244,30 +250,24 @@ fn Row.printed(self, term: Span) -> (Text, Text, Int, Int) {
 fn expect_other_dates(tab: BrowserTab, plan: Plan) {
   due = due_tables(plan)
   expect tab.count(css(".dates-table")) == due.size
-  for at, (heading, split, due_here) in due {
+  for at, (heading, whole, split, due_here) in due {
     // The courses have the first section.
     section = ".sheet > section:nth-of-type({at + 2})"
     expect tab.texts(css("{section} h3")) == ["{heading} on another date"]
-    expect tab.texts(css("{section} > p")).first() == split
+    expect tab.texts(css("{section} > p")).first()
+      == split.map(parts => "As planned, it {effect_in_words(whole)}. {parts}")
     cells = tab.texts(css("{section} td"))
     expect cells.chunks(4).map(row => (row[0], row[1], cents(row[2]), cents(row[3])))
       == due_here.map(row => row.printed(whole_term(plan.terms)))
   }
 }
 
-fn Row.spoken(self, term: Span) -> Text {
-  if @effect == 0 { return "{@dates(term)}: doesn't change the bill." }
-  if @effect < 0 {
-    "{@dates(term)}: saves {dollars(@effect)}."
-  } else {
-    "{@dates(term)}: costs {dollars(@effect)} more."
-  }
-}
+fn Row.spoken(self, term: Span) -> Text { "{@dates(term)}: {effect_in_words(@effect)}." }
 
 // Until another is chosen, the chart is of the first change. A narrow bar has no room for its
 // amount, so those are read from the chart's description.
 fn expect_true_chart(tab: BrowserTab, plan: Plan) {
-  (_, split, due) = due_tables(plan).first() else return
+  (_, _, split, due) = due_tables(plan).first() else return
   expect tab.texts(css(".sentence"))[0].cut_text(". ").1 == split
   if not tab.is_checked("Whole term") { tab.click("Whole term") }
   expect tab.attribute(css(".chart"), "aria-label")
