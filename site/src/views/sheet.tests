@@ -218,13 +218,15 @@ fn due_rows(plan: Plan, at: Int, kind: Kind) -> List<Row> {
   due
 }
 
-// There's one for each add and drop, with its heading, its effect and any sentence that splits that.
+// There's one for each add and drop, with its heading, its effect and any sentence that splits
+// that.
 fn due_tables(plan: Plan) -> List<(Text, Int, Text?, List<Row>)> {
   final = total(bursars_account(plan.terms, plan.courses).final)
   var due = List<(Text, Int, Text?, List<Row>)>()
   for at, course in plan.courses {
     for (doing, kind, date) in [
-      ("Adding", Kind.add, course.added), ("Dropping", Kind.drop, course.dropped),
+      ("Adding", Kind.add, course.added),
+      ("Dropping", Kind.drop, course.dropped),
     ] {
       day = date else continue
       whole = final - total(account_without(plan, at, kind).final)

@@ -1,0 +1,113 @@
+// The options that a student is choosing between, and how they're made, named and deleted.
+import json { Json }
+import unicode
+import ./courses { Course }
+import ./plan { Plan }
+import ./terms { Terms }
+
+pub const max_options = 4
+pub const max_name_size = 30
+
+// This is what the registration alone is called, beside the options.
+pub const no_changes = "No changes"
+
+pub type OptionName = Text
+  where 1 <= it.char_count() <= max_name_size
+    and unicode.trim(it) == it
+    and not is_same_name(it, no_changes)
+
+const first_name: OptionName = "Option 1"
+
+fn is_same_name(a: Str, b: Str) -> Bool { unicode.name_key(a) == unicode.name_key(b) }
+
+// `courses` is the whole basket, with the registration. The id outlasts a change of name.
+pub data Option { key id: Int, name: OptionName, courses: List<Course> }
+  where Set.of(courses.map(course => course.code)).size == courses.size,
+    "Two courses have the same code."
+
+pub fn registration(courses: [Course]) -> List<Course> {
+  courses.filter(course => course.added is none).map(course => Course { ..course, dropped: none })
+}
+
+// This is all that's saved about a student.
+pub type Choices { pub student: Text, pub terms: Terms, pub readonly options: List<Option> }
+  claim 1 <= @options.size <= max_options
+  // allow(slow-guard): the claim above has already refused more than four.
+  claim every at, a in @options {
+    every other, b in @options {
+      at == other or (a.id != b.id and not is_same_name(a.name, b.name))
+    }
+  }
+  // The options differ only in their adds and drops.
+  claim every option in @options {
+    registration(option.courses) == registration(@options[0].courses)
+  }
+
+pub Choices is Json {
+  is_saved = true
+  version = 2
+  fn upgrade(take old: Plan) -> Choices { Choices(old) }
+}
+
+pub fn Choices.new(plan: Plan) -> Choices {
+  claim result.options.size == 1 and result.options[0].name == "Option 1"
+  claim result.plan_of(result.options[0]) == plan
+
+  only = Option { id: 1, name: first_name, courses: plan.courses }
+  Choices { student: plan.student, terms: plan.terms, options: [only] }
+}
+
+pub fn Choices.option(self, id: Int) -> Option? { @options.first_where(option => option.id == id) }
+
+fn Choices.position(self, id: Int) -> Size? { @options.find_where(option => option.id == id) }
+
+// Returns an option as a plan by itself.
+pub fn Choices.plan_of(self, option: Option) -> Plan {
+  Plan { student: @student, terms: @terms, courses: option.courses }
+}
+
+pub fn Choices.plan(self, id: Int) -> Plan? { @plan_of(try @option(id)) }
+
+pub fn Choices.is_full(self) -> Bool { @options.size == max_options }
+
+// Neither of these does anything if there's no room, or if the new id is taken.
+pub fn Choices.add_unchanged(edit self, id: Int) { @add(id, registration(@options[0].courses)) }
+
+pub fn Choices.add_copy(edit self, id: Int, original: Int) {
+  if @option(original) is some(option) { @add(id, option.courses) }
+}
+
+fn Choices.add(edit self, id: Int, take courses: List<Course>) {
+  proved require registration(courses) == registration(@options[0].courses)
+
+  if @is_full() or @option(id) is not none { return }
+  @options.push(Option { id, name: @free_name(), courses })
+}
+
+fn Choices.free_name(self) -> OptionName {
+  for number in 1..=max_options {
+    name = "Option {number}"
+    if not @options.any(option => is_same_name(option.name, name)) { return name }
+  }
+
+  panic("a plan with room for an option has a name for it")
+}
+
+pub type NameRefusal = option_is_gone | wrong_size | reserved | taken
+
+pub fn Choices.rename(edit self, id: Int, typed: Str) {
+  at = @position(id) else fail NameRefusal.option_is_gone
+  name = unicode.trim(typed)
+  if not (1 <= name.char_count() <= max_name_size) { fail NameRefusal.wrong_size }
+  if is_same_name(name, no_changes) { fail NameRefusal.reserved }
+  if @options.any(other => other.id != id and is_same_name(other.name, name)) {
+    fail NameRefusal.taken
+  }
+
+  @options[at].name = name
+}
+
+// The only option stays.
+pub fn Choices.delete(edit self, id: Int) {
+  if @options.size > 1 and @position(id) is some(at) { _ = @options.remove(at) }
+}
