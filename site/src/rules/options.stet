@@ -1,8 +1,9 @@
-// The options that a student is choosing between, and how they're made, named and deleted.
+// The options that a student is choosing between, and every edit that's made to them.
 import json { Json }
+import time { Date }
 import unicode
 import ./courses { Course }
-import ./plan { Plan }
+import ./plan { Change, Plan }
 import ./terms { Terms }
 
 pub const max_options = 4
@@ -110,4 +111,76 @@ pub fn Choices.rename(edit self, id: Int, typed: Str) {
 // The only option stays.
 pub fn Choices.delete(edit self, id: Int) {
   if @options.size > 1 and @position(id) is some(at) { _ = @options.remove(at) }
+}
+
+// A registered course has no add to move or cancel, though another tab may just have had one.
+fn is_own(plan: Plan, change: Change) -> Bool {
+  change.kind == :drop or plan.date_of(change) is not none
+}
+
+pub fn Choices.set_date(edit self, id: Int, change: Change, day: Date) {
+  at = @position(id) else return
+  plan = @plan_of(@options[at])
+  if is_own(plan, change) { @options[at].courses = plan.with_date(change, day).courses }
+}
+
+pub fn Choices.cancel(edit self, id: Int, change: Change) {
+  at = @position(id) else return
+  plan = @plan_of(@options[at])
+  if is_own(plan, change) { @options[at].courses = plan.without(change).courses }
+}
+
+// A registered course goes from every option, and an added one from just this one.
+pub fn Choices.remove(edit self, id: Int, code: Str) {
+  course = @plan(id)?.course(code) else return
+  if course.added is not none { return @cancel(id, Change { code, kind: :add }) }
+  @options = @options.map(option => Option {
+    ..option,
+    courses: option.courses.filter(other => other.code != code or other.added is not none),
+  })
+}
+
+pub type CourseRefusal = option_is_gone | course_is_gone | switched | added_by(Text) | taken
+
+// Puts a course in place of the one whose code is `replacing`, or at the end if that's none. A
+// registered course goes in every option, and an added one in just this one.
+pub fn Choices.put(edit self, id: Int, course: Course, replacing: Text? = none) {
+  at = @position(id) else fail CourseRefusal.option_is_gone
+  var plan = @plan_of(@options[at])
+  (is_registered, is_shared) = (course.added is none, @options.size > 1)
+  if replacing is some(code) {
+    before = plan.course(code) else fail CourseRefusal.course_is_gone
+    if is_shared and (before.added is none) != is_registered { fail CourseRefusal.switched }
+  }
+
+  if is_registered and @options.first_where(it => it.adds(course.code, replacing)) is some(adder) {
+    fail CourseRefusal.added_by(adder.name)
+  }
+
+  if not plan.put(course, replacing: replacing) { fail CourseRefusal.taken }
+  if is_registered and is_shared {
+    @options = @options.map(option => Option {
+      ..option,
+      courses: with_registered(option.courses, course, replacing),
+    })
+  } else {
+    @options[at].courses = plan.courses
+  }
+}
+
+fn Option.adds(self, code: Str, except: Text?) -> Bool {
+  @courses.any(it => it.added is not none and it.code != except and is_same_name(it.code, code))
+}
+
+// Each option keeps its own drop of the course.
+fn with_registered(courses: [Course], course: Course, replacing: Text?) -> List<Course> {
+  if replacing is none {
+    return courses + [Course { ..course, added: none, dropped: none }]
+  }
+
+  courses.map(other => if other.code == replacing and other.added is none {
+    Course { ..course, added: none, dropped: other.dropped }
+  } else {
+    other
+  })
 }

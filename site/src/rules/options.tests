@@ -1,4 +1,4 @@
-import ../example { basket, example_plan }
+import ../example { basket, example_plan, spring }
 
 fn names(choices: Choices) -> List<Text> { choices.options.map(option => option.name) }
 
@@ -76,4 +76,55 @@ test "options read back from JSON, unless they've been made to break a rule" {
   ] {
     expect json.try_decode<Choices>(broken) is none
   }
+}
+
+// Option 1 drops CHEM 110 on Feb 3. Option 2 drops it on Feb 9, and adds BIO 120.
+fn dropping_or_swapping() -> Choices {
+  var choices = Choices(example_plan())
+  choices.add_copy(2, 1)
+  choices.set_date(2, Change { code: "CHEM 110", kind: :drop }, spring(2, 9))
+  _ = choices.put(2, biology) catch _ { panic("it's a new course") }
+  choices
+}
+
+const biology = Course { code: "BIO 120", credits: 3, added: spring(2, 3) }
+
+test "a registered course is edited in every option, and each keeps its own drop" {
+  var choices = dropping_or_swapping()
+  chemistry = Course { code: "CHEM 111", credits: 2 }
+  choices.put(1, chemistry, replacing: "CHEM 110")
+  expect choices.options.map(option => option.courses[1]) == [
+    Course { ..chemistry, dropped: spring(2, 3) },
+    Course { ..chemistry, dropped: spring(2, 9) },
+  ]
+  choices.remove(2, "CHEM 111")
+  expect choices.options.map(option => option.courses.size) == [4, 5]
+}
+
+test "two options may add the same code, which then can't be registered" {
+  var choices = dropping_or_swapping()
+  registered = Course { code: "bio 120", credits: 1 }
+  expect choices.put(1, registered) fails CourseRefusal.added_by("Option 2")
+  expect choices.put(1, registered, replacing: "CS 201") fails CourseRefusal.added_by("Option 2")
+  expect choices.put(1, Course { ..biology, code: "cs 201" }) fails CourseRefusal.taken
+  expect choices == dropping_or_swapping()
+
+  choices.put(1, Course { ..biology, credits: 4 })
+  choices.remove(2, "BIO 120")
+  expect choices.options.map(option => option.courses.get(5)?.credits) == [4, none]
+}
+
+test "a course can be switched between registered and added only while there's one option" {
+  var choices = dropping_or_swapping()
+  (registered, added) = (Course { ..biology, added: none }, Course { ..biology, code: "CS 201" })
+  expect choices.put(2, registered, replacing: "BIO 120") fails CourseRefusal.switched
+  expect choices.put(2, added, replacing: "CS 201") fails CourseRefusal.switched
+  choices.set_date(2, Change { code: "CS 201", kind: :add }, spring(2, 3))
+  choices.cancel(2, Change { code: "CS 201", kind: :add })
+  expect choices == dropping_or_swapping()
+
+  choices.delete(1)
+  choices.put(2, registered, replacing: "BIO 120")
+  choices.put(2, added, replacing: "CS 201")
+  expect choices.options[0].courses.filter(course => course.added is not none) == [added]
 }
