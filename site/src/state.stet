@@ -6,25 +6,29 @@ import extra/undo
 import ./example { example_plan }
 import ./rules/courses { Course }
 import ./rules/minimums { falls_short }
-import ./rules/plan { Change, Plan }
+import ./rules/options { Choices }
+import ./rules/plan { Change }
 import ./rules/span { Span, whole_term }
 import ./rules/statement { Statement }
 import ./rules/terms { Terms }
 
-data Slide { change: Change, day: Date, should_save: Bool = true }
+data Slide { option: Int, change: Change, day: Date, should_save: Bool = true }
 
 // After another tab's change, Undo would erase that tab's work.
-live store = storage.slot("plan", example_plan(), on.outside_change: forget_history())
-var history = undo.History<Plan>.new()
+live store = storage.slot("plan", Choices(example_plan()), on.outside_change: forget_history())
+var history = undo.History<Choices>.new()
 var is_naming = false
 var last_touched: Change? = none
 
 // A date that's being dragged shows everywhere at once, but is saved only when it's let go.
 var sliding: Slide? = none
 
-pub live saved = @store.value
+pub live saved_choices = @store.value
+pub live choices = with_slide(@saved_choices, @sliding)
+pub live open = @saved_choices.options[0]
+pub live saved = @saved_choices.plan_of(@open)
 pub live is_unreadable = @store.is_unreadable
-pub live plan = with_slide(@saved, @sliding)
+pub live plan = @choices.plan(@open.id) else panic("a slide deletes no option")
 pub live terms = @saved.terms
 pub live statement = Statement(@terms, @plan.courses)
 pub live is_short = falls_short(@terms.minimums, @plan.courses)
@@ -44,8 +48,9 @@ task finish_slide_in_time {
   }
 }
 
-fn with_slide(plan: Plan, slide: Slide?) -> Plan {
-  if slide is some(Slide { change, day, .. }) { plan.with_date(change, day) } else { plan }
+fn with_slide(take shown: Choices, slide: Slide?) -> Choices {
+  if slide is some(Slide { option, change, day, .. }) { shown.set_date(option, change, day) }
+  shown
 }
 
 fn forget_history() {
@@ -53,13 +58,13 @@ fn forget_history() {
   @is_naming = false
 }
 
-fn save(next: Plan) {
+fn save(next: Choices) {
   @sliding = none
   @is_naming = false
   if next != @store.value { @store.set(next) }
 }
 
-fn change_plan(make_change: fn(edit Plan)) {
+fn change_plan<E>(make_change: fn(edit Choices) fails E) {
   var next = copy @store.value
   @history.change(edit next, make_change)
   save(next)
@@ -87,8 +92,10 @@ pub fn suggested_date() -> Date {
   classes.nearest(locale.local_date(Clock.now()) else classes.first)
 }
 
-pub fn set_date(change: Change, day: Date) {
-  change_plan(plan => plan.set_date(change, day))
+pub fn set_date(change: Change, day: Date) { set_date_in(@open.id, change, day) }
+
+fn set_date_in(option: Int, change: Change, day: Date) {
+  change_plan(all => all.set_date(option, change, day))
   @last_touched = change
 }
 
@@ -96,12 +103,14 @@ pub fn select(change: Change) { @last_touched = change }
 
 pub fn slide(change: Change, day: Date) {
   if @sliding is some(other) and other.change != change { finish_slide() }
-  @sliding = Slide { change, day }
+  @sliding = Slide { option: @open.id, change, day }
   @last_touched = change
 }
 
 pub fn finish_slide() {
-  if @sliding.take() is some(ended) and ended.should_save { set_date(ended.change, ended.day) }
+  if @sliding.take() is some(ended) and ended.should_save {
+    set_date_in(ended.option, ended.change, ended.day)
+  }
 }
 
 // The date goes on showing until the slide moves or ends, but it won't be saved.
@@ -111,30 +120,29 @@ pub fn withhold_slide() {
 
 pub fn abandon_slide() { @sliding = none }
 
-pub fn cancel(change: Change) { change_plan(plan => plan.cancel(change)) }
-
-pub fn remove_course(code: Str) { change_plan(plan => plan.remove(code)) }
-
-// Returns false if another course has this one's code.
-pub fn put_course(course: Course, replacing: Text?) -> Bool {
-  var is_put = false
-  change_plan(plan => is_put = plan.put(course, replacing: replacing))
-  if is_put and course.added is not none {
-    @last_touched = Change { code: course.code, kind: :add }
-  }
-
-  is_put
+pub fn cancel(change: Change) {
+  option = @open.id
+  change_plan(all => all.cancel(option, change))
 }
 
-pub fn replace_plan(next: Plan) { change_plan(plan => plan = next) }
+pub fn remove_course(option: Int, code: Str) { change_plan(all => all.remove(option, code)) }
 
-pub fn start_next_student() { change_plan(plan => plan = plan.for_next_student()) }
+pub fn put_course(option: Int, course: Course, replacing: Text?) {
+  change_plan(all => all.put(option, course, replacing: replacing))
+  if course.added is not none { @last_touched = Change { code: course.code, kind: :add } }
+}
 
-pub fn set_terms(entered: Terms) { change_plan(plan => plan.terms = entered) }
+pub fn replace_plan(next: Choices) { change_plan(all => all = next) }
+
+pub fn start_next_student() { replace_plan(Choices(@saved.for_next_student())) }
+
+pub fn set_terms(entered: Terms) { change_plan(all => all.terms = entered) }
 
 // A name is saved at each key, but is one step to undo.
 pub fn set_student(name: Str) {
-  if not @is_naming { @history.record(@saved) }
-  save(Plan { ..@saved, student: name })
+  if not @is_naming { @history.record(@saved_choices) }
+  var next = copy @saved_choices
+  next.student = name
+  save(next)
   @is_naming = true
 }

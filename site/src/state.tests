@@ -1,6 +1,7 @@
 import json
 import test_tabs { css, open_tab }
 import ./example { spring }
+import ./rules/plan { Plan }
 import ./steps { DialogEdit, dropping_on, equation, open_plan, saved_plan, warnings }
 
 with test_tabs

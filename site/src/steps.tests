@@ -4,6 +4,7 @@ import test_tabs { BrowserTab, css, open_tab }
 import time { Date }
 import ./example { example_plan }
 import ./rules/courses { Course }
+import ./rules/options { Choices }
 import ./rules/plan { Change, Plan }
 
 pub fn equation(tab: BrowserTab) -> Text { tab.texts(css(".masthead .equation dd")).join(" ") }
@@ -33,8 +34,15 @@ pub fn dropping_math_on(day: Date) -> Plan {
   example_plan().with_date(Change { code: "MATH 221", kind: :drop }, day)
 }
 
+pub fn saved_choices(tab: BrowserTab) -> Choices? {
+  json.try_decode<Choices>(try tab.stored(:local, "plan"))
+}
+
+// Returns none unless there's just one option.
 pub fn saved_plan(tab: BrowserTab) -> Plan? {
-  json.try_decode<Plan>(try tab.stored(:local, "plan"))
+  choices = try saved_choices(tab)
+  [only] = choices.options else return none
+  choices.plan_of(only)
 }
 
 pub fn rows(tab: BrowserTab, selector: Str, width: Int) -> List<Text> {

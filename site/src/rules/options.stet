@@ -15,9 +15,7 @@ pub const no_changes = "No changes"
 pub type OptionName = Text
   where 1 <= it.char_count() <= max_name_size
     and unicode.trim(it) == it
-    and not is_same_name(it, no_changes)
-
-const first_name: OptionName = "Option 1"
+    and not it.equals_no_case_ascii(no_changes)
 
 fn is_same_name(a: Str, b: Str) -> Bool { unicode.name_key(a) == unicode.name_key(b) }
 
@@ -26,19 +24,17 @@ pub data Option { key id: Int, name: OptionName, courses: List<Course> }
   where Set.of(courses.map(course => course.code)).size == courses.size,
     "Two courses have the same code."
 
+fn can_be_told_apart(options: [Option]) -> Bool {
+  options.all(a => options.count(b => a.id == b.id or is_same_name(a.name, b.name)) == 1)
+}
+
 pub fn registration(courses: [Course]) -> List<Course> {
   courses.filter(course => course.added is none).map(course => Course { ..course, dropped: none })
 }
 
 // This is all that's saved about a student.
 pub type Choices { pub student: Text, pub terms: Terms, pub readonly options: List<Option> }
-  claim 1 <= @options.size <= max_options
-  // allow(slow-guard): the claim above has already refused more than four.
-  claim every at, a in @options {
-    every other, b in @options {
-      at == other or (a.id != b.id and not is_same_name(a.name, b.name))
-    }
-  }
+  where 1 <= options.size <= max_options and (options.size == 1 or can_be_told_apart(options))
   // The options differ only in their adds and drops.
   claim every option in @options {
     registration(option.courses) == registration(@options[0].courses)
@@ -54,8 +50,43 @@ pub fn Choices.new(plan: Plan) -> Choices {
   claim result.options.size == 1 and result.options[0].name == "Option 1"
   claim result.plan_of(result.options[0]) == plan
 
-  only = Option { id: 1, name: first_name, courses: plan.courses }
+  only = Option { id: 1, name: "Option 1", courses: plan.courses }
   Choices { student: plan.student, terms: plan.terms, options: [only] }
+}
+
+// This is stricter than Option's `where`, so that a plan that's already saved stays readable.
+pub fn Choices.from_file(text: Str) -> Choices? {
+  // A file can't bring in two courses that `put` would take for the same one.
+  claim if result is some(choices) { has_no_course_twice(choices) }
+  claim if json.try_decode<Choices>(text) is some(choices) and has_no_course_twice(choices) {
+    result == choices
+  }
+
+  choices = try json.try_decode<Choices>(text)
+  if choices.options.all(option => have_distinct_codes(option.courses)) { choices } else { none }
+}
+
+spec fn has_no_course_twice(choices: Choices) -> Bool {
+  every option in choices.options { are_all_different(option.courses) }
+}
+
+spec fn are_all_different(courses: [Course]) -> Bool {
+  every later in 0..courses.size {
+    every earlier in 0..later {
+      unicode.name_key(courses[earlier].code) != unicode.name_key(courses[later].code)
+    }
+  }
+}
+
+fn have_distinct_codes(courses: [Course]) -> Bool {
+  claim result == are_all_different(courses)
+
+  var keys = Set<Text>()
+  for course in courses {
+    if not keys.add(unicode.name_key(course.code)) { return false }
+  }
+
+  true
 }
 
 pub fn Choices.option(self, id: Int) -> Option? { @options.first_where(option => option.id == id) }

@@ -9,32 +9,8 @@ pub data Plan { student: Text = "", terms: Terms, courses: List<Course> = [] }
   where Set.of(courses.map(course => course.code)).size == courses.size,
     "Two courses have the same code."
 
+// This is how a plan was saved before there were options.
 pub Plan is Json
-
-// This is stricter than Plan's `where`, so that a plan that's already saved stays readable.
-pub fn Plan.from_file(text: Str) -> Plan? {
-  // A file can't bring in two courses that `put` would take for the same one.
-  claim if result is some(plan) { has_no_course_twice(plan.courses) }
-  claim if json.try_decode<Plan>(text) is some(plan) and has_no_course_twice(plan.courses) {
-    result == plan
-  }
-
-  plan = try json.try_decode<Plan>(text)
-  var keys = Set<Text>()
-  for course in plan.courses {
-    if not keys.add(unicode.name_key(course.code)) { return none }
-  }
-
-  plan
-}
-
-spec fn has_no_course_twice(courses: [Course]) -> Bool {
-  every later in 0..courses.size {
-    every earlier in 0..later {
-      unicode.name_key(courses[earlier].code) != unicode.name_key(courses[later].code)
-    }
-  }
-}
 
 pub table Kind | verb: Str | doing: Str {
   add          | "Add"     | "Adding"

@@ -1,4 +1,5 @@
 import ../example { example_plan, spring }
+import ./options { Choices }
 import ./statement { Statement }
 
 test "a course's add and drop can meet but not pass each other" {
@@ -60,7 +61,7 @@ test "a file with every part of a plan opens, and is billed" {
     + `{"code":"CHEM 110","title":"Chemistry","credits":12.0,"mode":"in_person","fee":180.00,`
     + `"dropped":"2027-02-03"},`
     + `{"code":"ART 1","title":"","credits":6.0,"mode":"online","fee":0.00,"added":"2027-02-01"}]}`
-  plan = Plan.from_file(file) else panic("it should open")
+  plan = Choices.from_file(file)?.plan(1) else panic("it should open")
 
   // It starts at 13,385. The add costs 75, and the drop 1,500 less 60% of 8,100 + 180.
   expect Statement(plan.terms, plan.courses).final.total() == 9992

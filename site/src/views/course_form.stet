@@ -5,13 +5,14 @@ import unicode
 import widgets/toasts
 import ../rules/amounts { Price, StatedCredits }
 import ../rules/courses { Code, Course, Mode, are_in_order }
+import ../rules/options { CourseRefusal }
 import ../rules/span { whole_term }
 import ../state
 import ../words
 import ./form_dialog { FormDialog }
 
 // `course` is as it was when the form opened, or none for a new course.
-data Opened { course: Course?, suggested: Date }
+data Opened { option: Int, course: Course?, suggested: Date }
 
 type Then = close | add_another
 
@@ -28,14 +29,16 @@ data Entry {
 var opened: Opened? = none
 
 pub fn open_new() {
-  @opened = Opened { course: none, suggested: state.suggested_date() }
+  @opened = Opened { option: state.open.id, course: none, suggested: state.suggested_date() }
 }
 
 pub fn open_for(course: Course) {
-  @opened = Opened { course, suggested: state.suggested_date() }
+  @opened = Opened { option: state.open.id, course, suggested: state.suggested_date() }
 }
 
-fn as_saved(code: Text?) -> Course? { state.saved.course(try code) }
+fn as_saved(option: Int, code: Text?) -> Course? {
+  state.saved_choices.plan(option)?.course(try code)
+}
 
 // `before` is the course as it's now saved, if it's being edited.
 fn Entry.course(self, before: Course?) -> Course {
@@ -61,17 +64,23 @@ fn Entry.course(self, before: Course?) -> Course {
   }
 }
 
-fn save(replacing: Text?, entry: Entry) {
-  before = as_saved(replacing)
-  if replacing is not none and before is none {
-    fail calls.invalid("This course has been removed or renamed in another tab.")
+fn refused(refusal: CourseRefusal) -> calls.CallError {
+  match refusal {
+    :option_is_gone => calls.invalid("This option has been deleted or replaced in another tab.")
+    :course_is_gone => calls.invalid("This course has been removed or renamed in another tab.")
+    :switched => calls.invalid(
+      "Every option shares the registration, so with several options a course can't be switched "
+        + "between registered and added. Remove it, and enter it again."
+    )
+    :added_by(name) =>
+      calls.invalid("“{name}” adds that course, so it can't also be registered.", field: "code")
+    :taken => calls.invalid("That course is already in the basket.", field: "code")
   }
+}
 
-  course = entry.course(before)
-  if not state.put_course(course, replacing) {
-    fail calls.invalid("That course is already in the basket.", field: "code")
-  }
-
+fn save(option: Int, replacing: Text?, entry: Entry) {
+  course = entry.course(as_saved(option, replacing))
+  state.put_course(option, course, replacing) catch refusal { fail refused(refusal) }
   match entry.then {
     :close => @opened = none
     :add_another => {
@@ -82,7 +91,7 @@ fn save(replacing: Text?, entry: Entry) {
 }
 
 pub view CourseDialog() {
-  if @opened is some(Opened { course, suggested }) {
+  if @opened is some(Opened { option, course, suggested }) {
     <FormDialog
       form_id="course"
       question="Discard your changes to this course?"
@@ -90,19 +99,23 @@ pub view CourseDialog() {
       on.close={@opened = none}
     >
       // A field follows the saved course until it's edited, so another tab's changes are kept.
-      <CourseForm course={as_saved(course?.code) else course} suggested={suggested}/>
+      <CourseForm
+        option={option}
+        course={as_saved(option, course?.code) else course}
+        suggested={suggested}
+      />
     </FormDialog>
   }
 }
 
-view CourseForm(course: Course?, suggested: Date) {
+view CourseForm(option: Int, course: Course?, suggested: Date) {
   var switched_to: Bool? = none
   live is_added_later = @switched_to else (course?.added is not none)
 
   <form
     id="course"
     on.submit={
-      save(course?.code, form)
+      save(option, course?.code, form)
       form.reset()
     }
   >
@@ -170,7 +183,7 @@ view CourseForm(course: Course?, suggested: Date) {
           type="button"
           class="ghost danger"
           on.click={
-            state.remove_course(saved.code)
+            state.remove_course(option, saved.code)
             @opened = none
           }
         >

@@ -6,13 +6,13 @@ import widgets/dialog
 import widgets/menus
 import widgets/toasts
 import ../example { example_plan }
-import ../rules/plan { Plan }
+import ../rules/options { Choices }
 import ../state
 
 // A new key replaces the file field, so that the same file can be chosen again.
 var files_chosen = 0
 
-action ask_to_replace(next: Plan, question: Text) {
+action ask_to_replace(next: Choices, question: Text) {
   skip if running
 
   detail = "It takes the place of these courses and the school's terms."
@@ -35,7 +35,7 @@ action open_file(file: File) {
 
   text = await Files.read_text(file)
   @files_chosen += 1
-  if Plan.from_file(text else "") is some(opened) {
+  if Choices.from_file(text else "") is some(opened) {
     ask_to_replace(opened, "Open this file?")
   } else {
     toasts.show("That file isn't a plan that this page can read.", kind: :error)
@@ -44,7 +44,7 @@ action open_file(file: File) {
 
 fn download() {
   name = if state.plan.student.is_blank() { "Tuition plan" } else { state.plan.student.trim() }
-  Files.download(File([json.encode(state.plan)], "{name}.json"))
+  Files.download(File([json.encode(state.choices)], "{name}.json"))
 }
 
 pub view PlanMenu() {
@@ -55,7 +55,7 @@ pub view PlanMenu() {
     <menus.MenuItem on.click={start_new_student()}>"New student"</menus.MenuItem>
     <menus.MenuItem on.click={download()}>"Save to a file"</menus.MenuItem>
     <menus.MenuItem on.click={Window.click_match("#plan-file", 0)}>"Open a file"</menus.MenuItem>
-    <menus.MenuItem on.click={ask_to_replace(example_plan(), "Load the example?")}>
+    <menus.MenuItem on.click={ask_to_replace(Choices(example_plan()), "Load the example?")}>
       "Load the example"
     </menus.MenuItem>
   </menus.Menu>

@@ -1,5 +1,5 @@
 import test_tabs { BrowserTab, css, open_tab }
-import ../steps { equation }
+import ../steps { equation, saved_choices, saved_plan }
 
 with test_tabs
 
@@ -66,4 +66,40 @@ test "a file that has a course twice is refused, however it's capitalized" {
   open(tab, json.encode(example_plan()).replace("MATH 221", "cs 201"))
   expect tab.count(css("dialog")) == 0
   expect tab.has_text(css(".toasts"), "That file isn't a plan that this page can read.")
+}
+
+// The page wrote this for the example, before a plan had options.
+const older_file = `{"student":"Ananya Rao","terms":{"school":"Lakeside University (an example)",`
+  + `"term":"Spring 2027","currency":"usd","calendar":{"first_day":"2027-01-18",`
+  + `"last_day":"2027-05-07"},"tuition":{"flat_rate":14400.00,"flat_from":12.0,"flat_to":18.0,`
+  + `"per_credit_below":1050.00,"per_credit_above":800.00},"refunds":[`
+  + `{"id":1,"through":"2027-01-24","percent":100},{"id":2,"through":"2027-01-31","percent":80},`
+  + `{"id":3,"through":"2027-02-07","percent":60},{"id":4,"through":"2027-02-14","percent":40}],`
+  + `"refunds_course_fees":true,"term_fees":425.00,"late_add":{"free_through":"2027-01-31",`
+  + `"fee":75.00},"insurance":{"premium":1380.00,"min_credits":6.0,"refund_through":"2027-01-31",`
+  + `"is_waived":false},"scholarships":[{"id":1,"name":"Global Merit Award","amount":3000.00,`
+  + `"min_credits":12.0,"when_short":"prorated"},{"id":2,"name":"Dean's Grant","amount":500.00,`
+  + `"min_credits":12.0,"when_short":"lost"}],"census":"2027-02-28",`
+  + `"minimums":{"total":12.0,"in_person":9.0}},"courses":[`
+  + `{"code":"CS 201","title":"Data Structures","credits":4.0,"mode":"in_person","fee":85.00},`
+  + `{"code":"CHEM 110","title":"General Chemistry","credits":4.0,"mode":"in_person","fee":180.00,`
+  + `"dropped":"2027-02-03"},`
+  + `{"code":"MATH 221","title":"Linear Algebra","credits":3.0,"mode":"in_person","fee":0.00},`
+  + `{"code":"ENGL 105","title":"Academic Writing","credits":3.0,"mode":"online","fee":60.00},`
+  + `{"code":"UNIV 101","title":"Campus Seminar","credits":1.0,"mode":"in_person","fee":0.00}]}`
+
+test "a file or a plan that was saved before there were options opens as Option 1" {
+  tab = open_tab("/")
+  tab.click("Keep CHEM 110")
+  if each(true, false) {
+    open(tab, older_file)
+    tab.click("Replace this plan")
+  } else {
+    tab.store(:local, "plan", older_file)
+    tab.reload()
+  }
+
+  expect equation(tab) == "$13,030.00 −$1,068.00 $11,962.00"
+  expect saved_plan(tab) == example_plan()
+  expect saved_choices(tab)?.options[0].name == "Option 1"
 }
