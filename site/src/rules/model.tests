@@ -142,6 +142,34 @@ pub fn bursars_account(terms: Terms, courses: [Course]) -> Account {
   Account { original, days, final: books.since(nothing) }
 }
 
+// Unlike `bursars_account`, this posts only the days that have changes, wherever they fall.
+fn bursars_total(terms: Terms, courses: [Course]) -> Int {
+  var books = Books(terms, courses.filter(course => course.added is none))
+  for day in Set.of(dates_in(courses)).keys().sorted() { books.post(terms, courses, day) }
+  charges = books.tuition + books.course_fees + books.term_fees + books.late_fees + books.insurance
+  charges - books.awarded
+}
+
+fn dates_in(courses: [Course]) -> List<Date> {
+  courses.filter_map(course => course.added) + courses.filter_map(course => course.dropped)
+}
+
+// Moves every change a day at a time. Returns the first one's last date with the same bill, and the
+// cents that the next day adds, unless that day would take a change past the end of classes.
+pub fn bursars_same_bill(terms: Terms, courses: [Course]) -> (Date, Int?)? {
+  var moved: List<Course> = courses
+  loop {
+    first = try dates_in(moved).min()
+    if dates_in(moved).any(day => day >= terms.calendar.last_day) { return (first, none) }
+    moved = moved.map(
+      it => Course { ..it, added: it.added?.plus_days(1), dropped: it.dropped?.plus_days(1) }
+    )
+
+    more = bursars_total(terms, moved) - bursars_total(terms, courses)
+    if more != 0 { return (first, more) }
+  }
+}
+
 fn expect_agreement(terms: Terms, courses: [Course]) {
   (statement, account) = (Statement(terms, courses), bursars_account(terms, courses))
   expect statement.original == account.original
