@@ -1,8 +1,10 @@
 // Plans for generated tests, at schools that differ in every term that sets a price or a warning.
 import time { Date }
-import ../example { spring }
+import ../example { basket, example_plan, spring }
 import ./amounts { Credits, Money, Percent }
 import ./courses { Course, Mode }
+import ./options { Choices }
+import ./plan { Change }
 import ./terms {
   Calendar, Insurance, LateAdd, Minimums, RefundStep, Scholarship, Terms, Tuition, WhenShort,
 }
@@ -116,4 +118,25 @@ fn scholarships(awards: Awards) -> List<Scholarship> {
       when_short,
     }
   })
+}
+
+// The example's student may drop chemistry, swap it for biology in person or online, or leave.
+// The options' ids are 1 to 4.
+pub fn four_options() -> Choices {
+  var choices = Choices(example_plan())
+  choices.add_copy(2, 1)
+  choices.add_copy(3, 1)
+  choices.add_unchanged(4)
+  for course in basket() {
+    choices.set_date(4, Change { code: course.code, kind: :drop }, spring(3, 1))
+  }
+
+  biology = Course { code: "BIO 120", credits: 3, added: spring(2, 3) }
+  {
+    for at, name in ["Drop", "Swap", "Online", "Leave"] { choices.rename(at + 1, name) }
+    choices.put(2, biology)
+    choices.put(3, Course { ..biology, credits: 4, mode: :online })
+  } catch _ { panic("none of that is refused") }
+
+  choices
 }
