@@ -7,6 +7,8 @@ import widgets/tooltips
 import ./state
 import ./views/comparison { Comparison }
 import ./views/course_form { CourseDialog }
+import ./views/option_bar { OptionBar }
+import ./views/rename_form { RenameDialog }
 import ./views/terms_form { TermsDialog }
 import ./views/toolbar { Toolbar }
 import ./views/totals { Equation }
@@ -56,12 +58,16 @@ view Page() {
         </p>
       }
       <tabs.Panel id="screens">
-        if @screen == :plan { <Workspace on.edit_terms={@is_editing_terms = true}/> }
-        <div class.print-only={@screen != :comparison}><Comparison/></div>
+        <OptionBar/>
+        <tabs.Panel id="options">
+          if @screen == :plan { <Workspace on.edit_terms={@is_editing_terms = true}/> }
+          <div class.print-only={@screen != :comparison}><Comparison/></div>
+        </tabs.Panel>
       </tabs.Panel>
     </main>
     if @is_editing_terms { <TermsDialog on.close={@is_editing_terms = false}/> }
     <CourseDialog/>
+    <RenameDialog/>
     <dialog.ConfirmDialog/>
     <toasts.ToastList/>
     <tooltips.Tooltips/>

@@ -15,17 +15,24 @@ import ./rules/terms { Terms }
 data Slide { option: Int, change: Change, day: Date, should_save: Bool = true }
 
 // After another tab's change, Undo would erase that tab's work.
-live store = storage.slot("plan", Choices(example_plan()), on.outside_change: forget_history())
+live store = storage.slot("plan", Choices(example_plan()), on.outside_change: follow_other_tab())
 var history = undo.History<Choices>.new()
 var is_naming = false
 var last_touched: Change? = none
+
+// These are the ids of the options that this tab has opened, the latest first. If the open one
+// goes, the one before it opens again.
+var opened: List<Int> = []
 
 // A date that's being dragged shows everywhere at once, but is saved only when it's let go.
 var sliding: Slide? = none
 
 pub live saved_choices = @store.value
 pub live choices = with_slide(@saved_choices, @sliding)
-pub live open = @saved_choices.options[0]
+
+pub live open =
+  @opened.filter_map(id => @saved_choices.option(id)).first() else @saved_choices.options[0]
+
 pub live saved = @saved_choices.plan_of(@open)
 pub live is_unreadable = @store.is_unreadable
 pub live plan = @choices.plan(@open.id) else panic("a slide deletes no option")
@@ -53,9 +60,13 @@ fn with_slide(take shown: Choices, slide: Slide?) -> Choices {
   shown
 }
 
-fn forget_history() {
+fn follow_other_tab() {
   @history.clear()
   @is_naming = false
+
+  // An option that has gone doesn't open again, or finish its slide, if that tab brings it back.
+  @opened = [@open.id]
+  if @sliding?.option != @open.id { @sliding = none }
 }
 
 fn save(next: Choices) {
@@ -73,13 +84,49 @@ fn change_plan<E>(make_change: fn(edit Choices) fails E) {
 pub fn step_back() {
   var next = copy @store.value
   @history.undo(edit next)
-  save(next)
+  step_to(next)
 }
 
 pub fn step_forward() {
   var next = copy @store.value
   @history.redo(edit next)
+  step_to(next)
+}
+
+// An edit to one option opens it. An edit to what they share touches them all, or none.
+fn step_to(next: Choices) {
+  touched = next.options.filter(option => not @saved_choices.options.has(option))
   save(next)
+  if touched.size == 1 { open_option(touched[0].id) }
+}
+
+pub fn open_option(id: Int) {
+  finish_slide()
+  @opened = [id] + @opened.filter(other => other != id)
+}
+
+// Ids are random, so that a form in another tab can't take a new option for one that's gone.
+fn new_id() -> Int { Random.below(1_000_000_000_000) }
+
+pub fn new_option() { make_option((all, id) => all.add_unchanged(id)) }
+
+pub fn copy_option() {
+  original = @open.id
+  make_option((all, id) => all.add_copy(id, original))
+}
+
+fn make_option(make: fn(edit Choices, Int)) {
+  finish_slide()
+  id = new_id()
+  change_plan(all => make(edit all, id))
+  open_option(id)
+}
+
+pub fn rename_option(id: Int, name: Str) { change_plan(all => all.rename(id, name)) }
+
+pub fn delete_option() {
+  id = @open.id
+  change_plan(all => all.delete(id))
 }
 
 // A new change starts on the same day as the selected one, since the two are often a swap.

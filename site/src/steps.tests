@@ -21,6 +21,27 @@ pub fn open_plan(plan: Plan) -> BrowserTab {
   tab
 }
 
+pub fn open_choices(choices: Choices) -> BrowserTab {
+  tab = open_tab("/")
+  tab.store(:local, "plan", json.encode(choices))
+  tab
+}
+
+pub fn open_option(tab: BrowserTab, name: Str) { tab.click(css(".option .name", text: name)) }
+
+pub fn open_name(tab: BrowserTab) -> Text {
+  tab.texts(css("[aria-selected=true] .option .name")).join(", ")
+}
+
+// Each has its name, its final bill, and whether it has a warning.
+pub fn option_tabs(tab: BrowserTab) -> List<Text> { tab.texts(css(".option")) }
+
+pub fn rename(tab: BrowserTab, name: Str) {
+  tab.click("Rename option")
+  tab.type("Name", name)
+  tab.click("Save name")
+}
+
 // Returns the example with its drop on another day, and any more courses.
 pub fn dropping_on(day: Date, also: [Course] = []) -> Plan {
   var plan = example_plan()

@@ -1,4 +1,3 @@
-import time { Date }
 import ../example { example_plan, spring }
 import ./samples { four_options }
 import ./terms { Minimums }

@@ -38,7 +38,8 @@ pub view Timeline() {
         "Whole term"
       </label>
     </header>
-    <div class="tracks">
+    // A drag or a half-typed date doesn't carry over to another option.
+    <div class="tracks" key={state.open.id}>
       if state.selected is some(change) and @selected_day is some(day) {
         <Outlook change={change} day={day} shown={@shown}/>
       } else {
