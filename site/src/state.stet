@@ -179,7 +179,11 @@ pub fn put_course(option: Int, course: Course, replacing: Text?) {
   if course.added is not none { @last_touched = Change { code: course.code, kind: :add } }
 }
 
-pub fn replace_plan(next: Choices) { change_plan(all => all = next) }
+// The options that were there are gone, even if the new ones have their names.
+pub fn replace_plan(next: Choices) {
+  first_id = new_id()
+  change_plan(all => all = next.with_ids_from(first_id))
+}
 
 pub fn start_next_student() { replace_plan(Choices(@saved.for_next_student())) }
 

@@ -5,6 +5,8 @@ import ./rules/amounts { Credits, Money }
 import ./rules/span { Span, whole_term }
 import ./state
 
+pub const option_is_gone = "This option has been deleted or replaced in another tab."
+
 // A brief amount leaves off its cents if it has none. It's never rounded.
 pub fn money(amount: Money, is_brief: Bool = false) -> Text {
   decimals = if is_brief and amount % 1 == 0 { 0 } else { 2 }

@@ -100,6 +100,11 @@ pub fn Choices.plan_of(self, option: Option) -> Plan {
 
 pub fn Choices.plan(self, id: Int) -> Plan? { @plan_of(try @option(id)) }
 
+pub fn Choices.with_ids_from(self, first: Int) -> Choices {
+  options = List.filled_by(@options.size, at => Option { ..@options[at], id: first + at })
+  Choices { ..self, options }
+}
+
 pub fn Choices.is_full(self) -> Bool { @options.size == max_options }
 
 // Neither of these does anything if there's no room, or if the new id is taken.

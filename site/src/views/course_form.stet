@@ -66,7 +66,7 @@ fn Entry.course(self, before: Course?) -> Course {
 
 fn refused(refusal: CourseRefusal) -> calls.CallError {
   match refusal {
-    :option_is_gone => calls.invalid("This option has been deleted or replaced in another tab.")
+    :option_is_gone => calls.invalid(words.option_is_gone)
     :course_is_gone => calls.invalid("This course has been removed or renamed in another tab.")
     :switched => calls.invalid(
       "Every option shares the registration, so with several options a course can't be switched "
@@ -88,6 +88,15 @@ fn save(option: Int, replacing: Text?, entry: Entry) {
       Window.focus("course-code")
     }
   }
+}
+
+fn remove(option: Int, code: Str) {
+  if state.saved_choices.option(option) is none {
+    toasts.show(words.option_is_gone, kind: :warning)
+  }
+
+  state.remove_course(option, code)
+  @opened = none
 }
 
 pub view CourseDialog() {
@@ -179,14 +188,7 @@ view CourseForm(option: Int, course: Course?, suggested: Date) {
       }
       <button type="button" class="ghost" on.click={@opened = none}>"Cancel"</button>
       if course is some(saved) {
-        <button
-          type="button"
-          class="ghost danger"
-          on.click={
-            state.remove_course(option, saved.code)
-            @opened = none
-          }
-        >
+        <button type="button" class="ghost danger" on.click={remove(option, saved.code)}>
           "Remove from basket"
         </button>
       }

@@ -139,3 +139,20 @@ test "a date that's being typed is saved to its own option when another is opene
   expect option_tabs(tab)[..2]
     == ["Swap $12,925.00 Has a warning", "Online $12,997.00 Has a warning"]
 }
+
+test "a new name is refused if another tab has taken it, or deleted the option" {
+  (first, second) = (open_choices(four_options()), open_tab("/"))
+  first.click("Rename option")
+  first.type("Name", "Wait")
+  open_option(second, "Leave")
+  rename(second, "wait")
+  first.click("Save name")
+  expect first.texts(css(".field-error")) == ["Another option has that name."]
+
+  open_option(second, "Drop")
+  second.click("Delete option")
+  first.type("Name", "Stay")
+  first.click("Save name")
+  expect first.texts(css(".field-error"))
+    == ["This option has been deleted or replaced in another tab."]
+}

@@ -1,5 +1,8 @@
 import test_tabs { BrowserTab, css, open_tab }
-import ../steps { equation, saved_choices, saved_plan }
+import ../rules/samples { four_options }
+import ../steps {
+  equation, open_choices, open_name, open_option, option_tabs, saved_choices, saved_plan,
+}
 
 with test_tabs
 
@@ -63,9 +66,33 @@ test "a file or a saved plan that can't be read is reported" {
 
 test "a file that has a course twice is refused, however it's capitalized" {
   tab = open_tab("/")
-  open(tab, json.encode(example_plan()).replace("MATH 221", "cs 201"))
+  open(
+    tab,
+    each(
+      json.encode(example_plan()).replace("MATH 221", "cs 201"),
+      json.encode(four_options()).replace("BIO 120", "cs 201"),
+    ),
+  )
   expect tab.count(css("dialog")) == 0
   expect tab.has_text(css(".toasts"), "That file isn't a plan that this page can read.")
+}
+
+test "a file has every option, and the example and a new student have just Option 1" {
+  tab = open_choices(four_options())
+  open_option(tab, "Swap")
+  before = option_tabs(tab)
+  choose(tab, "Save to a file")
+  (item, bill) = each(("New student", "$0.00"), ("Load the example", "$11,962.00"))
+  choose(tab, item)
+  tab.click("Replace this plan")
+  expect option_tabs(tab) == ["Option 1 {bill} Has a warning"]
+  tab.click("Undo")
+  expect option_tabs(tab) == before
+  tab.click("Redo")
+
+  open(tab, tab.downloads()[0].body)
+  tab.click("Replace this plan")
+  expect saved_choices(tab)?.with_ids_from(1) == four_options() and open_name(tab) == "Drop"
 }
 
 // The page wrote this for the example, before a plan had options.

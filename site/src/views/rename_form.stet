@@ -2,6 +2,7 @@
 import calls
 import ../rules/options { NameRefusal, Option, max_name_size, no_changes }
 import ../state
+import ../words
 import ./form_dialog { FormDialog }
 
 data Entry { name: Text = "" }
@@ -13,7 +14,7 @@ pub fn open_for(option: Option) { @renaming = option }
 
 fn why(refusal: NameRefusal) -> Text {
   match refusal {
-    :option_is_gone => "This option has been deleted or replaced in another tab."
+    :option_is_gone => words.option_is_gone
     :wrong_size => "Enter a name of 1 to {max_name_size} characters."
     :reserved => "“{no_changes}” is what the comparison calls the registration alone."
     :taken => "Another option has that name."
