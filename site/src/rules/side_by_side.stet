@@ -14,7 +14,7 @@ pub data Summary {
   load: Load,
   falls_short: Bool,
   at_risk: AtRisk?,
-  outside: List<Change>,
+  is_outside_the_term: Bool,
 }
 
 pub fn Summary.new(plan: Plan) -> Summary {
@@ -25,7 +25,7 @@ pub fn Summary.new(plan: Plan) -> Summary {
     load: load(plan.courses, :finish),
     falls_short: falls_short(plan.terms.minimums, plan.courses),
     at_risk: at_risk(statement.final, plan.courses),
-    outside: outside_the_term(plan),
+    is_outside_the_term: not outside_the_term(plan).is_empty(),
   }
 }
 
@@ -37,7 +37,7 @@ pub fn outside_the_term(plan: Plan) -> List<Change> {
 
 // A notice counts as a warning.
 pub fn Summary.has_warning(self) -> Bool {
-  @falls_short or @at_risk is not none or not @outside.is_empty()
+  @falls_short or @at_risk is not none or @is_outside_the_term
 }
 
 pub data Column { key name: Text, plan: Plan, summary: Summary, is_marked: Bool = false }

@@ -11,7 +11,7 @@ import ../words
 import ./ledger { Ledger }
 import ./terms_summary { TermsSummary }
 import ./totals { BillTable, Effect, Equation, SplitEffect }
-import ./warnings { Warnings, count_label }
+import ./warnings { Warnings, count_label, outside_notices }
 
 pub view Comparison() {
   <article class="sheet">
@@ -25,7 +25,7 @@ pub view Comparison() {
       <Equation/>
     </header>
     <Warnings/>
-    <DatesOutsideTheTerm/>
+    for notice in outside_notices(state.plan) { <p class="alert warning outside">{notice}</p> }
     <section><h3>"Courses and credits"</h3><CourseTable/></section>
     <div class="halves">
       <section><h3>"The bill"</h3><BillTable/></section>
@@ -42,18 +42,6 @@ pub view Comparison() {
       "This is an estimate from the terms above. It isn't the school's bill, or immigration advice."
     </p>
   </article>
-}
-
-// Moving the term leaves the adds and drops where they were.
-view DatesOutsideTheTerm() {
-  for change in state.changes key change {
-    if state.plan.date_of(change) is some(day) and not whole_term(state.terms).has(day) {
-      <p class="alert warning outside">
-        "{change.label()} is dated {words.day(day)}, which is outside the term. "
-        "The bill goes by that date."
-      </p>
-    }
-  }
 }
 
 data CourseRow { id: Text, name: Text, taught: Text = "", note: Text, original: Text, final: Text }

@@ -12,5 +12,5 @@
 .standing.short { --tone: var(--caution); background: var(--caution-tint) }
 .standing > :global(svg) { flex: none; width: 1.4rem; height: 1.4rem; color: var(--tone) }
 .standing h2 { color: var(--tone); font-size: 1.1rem }
-.standing ul { margin: 0.25rem 0; padding: 0; list-style: none }
+ul { margin: 0.25rem 0; padding: 0; list-style: none }
 .leaving { break-inside: avoid }

@@ -1,8 +1,11 @@
 // The warnings about credits, which the plan and the printed comparison share.
 import icons { Icon }
-import ../rules/bill { at_risk }
+import ../rules/amounts { Money }
+import ../rules/bill { AtRisk, at_risk }
 import ../rules/courses { Count }
 import ../rules/minimums { Stretch, minimum, shortfalls }
+import ../rules/plan { Plan }
+import ../rules/side_by_side { outside_the_term }
 import ../rules/span { shifted }
 import ../state
 import ../words
@@ -26,21 +29,7 @@ pub view Warnings() {
       <Icon name={icons.triangle_alert}/>
       <div>
         <h2>"Below the school's credit minimum"</h2>
-        <ul>
-          for count in Count.all {
-            for i, stretch in shortfalls(@minimums, state.plan.courses, count) key i {
-              <li>
-                <strong>"{count_label(count)}: {words.number(stretch.credits)}"</strong>
-                " {when(stretch)}. The minimum is {words.number(minimum(@minimums, count))}."
-              </li>
-            }
-          }
-        </ul>
-        <p>
-          saving = -state.statement.adjusted_by()
-          if saving > 0 { "This plan saves {words.money(saving)}, but it" } else { "This plan" }
-          " may put the student's visa status at risk. Ask the international office first."
-        </p>
+        <Shortfalls plan={state.plan} saving={-state.statement.adjusted_by()}/>
       </div>
     </div>
   } else {
@@ -56,9 +45,38 @@ pub view Warnings() {
     </div>
   }
   if at_risk(state.statement.final, state.plan.courses) is some(risk) {
-    <p class="alert warning leaving">
-      "The student ends with no credits, and this bill still counts {words.money(risk.scholarships)} of scholarships. "
-      "If the school takes them back, the bill is {words.money(risk.bill_without)}."
-    </p>
+    <p class="alert warning leaving">{leaving_notice(risk)}</p>
   }
+}
+
+pub view Shortfalls(plan: Plan, saving: Money) {
+  live minimums = plan.terms.minimums
+
+  <ul>
+    for count in Count.all {
+      for i, stretch in shortfalls(@minimums, plan.courses, count) key i {
+        <li>
+          <strong>"{count_label(count)}: {words.number(stretch.credits)}"</strong>
+          " {when(stretch)}. The minimum is {words.number(minimum(@minimums, count))}."
+        </li>
+      }
+    }
+  </ul>
+  <p>
+    if saving > 0 { "This plan saves {words.money(saving)}, but it" } else { "This plan" }
+    " may put the student's visa status at risk. Ask the international office first."
+  </p>
+}
+
+pub fn leaving_notice(risk: AtRisk) -> Text {
+  "The student ends with no credits, and this bill still counts {words.money(risk.scholarships)} of scholarships. "
+    + "If the school takes them back, the bill is {words.money(risk.bill_without)}."
+}
+
+pub fn outside_notices(plan: Plan) -> List<Text> {
+  outside_the_term(plan).map(change => {
+    day = plan.date_of(change) else panic("a change that's outside the term has a date")
+    "{change.label()} is dated {words.day(day)}, which is outside the term. "
+      + "The bill goes by that date."
+  })
 }
