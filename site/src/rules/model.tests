@@ -161,9 +161,11 @@ pub fn bursars_same_bill(terms: Terms, courses: [Course]) -> (Date, Int?)? {
   loop {
     first = try dates_in(moved).min()
     if dates_in(moved).any(day => day >= terms.calendar.last_day) { return (first, none) }
-    moved = moved.map(
-      it => Course { ..it, added: it.added?.plus_days(1), dropped: it.dropped?.plus_days(1) }
-    )
+    moved = moved.map(it => Course {
+      ..it,
+      added: it.added?.plus_days(1),
+      dropped: it.dropped?.plus_days(1),
+    })
 
     more = bursars_total(terms, moved) - bursars_total(terms, courses)
     if more != 0 { return (first, more) }

@@ -136,7 +136,9 @@ pub fn four_options() -> Choices {
     for at, name in ["Drop", "Swap", "Online", "Leave"] { choices.rename(at + 1, name) }
     choices.put(2, biology)
     choices.put(3, Course { ..biology, credits: 4, mode: :online })
-  } catch _ { panic("none of that is refused") }
+  } catch _ {
+    panic("none of that is refused")
+  }
 
   choices
 }

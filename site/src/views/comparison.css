@@ -1,4 +1,5 @@
 .sheet > :not(header) { margin-top: 1.4rem }
+.sheet > :global(.side-by-side) { margin-top: 0 }
 .sheet > :global(.leaving) { margin-top: 0.5rem }
 .sheet > header { margin-bottom: 1.1rem }
 .sheet > header p { margin-bottom: 0.9rem }
@@ -6,6 +7,14 @@ h2 { font-size: 1.6rem; overflow-wrap: anywhere }
 h3 { margin-bottom: 0.35rem; font: 700 1.1rem var(--serif); break-after: avoid }
 .sheet > section { break-inside: avoid }
 .split { margin-bottom: 0.35rem; break-after: avoid }
+
+.option-name {
+  margin-bottom: 0.6rem;
+  padding-bottom: 0.2rem;
+  border-bottom: 2px solid var(--foreground);
+  color: var(--primary-text);
+  break-after: avoid;
+}
 
 .halves {
   display: grid;

@@ -9,12 +9,17 @@ import ../rules/span { whole_term }
 import ../state
 import ../words
 import ./ledger { Ledger }
+import ./side_by_side { SideBySide }
 import ./terms_summary { TermsSummary }
 import ./totals { BillTable, Effect, Equation, SplitEffect }
 import ./warnings { Warnings, count_label, outside_notices }
 
 pub view Comparison() {
   <article class="sheet">
+    if state.choices.options.size > 1 {
+      <SideBySide/>
+      <h2 class="option-name">{state.open.name}</h2>
+    }
     <header>
       <div>
         <h2>
