@@ -4,12 +4,13 @@ import time { Date }
 import ../example { example_plan, spring }
 import ../rules/bill { Bill }
 import ../rules/courses { Course }
-import ../rules/model { Account, bursars_account, bursars_days }
-import ../rules/plan { Kind, Plan }
+import ../rules/model { Account, bursars_account, bursars_days, bursars_same_bill }
+import ../rules/options { Choices }
+import ../rules/plan { Change, Kind, Plan }
 import ../rules/samples { Entry, School }
 import ../rules/span { Span, whole_term }
-import ../rules/terms { RefundStep }
-import ../steps { open_plan, warnings }
+import ../rules/terms { Minimums, RefundStep }
+import ../steps { open_choices, open_option, open_plan, option_tabs, warnings }
 
 with test_tabs
 
@@ -100,7 +101,7 @@ fn expect_every_shortfall(tab: BrowserTab, plan: Plan) {
   expect tab.is_visible("Meets the school's credit minimums") == due.is_empty()
 }
 
-fn expect_scholarships_at_risk(tab: BrowserTab, plan: Plan) {
+fn due_leaving_notices(plan: Plan) -> List<Text> {
   final = bursars_account(plan.terms, plan.courses).final
   awarded = -final.scholarships.units
   var due = List<Text>()
@@ -112,10 +113,10 @@ fn expect_scholarships_at_risk(tab: BrowserTab, plan: Plan) {
     )
   }
 
-  expect tab.texts(css(".leaving")) == due
+  due
 }
 
-fn expect_dates_outside_the_term(tab: BrowserTab, plan: Plan) {
+fn due_outside_notices(plan: Plan) -> List<Text> {
   term = whole_term(plan.terms)
   var due = List<Text>()
   for course in plan.courses {
@@ -129,7 +130,7 @@ fn expect_dates_outside_the_term(tab: BrowserTab, plan: Plan) {
     }
   }
 
-  expect tab.texts(css(".outside")) == due
+  due
 }
 
 fn expect_days_to_add_up(tab: BrowserTab, plan: Plan) {
@@ -285,8 +286,8 @@ fn expect_true_chart(tab: BrowserTab, plan: Plan) {
 
 fn expect_true_sheet(tab: BrowserTab, plan: Plan) {
   expect_every_shortfall(tab, plan)
-  expect_scholarships_at_risk(tab, plan)
-  expect_dates_outside_the_term(tab, plan)
+  expect tab.texts(css(".leaving")) == due_leaving_notices(plan)
+  expect tab.texts(css(".outside")) == due_outside_notices(plan)
   expect_days_to_add_up(tab, plan)
   expect_both_bills(tab, plan)
   expect_other_dates(tab, plan)
@@ -301,6 +302,109 @@ test "any plan's chart and sheet say what the bursar does" (school: School, entr
   expect_true_chart(tab, plan)
   tab.click("Comparison")
   expect_true_sheet(tab, plan)
+}
+
+fn money(cents: Int) -> Text {
+  if cents < 0 { signed(cents) } else { dollars(cents) }
+}
+
+fn due_notes(plan: Plan) -> List<Text> {
+  due_warnings(plan) + due_leaving_notices(plan) + due_outside_notices(plan)
+}
+
+fn final_cents(plan: Plan) -> Int { total(bursars_account(plan.terms, plan.courses).final) }
+
+fn due_changes(plan: Plan) -> Text {
+  var changes = List<Text>()
+  for day in bursars_days() {
+    on_day = "on {day_name(day, whole_term(plan.terms))}"
+    for course in plan.courses {
+      if course.added == day { changes.push("Add {course.code} {on_day}") }
+      if course.dropped == day { changes.push("Drop {course.code} {on_day}") }
+    }
+  }
+
+  if changes.is_empty() { "None" } else { changes.join(" ") }
+}
+
+fn due_same_bill(plan: Plan) -> Text {
+  (through, more) = bursars_same_bill(plan.terms, plan.courses) else return "–"
+  day = day_name(through, whole_term(plan.terms))
+  if more is some(cents) { "{day}, then {signed(cents)}" } else { day }
+}
+
+fn due_column(plan: Plan, original: Int, lowest: Int?) -> List<Text> {
+  final = bursars_account(plan.terms, plan.courses).final
+  is_marked = due_notes(plan).is_empty() and total(final) == lowest
+  kept = plan.courses.filter(it => it.dropped is none)
+  [due_changes(plan)] + lines(final).map(line => money(line.1)) + [
+    money(total(final)) + if is_marked { " Lowest bill with no warning" } else { "" },
+    signed(total(final) - original),
+    number(kept.sum(it => it.credits.units)),
+    number(kept.filter(it => it.mode == :in_person).sum(it => it.credits.units)),
+    if due_warnings(plan).is_empty() { "Met" } else { "Not met" },
+    due_same_bill(plan),
+  ]
+}
+
+// Each plan goes by its column's name.
+fn expect_true_table(tab: BrowserTab, plans: [(Text, Plan)]) {
+  expect tab.texts(css(".options-table th"))[1..] == plans.map(it => it.0)
+  lowest = plans.filter(it => due_notes(it.1).is_empty()).map(it => final_cents(it.1)).min()
+  for at, (_, plan) in plans {
+    expect tab.texts(css(".options-table td:nth-child({at + 2})"))
+      == due_column(plan, final_cents(plans[0].1), lowest)
+  }
+
+  expect tab.is_visible("Every choice has a warning.") == (lowest is none)
+  notes = tab.texts(css(".column-warnings :is(h3, li, p)"))
+  expect notes.filter(note => not note.starts_with("This plan "))
+    == plans.filter(it => not due_notes(it.1).is_empty()).flat_map(it => [it.0] + due_notes(it.1))
+}
+
+// Each of an option's entries adds a course if it has an add date, and else may drop a shared one.
+fn add_option(edit choices: Choices, id: Int, entries: [Entry]) {
+  choices.add_unchanged(id)
+  for course in samples.courses(entries) {
+    if course.added is not none {
+      choices.put(id, Course { ..course, code: "NEW {course.code}" })
+    } else if course.dropped is some(day) {
+      choices.set_date(id, Change { code: course.code, kind: :drop }, day)
+    }
+  }
+}
+
+type SmallBasket = List<Entry> where it.size <= 3
+type Others = List<SmallBasket> where 1 <= it.size <= 3
+
+test "any options' table says what the bursar does of each as a plan by itself" (
+  school: School,
+  entries: SmallBasket,
+  others: Others,
+  has_minimums: Bool,
+) {
+  set_time_limit(120s)
+  var first = Plan { terms: school.terms(), courses: samples.courses(entries) }
+
+  // Few small baskets meet a generated school's minimums.
+  if not has_minimums { first.terms.minimums = Minimums { total: 0, in_person: 0 } }
+  var choices = Choices(first)
+  for at, other in others { add_option(edit choices, at + 2, other) }
+  plans =
+    choices.options.map(option => (Text(option.name), Plan { ..first, courses: option.courses }))
+  registered =
+    first.courses.filter(it => it.added is none).map(it => Course { ..it, dropped: none })
+
+  tab = open_choices(choices)
+  expect option_tabs(tab) == plans.map(((name, plan)) => {
+    standing = if due_notes(plan).is_empty() { "No warning" } else { "Has a warning" }
+    "{name} {money(final_cents(plan))} {standing}"
+  })
+
+  open_option(tab, "Option 2")
+  tab.click("Comparison")
+  expect_true_table(tab, [("No changes", Plan { ..first, courses: registered })] + plans)
+  expect_true_sheet(tab, plans[1].1)
 }
 
 test "nothing is lost on paper, from a plan that moves every line" {
