@@ -31,15 +31,15 @@ const day = offset => new Date(Date.UTC(2027, 0, 18 + offset)).toISOString().sli
 plan.terms.refunds =
   Array.from({ length: 50 }, (_, id) => ({ id, through: day(id), percent: 100 - id }));
 plan.terms.census = day(0);
-for (const [at, course] of plan.courses.entries()) course.dropped = day(at == 0 ? -30 : 2 * at);
+for (const [at, course] of courses.entries()) course.dropped = day(at == 0 ? -30 : 2 * at);
 for (let at = 0; at < 40; at++) {
   const dates = at < 4 ? { added: day(11 + at), dropped: day(20 + at) } : { credits: "0" };
-  plan.courses.push({ ...plan.courses[1], code: `LAB ${at}`, dropped: null, ...dates });
+  courses.push({ ...courses[1], code: `LAB ${at}`, dropped: null, ...dates });
 }
 """
 
 LONG_TITLE = """
-plan.courses[0].title = "https://catalog.example/" + "computer_science/".repeat(10);
+courses[0].title = "https://catalog.example/" + "computer_science/".repeat(10);
 """
 
 # Everything that can be typed is too wide for the paper.
@@ -49,8 +49,28 @@ plan.student = word("A");
 Object.assign(plan.terms, { school: word("B"), term: word("C"), currency: "nzd" });
 plan.terms.scholarships[0].name = word("D");
 plan.terms.tuition.flat_rate = "10000000";
-Object.assign(plan.courses[1], { code: word("E"), title: word("F"), dropped: "2027-01-02" });
-for (const course of plan.courses) course.fee = "10000000";
+Object.assign(courses[1], { code: word("E"), title: word("F"), dropped: "2027-01-02" });
+for (const course of courses) course.fee = "10000000";
+"""
+
+FOUR_OPTIONS = """
+const dropping = (dropped, ...codes) =>
+  courses.map(course => ({ ...course, dropped: codes.includes(course.code) ? dropped : null }));
+const drop = dropping("2027-02-03", "CHEM 110");
+const biology = { code: "BIO 120", credits: "3", added: "2027-02-03" };
+plan.options = Object.entries({
+  Drop: drop,
+  Swap: [...drop, biology],
+  Online: [...drop, { ...biology, credits: "4", mode: "online" }],
+  Leave: dropping("2027-03-01", ...courses.map(course => course.code)),
+}).map(([name, courses], at) => ({ id: at + 1, name, courses }));
+"""
+
+# Their names are as wide as they can be, and the last has a row of adds that's longer than a page.
+THREE_COPIES = """
+for (const id of [2, 3, 4]) plan.options.push({ id, name: "W".repeat(29) + id, courses });
+const add = at => ({ code: `NEW ${at}`, credits: "0", added: "2027-02-03" });
+plan.options[3].courses = [...courses, ...Array.from({ length: 40 }, (_, at) => add(at))];
 """
 
 SHOW_COMPARISON = """
@@ -71,6 +91,7 @@ def with_plan(edits):
 (await control("Drop MATH 221")).click();
 while (!localStorage.plan) await new Promise(resume => setTimeout(resume, 50));
 const plan = JSON.parse(localStorage.plan);
+const courses = plan.options[0].courses;
 {edits}
 localStorage.plan = JSON.stringify(plan);
 dispatchEvent(new StorageEvent("storage", {{
@@ -86,6 +107,9 @@ CASES = [
     ("a long plan", with_plan(LONG_PLAN) + ON_A4, "If the school takes them back", 10),
     ("a plan with a long title", with_plan(LONG_TITLE), "catalog.example", 2),
     ("a wide plan", with_plan(WIDE_PLAN) + ON_A4, "which is outside the term", 2),
+    ("four options", with_plan(FOUR_OPTIONS), "the bill is $16,530.00.", 3),
+    ("four options on A4", with_plan(FOUR_OPTIONS) + ON_A4, "the bill is $16,530.00.", 3),
+    ("four wide options", with_plan(WIDE_PLAN + THREE_COPIES) + ON_A4, "Lowest bill", 5),
 ]
 
 
