@@ -19,7 +19,9 @@
 }
 
 .option-bar :global([role="tab"]) {
-  display: block;
+  display: grid;
+  align-content: start;
+  justify-content: stretch;
   height: auto;
   margin: 0;
   padding: 0.45rem 0.75rem;
@@ -38,10 +40,10 @@
   box-shadow: inset 0 0 0 1px var(--primary-text);
 }
 
-.option { display: grid; grid-template-columns: minmax(0, 1fr) minmax(5.5rem, auto); gap: 0.1rem 0.5rem }
+.option { display: flex; flex-wrap: wrap; justify-content: space-between; gap: 0.1rem 0.5rem }
 .name { font-weight: 700; overflow-wrap: anywhere }
-.total { font-variant-numeric: tabular-nums; text-align: end; white-space: nowrap }
-small { display: flex; grid-column: 1 / -1; align-items: center; gap: 0.3rem; font-size: 0.78rem }
+.total { min-width: 5rem; font-variant-numeric: tabular-nums; white-space: nowrap }
+small { display: flex; flex-basis: 100%; align-items: center; gap: 0.3rem; font-size: 0.78rem }
 small.success { color: var(--saves) }
 small.warning { color: var(--caution) }
 .actions { display: flex; gap: 0.25rem }
@@ -51,8 +53,7 @@ small.warning { color: var(--caution) }
 }
 
 @media (width < 30rem) {
-  .option { grid-template-columns: minmax(0, 1fr) }
-  .total { text-align: start }
+  .name { flex-basis: 100% }
 }
 
 @media print {

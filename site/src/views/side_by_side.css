@@ -3,6 +3,7 @@ h2 + p { margin-bottom: 0.9rem }
 .side-by-side { overflow-wrap: anywhere }
 .footnote { margin-block: 0.6rem 0.9rem; font-size: 0.85em }
 .no-mark { margin-bottom: 0.5rem; color: var(--caution); font-weight: 700 }
+.change { line-height: 1.2 }
 .change + .change { margin-top: 0.2rem }
 
 .mark {
@@ -30,7 +31,7 @@ h2 + p { margin-bottom: 0.9rem }
   break-inside: avoid;
 }
 
-.column-warnings h3 { flex: 0 0 7rem; color: var(--caution); font: 700 1.1em var(--serif) }
+.column-warnings h3 { flex: 0 0 5.5rem; color: var(--caution); font: 700 1.1em var(--serif) }
 .column-warnings > div { flex: 1 1 18rem; min-width: 0 }
 .column-warnings :global(ul) { margin: 0 }
 
