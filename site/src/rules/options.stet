@@ -2,9 +2,11 @@
 import json { Json }
 import time { Date }
 import unicode
-import ./courses { Course }
+import ./courses { Count, Course, fees_held, tenths_held }
 import ./plan { Change, Plan }
 import ./terms { Terms }
+
+part proofs/options
 
 pub const max_options = 4
 pub const max_name_size = 30
@@ -29,6 +31,14 @@ fn can_be_told_apart(options: [Option]) -> Bool {
 }
 
 pub fn registration(courses: [Course]) -> List<Course> {
+  claim result == registered(courses) by { registered_is_the_registration(courses) }
+  claim every course in result { course.added is none and course.dropped is none }
+  claim every count: Count {
+    tenths_held(result, :registration, count) == tenths_held(courses, :registration, count)
+  }
+
+  claim fees_held(result, :registration) == fees_held(courses, :registration)
+
   courses.filter(course => course.added is none).map(course => Course { ..course, dropped: none })
 }
 
@@ -108,17 +118,40 @@ pub fn Choices.with_ids_from(self, first: Int) -> Choices {
 pub fn Choices.is_full(self) -> Bool { @options.size == max_options }
 
 // Neither of these does anything if there's no room, or if the new id is taken.
-pub fn Choices.add_unchanged(edit self, id: Int) { @add(id, registration(@options[0].courses)) }
+pub fn Choices.add_unchanged(edit self, id: Int) {
+  claim is_added(old self, self, id, registration(@options[0].courses))
+
+  @add(id, registration(@options[0].courses))
+}
 
 pub fn Choices.add_copy(edit self, id: Int, original: Int) {
+  claim if (old self).option(original) is some(option) {
+    is_added(old self, self, id, option.courses)
+  } else {
+    self == old self
+  }
+
   if @option(original) is some(option) { @add(id, option.courses) }
 }
 
 fn Choices.add(edit self, id: Int, take courses: List<Course>) {
   proved require registration(courses) == registration(@options[0].courses)
+  claim is_added(old self, self, id, courses)
 
   if @is_full() or @option(id) is not none { return }
   @options.push(Option { id, name: @free_name(), courses })
+}
+
+// If there's room, the new option goes last, and nothing else differs.
+spec fn is_added(before: Choices, after: Choices, id: Int, courses: [Course]) -> Bool {
+  size = before.options.size
+  if size == 4 or before.options.any(option => option.id == id) { return after == before }
+  after.student == before.student
+    and after.terms == before.terms
+    and after.options.size == size + 1
+    and after.options[..size] == before.options
+    and after.options[size].id == id
+    and after.options[size].courses == courses
 }
 
 fn Choices.free_name(self) -> OptionName {
@@ -133,6 +166,16 @@ fn Choices.free_name(self) -> OptionName {
 pub type NameRefusal = option_is_gone | wrong_size | reserved | taken
 
 pub fn Choices.rename(edit self, id: Int, typed: Str) {
+  claim if fails { self == old self }
+  claim @student == old @student and @terms == old @terms and @options.size == old @options.size
+  claim if succeeds {
+    every at, was in old @options {
+      @options[at].id == was.id
+        and @options[at].courses == was.courses
+        and @options[at].name == if was.id == id { unicode.trim(typed) } else { was.name }
+    }
+  }
+
   at = @position(id) else fail NameRefusal.option_is_gone
   name = unicode.trim(typed)
   if not (1 <= name.char_count() <= max_name_size) { fail NameRefusal.wrong_size }
@@ -146,7 +189,33 @@ pub fn Choices.rename(edit self, id: Int, typed: Str) {
 
 // The only option stays.
 pub fn Choices.delete(edit self, id: Int) {
-  if @options.size > 1 and @position(id) is some(at) { _ = @options.remove(at) }
+  claim @student == old @student and @terms == old @terms
+  claim @options == (old @options).filter(option => option.id != id or old @options.size == 1)
+
+  if @options.size > 1 { @options.retain(option => option.id != id) }
+}
+
+spec fn changes_only_courses(before: Choices, after: Choices) -> Bool {
+  after.student == before.student
+    and after.terms == before.terms
+    and after.options.size == before.options.size
+    and every at, was in before.options {
+      after.options[at].id == was.id and after.options[at].name == was.name
+    }
+}
+
+// Nothing differs but one option's courses.
+spec fn changes_only(before: Choices, after: Choices, id: Int) -> Bool {
+  changes_only_courses(before, after)
+    and every at, was in before.options { was.id == id or after.options[at].courses == was.courses }
+}
+
+fn Choices.set_courses(edit self, at: Size, take courses: List<Course>) {
+  proved require at < @options.size
+  proved require @options.size == 1 or registration(courses) == registration(@options[at].courses)
+  claim changes_only(old self, self, @options[at].id) and @options[at].courses == courses
+
+  @options[at].courses = courses
 }
 
 // A registered course has no add to move or cancel, though another tab may just have had one.
@@ -155,25 +224,66 @@ fn is_own(plan: Plan, change: Change) -> Bool {
 }
 
 pub fn Choices.set_date(edit self, id: Int, change: Change, day: Date) {
+  claim changes_only(old self, self, id)
+  claim if (old self).plan(id) is some(plan) and is_own(plan, change) {
+    @plan(id) == plan.with_date(change, day)
+  }
+
   at = @position(id) else return
   plan = @plan_of(@options[at])
-  if is_own(plan, change) { @options[at].courses = plan.with_date(change, day).courses }
+  if not is_own(plan, change) { return }
+  proof moving_keeps_the_registration(plan, change, day)
+  @set_courses(at, plan.with_date(change, day).courses)
 }
 
 pub fn Choices.cancel(edit self, id: Int, change: Change) {
+  claim changes_only(old self, self, id)
+  claim if (old self).plan(id) is some(plan) and is_own(plan, change) {
+    @plan(id) == plan.without(change)
+  }
+
   at = @position(id) else return
   plan = @plan_of(@options[at])
-  if is_own(plan, change) { @options[at].courses = plan.without(change).courses }
+  if not is_own(plan, change) { return }
+  proof canceling_keeps_the_registration(plan, change)
+  @set_courses(at, plan.without(change).courses)
 }
 
 // A registered course goes from every option, and an added one from just this one.
 pub fn Choices.remove(edit self, id: Int, code: Str) {
+  claim match (old self).plan(id)?.course(code) {
+    none => self == old self
+    some(course) if course.added is none => is_unregistered(old self, self, code)
+    some(_) => changes_only(old self, self, id)
+  }
+
   course = @plan(id)?.course(code) else return
   if course.added is not none { return @cancel(id, Change { code, kind: :add }) }
-  @options = @options.map(option => Option {
-    ..option,
-    courses: option.courses.filter(other => other.code != code or other.added is not none),
-  })
+  @unregister(code)
+}
+
+fn Choices.unregister(edit self, code: Str) {
+  claim is_unregistered(old self, self, code)
+
+  prove every option in @options {
+    registered(without_registered(option.courses, code))
+      == registered(@options[0].courses).filter(course => course.code != code)
+  } by {
+    unregistering_goes_by_the_registration(option.courses, code)
+  }
+
+  @options = @options.map(it => Option { ..it, courses: without_registered(it.courses, code) })
+}
+
+fn without_registered(courses: [Course], code: Str) -> List<Course> {
+  courses.filter(course => course.code != code or course.added is not none)
+}
+
+spec fn is_unregistered(before: Choices, after: Choices, code: Str) -> Bool {
+  changes_only_courses(before, after) and every at, was in before.options {
+    after.options[at].courses
+      == was.courses.filter(course => course.code != code or course.added is not none)
+  }
 }
 
 pub type CourseRefusal = option_is_gone | course_is_gone | switched | added_by(Text) | taken
@@ -181,8 +291,22 @@ pub type CourseRefusal = option_is_gone | course_is_gone | switched | added_by(T
 // Puts a course in place of the one whose code is `replacing`, or at the end if that's none. A
 // registered course goes in every option, and an added one in just this one.
 pub fn Choices.put(edit self, id: Int, course: Course, replacing: Text? = none) {
+  claim if fails { self == old self }
+  claim if course.added is not none { changes_only(old self, self, id) }
+  claim if succeeds and course.added is none and @options.size > 1 {
+    is_registered_in_all(old self, self, course, replacing)
+  }
+
+  // Otherwise the option's own plan takes the course.
+  claim if succeeds and (course.added is not none or @options.size == 1) {
+    (old self).plan(id) is some(before)
+      and @plan(id) is some(after)
+      and is_put(before.courses, after.courses, course, replacing)
+  }
+
   at = @position(id) else fail CourseRefusal.option_is_gone
   var plan = @plan_of(@options[at])
+  spec unedited = plan
   (is_registered, is_shared) = (course.added is none, @options.size > 1)
   if replacing is some(code) {
     before = plan.course(code) else fail CourseRefusal.course_is_gone
@@ -194,13 +318,69 @@ pub fn Choices.put(edit self, id: Int, course: Course, replacing: Text? = none) 
   }
 
   if not plan.put(course, replacing: replacing) { fail CourseRefusal.taken }
-  if is_registered and is_shared {
-    @options = @options.map(option => Option {
-      ..option,
-      courses: with_registered(option.courses, course, replacing),
-    })
-  } else {
-    @options[at].courses = plan.courses
+  if is_registered and is_shared { return @register(course, replacing) }
+  proof if is_shared {
+    putting_an_add_keeps_the_registration(unedited, plan, course, replacing)
+  }
+
+  @set_courses(at, plan.courses)
+}
+
+spec fn is_put(before: [Course], after: [Course], course: Course, replacing: Text?) -> Bool {
+  if replacing is none { return after == before + [course] }
+  after.size == before.size and every at, other in before {
+    after[at] == if other.code == replacing { course } else { other }
+  }
+}
+
+fn Choices.register(edit self, course: Course, replacing: Text?) {
+  claim is_registered_in_all(old self, self, course, replacing)
+
+  options =
+    @options.map(it => Option { ..it, courses: with_registered(it.courses, course, replacing) })
+  prove every at, now in options { registered(now.courses) == registered(options[0].courses) } by {
+    registering_keeps_it_shared(
+      @options[at].courses,
+      @options[0].courses,
+      now.courses,
+      options[0].courses,
+      course,
+      replacing,
+    )
+  }
+
+  @options = options
+}
+
+// Every option has the course, and no option's adds or drops have changed.
+spec fn is_registered_in_all(
+  before: Choices,
+  after: Choices,
+  course: Course,
+  replacing: Text?,
+) -> Bool {
+  changes_only_courses(before, after) and every at, was in before.options {
+    is_registered_in(was.courses, after.options[at].courses, course, replacing)
+  }
+}
+
+spec fn is_registered_in(
+  before: [Course],
+  after: [Course],
+  course: Course,
+  replacing: Text?,
+) -> Bool {
+  if replacing is none {
+    return after == before + [Course { ..course, added: none, dropped: none }]
+  }
+
+  after.size == before.size and every at, other in before {
+    after[at]
+      == if other.code == replacing and other.added is none {
+        Course { ..course, added: none, dropped: other.dropped }
+      } else {
+        other
+      }
   }
 }
 
@@ -210,6 +390,8 @@ fn Option.adds(self, code: Str, except: Text?) -> Bool {
 
 // Each option keeps its own drop of the course.
 fn with_registered(courses: [Course], course: Course, replacing: Text?) -> List<Course> {
+  claim is_registered_in(courses, result, course, replacing)
+
   if replacing is none {
     return courses + [Course { ..course, added: none, dropped: none }]
   }
