@@ -87,7 +87,7 @@ view Cell(column: Column, figure: Figure) {
       <strong>{words.money(@summary.final.total())}</strong>
       if column.is_marked { " " <span class="mark">"Lowest bill with no warning"</span> }
     }
-    :difference => <Effect amount={@summary.difference}/>
+    :difference => <Effect amount={@summary.difference()}/>
     :credits(count) => "{words.number(@summary.load.counted(count))}"
     :minimums if @summary.falls_short => <span class="warning">"Not met"</span>
     :minimums => "Met"
@@ -119,7 +119,7 @@ view ColumnWarnings(column: Column) {
     <h3>{column.name}</h3>
     <div>
       if column.summary.falls_short {
-        <Shortfalls plan={column.plan} saving={-column.summary.difference}/>
+        <Shortfalls plan={column.plan} saving={-column.summary.difference()}/>
       }
       if column.summary.at_risk is some(risk) { <p>{leaving_notice(risk)}</p> }
       for notice in outside_notices(column.plan) { <p>{notice}</p> }
