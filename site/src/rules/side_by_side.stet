@@ -3,7 +3,7 @@ import ./amounts { Money }
 import ./bill { AtRisk, Bill, at_risk }
 import ./courses { AsOf, Course, Load, load, tenths_held }
 import ./minimums { falls_short }
-import ./options { Choices, no_changes, registration }
+import ./options { Choices, Option, no_changes, registration }
 import ./plan { Change, Plan }
 import ./span { whole_term }
 import ./statement { Statement }
@@ -118,9 +118,7 @@ pub fn columns(choices: Choices) -> List<Column> {
   claim result.size == choices.options.size + 1 and result[0].name == "No changes"
   claim every column in result { identical(column.plan.terms, choices.terms) }
   claim every option in choices.options { result[0].plan.courses == registration(option.courses) }
-  claim every at, option in choices.options {
-    result[at + 1].name == option.name and result[at + 1].plan.courses == option.courses
-  }
+  claim every at, option in choices.options { result[at + 1].is_for(option) }
 
   // A column is just what its option gives as a plan by itself.
   claim every column in result { column.is_true() }
@@ -137,24 +135,41 @@ pub fn columns(choices: Choices) -> List<Column> {
     not column.is_marked or is_safe(column.plan, column.summary.final)
   }
 
+  with_marks(unmarked(choices))
+}
+
+fn unmarked(choices: Choices) -> List<Column> {
+  claim result.size == choices.options.size + 1 and result[0].name == "No changes"
+  claim result[0].plan.courses == registration(choices.options[0].courses)
+  claim every at, option in choices.options { result[at + 1].is_for(option) }
+  claim every column in result { column.fits(choices.terms, result[0].summary.original) }
+
   courses = registration(choices.options[0].courses)
-  unchanged = Plan { student: choices.student, terms: choices.terms, courses }
-  all = [Column(no_changes, unchanged)]
-    + choices.options.map(option => Column(option.name, choices.plan_of(option)))
-  prove every column in all { identical(column.plan.terms, choices.terms) }
-  prove every column in all { column.is_true() }
-  prove every at, option in choices.options {
-    all[at + 1].summary.original == all[0].summary.original
-  } by {
-    one_registration_has_one_bill(
-      all[at + 1].summary.original,
-      all[0].summary.original,
-      choices.terms,
-      option.courses,
+  unchanged = Column(no_changes, Plan { student: choices.student, terms: choices.terms, courses })
+  spec first = unchanged
+  spec original = first.summary.original
+  var all: List<Column> = [unchanged]
+  for at, option in choices.options {
+    invariant all.size == at + 1 and identical(all[0], first)
+    invariant every done in 0..at { all[done + 1].is_for(choices.options[done]) }
+    invariant every column in all { column.fits(choices.terms, original) }
+
+    next = Column(option.name, choices.plan_of(option))
+    proof one_registration_has_one_bill(
+      next.summary.original, original, choices.terms, option.courses,
     )
+    all.push(next)
   }
 
-  with_marks(all)
+  all
+}
+
+spec fn Column.is_for(self, option: Option) -> Bool {
+  @name == option.name and @plan.courses == option.courses
+}
+
+spec fn Column.fits(self, terms: Terms, original: Bill) -> Bool {
+  identical(@plan.terms, terms) and @is_true() and @summary.original == original
 }
 
 proof fn one_registration_has_one_bill(a: Bill, b: Bill, terms: Terms, courses: [Course]) {
