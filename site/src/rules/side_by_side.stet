@@ -24,13 +24,11 @@ pub fn Summary.new(plan: Plan) -> Summary {
   claim result.original.is_original(plan.terms, plan.courses)
 
   statement = Statement(plan.terms, plan.courses)
-  is_short = falls_short(plan.terms.minimums, plan.courses)
-  prove is_short == not keeps_the_minimums(plan.terms.minimums, plan.courses)
   Summary {
     original: statement.original,
     final: statement.final,
     load: load(plan.courses, :finish),
-    falls_short: is_short,
+    falls_short: falls_short(plan.terms.minimums, plan.courses),
     at_risk: at_risk(statement.final, plan.courses),
     is_outside_the_term: not outside_the_term(plan).is_empty(),
   }
@@ -56,9 +54,7 @@ pub fn outside_the_term(plan: Plan) -> List<Change> {
       == (plan.date_of(change) is some(day) and not whole_term(plan.terms).has(day))
   }
 
-  claim result.is_empty() == is_in_the_term(plan) by {
-    prove result.is_empty() or result.has(result[0])
-  }
+  claim result.is_empty() == is_in_the_term(plan)
 
   term = whole_term(plan.terms)
   plan.changes().filter(change => plan.date_of(change) is some(day) and not term.has(day))

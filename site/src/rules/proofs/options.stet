@@ -66,6 +66,7 @@ proof fn putting_an_add_keeps_the_registration(
   require every other in before.courses { other.code != replacing or other.added is not none }
   claim registered(after.courses) == registered(before.courses)
 
+  // An edit puts one added course in the place of another.
   if replacing is not none {
     alike_courses_have_one_registration(before.courses, after.courses)
   }
