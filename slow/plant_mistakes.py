@@ -17,6 +17,10 @@ CHART = ["test", "site/src/views/chart.tests"]
 COMPARISON = ["test", "site/src/views/comparison.tests"]
 LEDGER = ["test", "site/src/views/ledger.tests"]
 WARNINGS = ["test", "site/src/views/warnings.tests"]
+ANY_TABLE = ["test", "--thorough", "site/src/views/sheet.tests", "--only", "any options"]
+OPTION_BAR = ["test", "site/src/views/option_bar.tests"]
+COURSE_FORM = ["test", "site/src/views/course_form.tests"]
+PUTTING_OFF = ["test", "site/src/rules/putting_off.tests"]
 WHOLE_SHEET = "test/print_whole_sheet.py"
 
 
@@ -54,6 +58,21 @@ MISTAKES = [
     ("a student who leaves is warned only below a minimum", WARNINGS, "views/warnings.stet",
      "is some(risk)", "is some(risk) and state.is_short"),
 
+    ("an option's warnings are the open one's", ANY_TABLE, "views/side_by_side.stet",
+     "<Shortfalls plan={column.plan}", "<Shortfalls plan={state.plan}"),
+    ("an option's notices need a shortfall", ANY_TABLE, "views/side_by_side.stet",
+     "column.summary.has_warning()", "column.summary.falls_short"),
+    ("an option's tab doesn't follow the slider", OPTION_BAR, "views/option_bar.stet",
+     "if state.choices.option(id)", "if state.saved_choices.option(id)"),
+    ("a drag carries over to another option", OPTION_BAR, "views/timeline.stet",
+     " key={state.open.id}", ""),
+    ("a new student's option passes for the last one's", COURSE_FORM, "state.stet",
+     "first_id = new_id()", "first_id = 1"),
+    ("an option's changes skip the term's first deadline", PUTTING_OFF, "rules/putting_off.stet",
+     "idle = max(time.days_between(last, whole_term(terms).first), 0)",
+     "idle = max(time.days_between(last, terms.calendar.first_day), 0)"),
+
+    ("print loses the last option", *print_style(".sheet :global(.options-table table) { width: 120% }")),
     ("print stops after a page", *print_style(".sheet { max-height: 100vh; overflow: hidden }")),
     ("print stops after 3 pages", *print_style(".sheet { max-height: 300vh; overflow: clip }")),
     ("print is in a box that scrolls", *print_style(".sheet { height: 90vh; overflow: auto }")),
