@@ -9,6 +9,10 @@ It's written in Stet, whose pages are experimental. It's meant for Chromium, and
     stet test --scripts # some of the tests need Chromium, and two need Python
     stet release        # writes the site to site/dist
 
+## An open question
+
+**Which notices keep a column from being marked "Lowest bill with no warning"?** For now both do: the one about scholarships at risk, and the one about a date outside the term. The footnote under a negative bill, which says to ask whether the school pays out the rest, doesn't.
+
 ## Four rules from the owner
 
 The figures are the example's.
@@ -25,7 +29,8 @@ The first visit opens a made-up example, in which a student drops chemistry in t
 1. **Edit terms** to enter the school's prices, deadlines, scholarships and credit minimums.
 2. **Add a course** for each one on the registration. Then press **Drop** beside one, or add another with a later date.
 3. **Slide the date.** The chart shows what that change does to the bill on every day, and is striped where the plan would fall below a minimum.
-4. **Print** the comparison. It has both bills, the warnings, the reason for each adjustment, and what other dates would cost. All of it prints, however many pages that takes.
+4. **Copy option** or **New option** to try another answer, and keep this one.
+5. **Print** the comparison. It has any options side by side, both bills, the warnings, the reason for each adjustment, and what other dates would cost. All of it prints, however many pages that takes.
 
 **File** starts a new student, or saves a plan to open later. Undo goes back a step at a time, until the page is reloaded or another tab changes the plan. Escape and a reload both ask before they throw away a half-filled form, though a phone's browser may not.
 
@@ -33,16 +38,17 @@ Every tab shows the same plan. Saving a form keeps what another tab has changed 
 
 ## Options
 
-A plan holds one to four named options, such as keeping a class, dropping it and swapping it. One is open, and both screens show it. Older plans and files, the example and a new student have just "Option 1".
+A plan holds one to four named options, such as keeping a class, dropping it and swapping it. One is open, and both screens show it. Each has its final bill beside its name, and says whether it has a warning or a notice. Older plans and files, the example and a new student have just "Option 1".
 
 - **Options share the student, the terms and the registration,** which is the courses with no add date. Editing or removing one of those does so in every option. Each option has its own drops and added courses, and changing them never changes another.
 - Two options may add the same code, but a code that any option adds can't be registered. With several options, a course can't be switched between registered and added.
 - **New option** opens one with no adds or drops, and **Copy option** opens a copy of the open one. Both go last, under the first free name of "Option 1", "Option 2" and so on. The open one can be renamed, or deleted unless it's the only one.
-- Names are trimmed, have 1 to 30 characters, and differ from each other and from "No changes", ignoring case.
+- Names are trimmed, have 1 to 30 characters (Unicode code points), and differ from each other and from "No changes", ignoring case.
 - Making, renaming or deleting an option is a step to undo, but opening one isn't. Undoing or redoing an option's edit opens it.
-- A course's form saves to the option that it was opened in, and is refused if that's gone.
+- Each browser tab has its own open option, and a reload opens the first. When the open one goes, the one that was open before it opens again.
+- A course's form saves to the option that it was opened in, and is refused if that's gone. Starting a new student, opening a file or loading the example replaces every option.
 
-With two or more options, the comparison begins with **Options side by side**, which has a column for "No changes" and one for each option. A column's bill, credits and warnings are just what that option gives as a plan by itself. The open option's sheet follows, under its name.
+With two or more options, the comparison begins with **Options side by side**, which has a column for "No changes" and one for each option. A column's bill, credits and warnings are just what that option gives as a plan by itself. On a phone each row is a block, with a name over each figure. The open option's sheet follows, under its name. With one option, the sheet has no table and no option's name.
 
 - **Same bill through** puts all of an option's changes off together, a day at a time. It gives the first change's last date before the final bill differs, and the difference. If any change would pass the last day of classes first, it stops there and gives the date alone.
 - Every column's warnings and notices are under the table. The cheapest column that has none is marked **Lowest bill with no warning**, and so is any that ties with it. If there's no such column, the sheet says "Every choice has a warning."
@@ -66,19 +72,24 @@ These are proved for any terms, courses and dates, in site/src/rules.
 - The outlook for an add or a drop, from which the chart and the table of other dates are drawn, has each date that the change may have just once, and no other. It runs to the last day of classes, from no later than the first day or any deadline. Each date has the final bill and the "Met" or "Not met" that moving the change there gives. Its effect is that bill less the bill without the change.
 - **An effect's two parts add up to it exactly,** and the day's part is that day's adjustment with the change, less that day's adjustment without it. That the rest all comes on later days is only tested.
 - Moving or canceling a change leaves the other courses and the terms alone. So does adding or editing a course, and an edit never adds one.
-- A file that opens never has two courses whose codes differ only in case or in the spaces round them.
+- **Changing one option's adds or drops never changes another, and all have the same original bill,** line by line. Every edit leaves them with the same registration. With several options, a registered course is put in each or removed from each, and the adds and drops of other courses stay as they were, as do its own drops when it's edited. Making, renaming or deleting an option leaves the others alone. Which courses and names are refused is only tested.
+- **A column's bill, credits and warnings are just what its option gives as a plan by itself,** so the rules above hold in every option, open or not. "No changes" is the registration alone.
+- **A marked column never has a warning.** It's never below a minimum, doesn't leave with scholarships, and has no date outside the term. Of the columns like that, just the cheapest are marked.
+- "Same bill through" puts no change past the last day of classes, and gives a date alone only at that limit. The bill is the same on each day through its date, and differs on the next by the amount that's given. If every change is before the term's dates, the days until the last one reaches them are skipped, and it's only tested that the bill holds over those.
+- No option in a file that opens has two courses whose codes differ only in case or in the spaces round them.
 
 **Where the proofs stop.** They're about values, so nothing that's drawn is proved, and nor is it that a view passes the rules the right plan. They say nothing of a sum that's too large for 64 bits, which stops with an error. They show that the bill follows this project's reading of the terms, given below, and not that a school reads them that way. The claims have their own definitions of which courses are held and of each price, and the code is proved to agree with those. Keep the two apart.
 
 ### Checked as it runs
 
-The limits on amounts, credits and deadlines are checked whenever a form, a file or a saved plan is read. So is it that refunds shrink, that no two courses share a code, and that none is dropped before it's added.
+The limits on amounts, credits and deadlines are checked whenever a form, a file or a saved plan is read. So is it that refunds shrink, that no two courses share a code, and that none is dropped before it's added. That there are one to four options, with different names of the right length, is checked then and at every edit.
 
 ### Only tested
 
 - **What the student sees.** For generated schools and baskets of up to six courses, a page test reads back every warning, every notice of scholarships at risk or of a date outside the term, each day's lines, both bills, every row of the other dates, each effect's two parts, and the chart's description and stripes. It compares them with a slow day-by-day model, and adds up the figures as they're shown. The sheet is read in the same way with its print styles, for one plan.
-- **The whole comparison reaches paper.** test/print_whole_sheet.py has Chromium print PDFs of the example, a plan of ten pages or more, and plans with overlong words and amounts, on Letter or A4. Every word of the sheet has to be drawn there as often as it's on the sheet, inside the page and unclipped. It wouldn't notice text that's covered or too faint to read, or an awkward page break.
-- **The rest of the page,** by examples: the wording of reasons and terms, the table of courses, the size and place of bars, adding and editing courses, the forms, dragging, undo, files, two tabs at once, which dates have a year, and printing or leaving with a form open or a date half typed.
+- **The options side by side.** For two to four generated options, a page test reads back every cell, the marks, each column's warnings and notices, each option's tab and the open one's sheet, and compares them with the same model. Generated edits to the options are compared with a slow adviser's notes, including which courses are refused.
+- **The whole comparison reaches paper.** test/print_whole_sheet.py has Chromium print PDFs of the example, a plan of ten pages or more, four options, and plans with overlong words, names and amounts, on Letter or A4. Every word of the sheet has to be drawn there as often as it's on the sheet, inside the page and unclipped. It wouldn't notice text that's covered or too faint to read, or an awkward page break.
+- **The rest of the page,** by examples: the wording of reasons and terms, the table of courses, the size and place of bars, adding and editing courses, naming and opening options, older files, the forms, dragging, undo, files, two tabs at once, which dates have a year, and printing or leaving with a form open or a date half typed.
 
 The same model is a second opinion on the proved bill, for every line of every day. slow/plant_mistakes.py plants mistakes in the views and the rules, and checks that tests catch each one.
 
@@ -98,8 +109,8 @@ The brief leaves these open, and schools differ, so check them against yours. Th
 
 ## The code
 
-- site/src/rules has the rules and their claims, with no vars or views. Start at statement.stet and minimums.stet. falls.stet decides what a rise is charged, policy.stet says what's owed, for the claims, and model.tests has the slow model.
+- site/src/rules has the rules and their claims, with no vars or views. Start at statement.stet and minimums.stet. falls.stet decides what a rise is charged, policy.stet says what's owed, for the claims, and model.tests has the slow model. A `Plan` is one option by itself. options.stet has `Choices`, which holds them all and is what's saved, and side_by_side.stet and putting_off.stet work out the table.
 - site/src/state.stet has the saved plan, and every way to change it.
 - site/src/views has the views, each with its styles and tests beside it.
 
-It uses Stet's look, data_table, undo, icons, dialog, menus, tabs, toasts, tooltips and shortcuts. It leaves out range_slider, since each date has one thumb, and uploads, since a plan's file is read at once and sent nowhere. Stet has no part for charts, so that's drawn here.
+It uses Stet's look, data_table, undo, icons, dialog, menus, tabs, toasts, tooltips and shortcuts. It leaves out range_slider, since each date has one thumb, data_table's cards, which didn't show the options' names on a phone, and uploads, since a plan's file is read at once and sent nowhere. Stet has no part for charts, so that's drawn here.
