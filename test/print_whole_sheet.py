@@ -142,6 +142,11 @@ def problems(steps, telltale, fewest_pages):
         yield f"{len(lost)} words are on the paper too few times: {' '.join(lost[:30])}"
 
 
-found = [f"In {name}, {problem}" for name, *case in CASES for problem in problems(*case)]
-if found:
-    sys.exit("\n".join(found))
+# Each is reported at once, since the script ends at a sheet that Chromium can't print at all.
+has_failed = False
+for name, *case in CASES:
+    for problem in problems(*case):
+        print(f"In {name}, {problem}", file=sys.stderr)
+        has_failed = True
+
+sys.exit(1 if has_failed else 0)
