@@ -9,11 +9,7 @@ It's written in Stet, whose pages are experimental. It's meant for Chromium, and
     stet test --scripts # some of the tests need Chromium, and two need Python
     stet release        # writes the site to site/dist
 
-## An open question
-
-**Which notices keep a column from being marked "Lowest bill with no warning"?** For now both do: the one about scholarships at risk, and the one about a date outside the term. The footnote under a negative bill, which says to ask whether the school pays out the rest, doesn't.
-
-## Four rules from the owner
+## Five rules from the owner
 
 The figures are the example's.
 
@@ -21,6 +17,7 @@ The figures are the example's.
 2. **A change's effect says what it rests on.** The day's part is that day's adjustment with the change, less that day's adjustment without it, and the later part is the rest. Whenever the later part isn't zero, both are given, over the chart and above that change's other dates on the sheet. The whole effect comes first, so for dropping MATH 221 on Jan 20 the sheet says "As planned, it saves $1,140.00. That's $0.00 on Jan 20, and −$1,140.00 through later adds and drops."
 3. **Scholarships stay fixed after the census, even for a student who leaves.** A school may take them back, and the bill doesn't allow for that. So whenever a plan ends with no credits and its final bill still has scholarships, a notice with the credit warnings, on the page and on paper, gives the bill without them, whatever the minimums are.
 4. **Part-time tuition is capped at the flat rate,** so 11 credits at $1,400 cost $14,400. The terms in words always say so.
+5. **Both notices keep the mark off a column.** A column that has the notice about scholarships at risk, or the one about a date outside the term, is never marked "Lowest bill with no warning". The footnote under a negative bill doesn't keep it off.
 
 ## Using it
 
@@ -52,6 +49,17 @@ With two or more options, the comparison begins with **Options side by side**, w
 
 - **Same bill through** puts all of an option's changes off together, a day at a time. It gives the first change's last date before the final bill differs, and the difference. If any change would pass the last day of classes first, it stops there and gives the date alone.
 - Every column's warnings and notices are under the table. The cheapest column that has none is marked **Lowest bill with no warning**, and so is any that ties with it. If there's no such column, the sheet says "Every choice has a warning."
+
+## Home currency
+
+**Home currency** takes a code and a rate, so that the family can read the bill in its own money. It never changes a figure in the school's currency, a warning or a mark.
+
+- The code is three letters from A to Z, trimmed and shown in capitals, and can't be the school's. The rate is what one unit of the school's currency costs at home, from 0.0001 to 100,000, with up to four decimals. It's typed as the page writes numbers, so 25400 and 25,400 are the same, and 83,1 is refused. Saving with both blank removes it.
+- It belongs to the student, and all options share it. Changing it is one step to undo. A new student, the example and older plans have none, and changing the school's currency removes it.
+- A code and its rate go together. So if another tab changes either one, or the school's currency, a form that has been begun stops once to say so.
+- A home amount goes under the original bill, the dated adjustments and the final bill, under each day's adjustment but not its lines, and under each column's final bill and difference. Everything else is in the school's currency alone. The sheet gives the rate once, under its first heading.
+- Home amounts are whole numbers. A bill is rounded to the nearest, and a half goes away from zero.
+- **Home amounts add up exactly too,** as the brief asks of every bill. So an adjustment or a difference isn't rounded by itself: it's the rounded bill after it, less the rounded bill before. That can be one unit from what a calculator gives. At 83.15, the example's bills are INR 1,083,445 and INR 994,640, so its −$1,068.00 is −INR 88,805, and not −INR 88,804.
 
 ## The rules that it keeps
 
