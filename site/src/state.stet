@@ -187,7 +187,7 @@ pub fn replace_plan(next: Choices) {
 
 pub fn start_next_student() { replace_plan(Choices(@saved.for_next_student())) }
 
-pub fn set_terms(entered: Terms) { change_plan(all => all.terms = entered) }
+pub fn set_terms(entered: Terms) { change_plan(all => all.set_terms(entered)) }
 
 // A name is saved at each key, but is one step to undo.
 pub fn set_student(name: Str) {

@@ -3,6 +3,7 @@ import json { Json }
 import time { Date }
 import unicode
 import ./courses { Count, Course, fees_held, tenths_held }
+import ./home { Home }
 import ./plan { Change, Plan }
 import ./terms { Terms }
 
@@ -42,9 +43,16 @@ pub fn registration(courses: [Course]) -> List<Course> {
   courses.filter(course => course.added is none).map(course => Course { ..course, dropped: none })
 }
 
-// This is all that's saved about a student.
-pub type Choices { pub student: Text, pub terms: Terms, pub readonly options: List<Option> }
-  where 1 <= options.size <= max_options and (options.size == 1 or can_be_told_apart(options))
+// This is all that's saved about a student. The home currency is no part of a Plan, so it can't
+// reach a bill, a warning or a mark.
+pub type Choices {
+  pub student: Text,
+  pub readonly terms: Terms,
+  pub readonly home: Home? = none,
+  pub readonly options: List<Option>,
+}
+  where 1 <= options.size <= max_options and (options.size == 1 or can_be_told_apart(options)),
+    not (home is some(it) and it.code == terms.currency.code)
   // The options differ only in their adds and drops.
   claim every option in @options {
     registration(option.courses) == registration(@options[0].courses)
@@ -58,7 +66,7 @@ pub Choices is Json {
 
 pub fn Choices.new(plan: Plan) -> Choices {
   claim result.options.size == 1 and result.options[0].name == "Option 1"
-  claim result.plan_of(result.options[0]) == plan
+  claim result.plan_of(result.options[0]) == plan and result.home is none
 
   only = Option { id: 1, name: "Option 1", courses: plan.courses }
   Choices { student: plan.student, terms: plan.terms, options: [only] }
@@ -111,8 +119,38 @@ pub fn Choices.plan_of(self, option: Option) -> Plan {
 pub fn Choices.plan(self, id: Int) -> Plan? { @plan_of(try @option(id)) }
 
 pub fn Choices.with_ids_from(self, first: Int) -> Choices {
+  claim shares_the_same(self, result)
+
   options = List.filled_by(@options.size, at => Option { ..@options[at], id: first + at })
   Choices { ..self, options }
+}
+
+// A home rate is for one currency of the school's, so it goes when that does.
+pub fn Choices.set_terms(edit self, terms: Terms) {
+  claim @terms == terms and @student == old @student and @options == old @options
+  claim @home == if terms.currency == old @terms.currency { old @home } else { none }
+
+  if terms.currency != @terms.currency { @home = none }
+  @terms = terms
+}
+
+// Returns false if it's the school's own currency.
+pub fn Choices.set_home(edit self, home: Home?) -> Bool {
+  claim result == (home?.code != @terms.currency.code)
+  claim @home == if result { home } else { old @home }
+
+  // Every option is the same plan as it was, so it has the same figures and warnings.
+  claim identical(@options, old @options) and identical(@terms, old @terms)
+  claim every option in @options { identical(@plan_of(option), (old self).plan_of(option)) }
+
+  if home?.code == @terms.currency.code { return false }
+  @home = home
+  true
+}
+
+// Whatever the options share, but for the registration, is as it was.
+spec fn shares_the_same(before: Choices, after: Choices) -> Bool {
+  after.student == before.student and after.terms == before.terms and after.home == before.home
 }
 
 pub fn Choices.is_full(self) -> Bool { @options.size == max_options }
@@ -146,8 +184,7 @@ fn Choices.add(edit self, id: Int, take courses: List<Course>) {
 spec fn is_added(before: Choices, after: Choices, id: Int, courses: [Course]) -> Bool {
   size = before.options.size
   if size == 4 or before.options.any(option => option.id == id) { return after == before }
-  after.student == before.student
-    and after.terms == before.terms
+  shares_the_same(before, after)
     and after.options.size == size + 1
     and after.options[..size] == before.options
     and after.options[size].id == id
@@ -167,7 +204,7 @@ pub type NameRefusal = option_is_gone | wrong_size | reserved | taken
 
 pub fn Choices.rename(edit self, id: Int, typed: Str) {
   claim if fails { self == old self }
-  claim @student == old @student and @terms == old @terms and @options.size == old @options.size
+  claim shares_the_same(old self, self) and @options.size == old @options.size
   claim if succeeds {
     every at, was in old @options {
       @options[at].id == was.id
@@ -189,15 +226,14 @@ pub fn Choices.rename(edit self, id: Int, typed: Str) {
 
 // The only option stays.
 pub fn Choices.delete(edit self, id: Int) {
-  claim @student == old @student and @terms == old @terms
+  claim shares_the_same(old self, self)
   claim @options == (old @options).filter(option => option.id != id or old @options.size == 1)
 
   if @options.size > 1 { @options.retain(option => option.id != id) }
 }
 
 spec fn changes_only_courses(before: Choices, after: Choices) -> Bool {
-  after.student == before.student
-    and after.terms == before.terms
+  shares_the_same(before, after)
     and after.options.size == before.options.size
     and every at, was in before.options {
       after.options[at].id == was.id and after.options[at].name == was.name

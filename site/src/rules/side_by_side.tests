@@ -22,14 +22,14 @@ test "every column that ties is marked, and none is if they all have a warning" 
   var choices = Choices(example_plan())
   choices.add_unchanged(2)
   expect marked(choices) == ["No changes", "Option 2"]
-  choices.terms.minimums.total = 15.5
+  choices.set_terms(Terms { ..choices.terms, minimums: Minimums { total: 15.5, in_person: 9 } })
   expect marked(choices).is_empty()
 }
 
 test "a notice of either kind keeps the mark from a column" {
   var choices = four_options()
-  choices.terms.minimums = Minimums { total: 0, in_person: 0 }
-  choices.terms.census = spring(1, 20)
+  minimums = Minimums { total: 0, in_person: 0 }
+  choices.set_terms(Terms { ..choices.terms, minimums, census: spring(1, 20) })
   for course in example_plan().courses { choices.set_date(4, drop(course.code), spring(1, 22)) }
   expect columns(choices)[4].summary.final.total() == -3500 and marked(choices) == ["Drop"]
 

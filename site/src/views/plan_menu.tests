@@ -1,4 +1,5 @@
 import test_tabs { BrowserTab, css, open_tab }
+import ../rules/home { Home }
 import ../rules/samples { four_options }
 import ../steps {
   equation, open_choices, open_name, open_option, option_tabs, saved_choices, saved_plan,
@@ -129,4 +130,32 @@ test "a file or a plan that was saved before there were options opens as Option 
   expect equation(tab) == "$13,030.00 −$1,068.00 $11,962.00"
   expect saved_plan(tab) == example_plan()
   expect saved_choices(tab)?.options[0].name == "Option 1"
+}
+
+// The page wrote this for the example and a new option, before there was a home currency.
+fn older_options() -> Text {
+  (start, some(rest)) = older_file.cut_text(`"courses":`) else panic("it has courses")
+  courses = rest[..rest.size - 1]
+  start.replace(`{"student"`, `{"stet_version":2,"student"`)
+    + `"options":[{"id":1,"name":"Option 1","courses":`
+    + courses
+    + `},{"id":2,"name":"Option 2","courses":`
+    + courses.replace(`,"dropped":"2027-02-03"`, "")
+    + `}]}`
+}
+
+test "options that were saved before there was a home currency all open, and have none" {
+  var theirs = four_options()
+  expect theirs.set_home(Home { code: "INR", rate: 83.1 })
+  tab = open_choices(theirs)
+  if each(true, false) {
+    open(tab, older_options())
+    tab.click("Replace this plan")
+  } else {
+    tab.store(:local, "plan", older_options())
+    tab.reload()
+  }
+
+  expect option_tabs(tab) == ["Option 1 $11,962.00 Has a warning", "Option 2 $13,030.00 No warning"]
+  expect saved_choices(tab) is some(choices) and choices.home is none
 }

@@ -1,6 +1,7 @@
 import test_tabs { BrowserTab, css, open_tab }
 import ../example { basket }
 import ../rules/samples { four_options }
+import ../rules/terms { Terms }
 import ../steps { fill, open_choices, open_name, open_option, rename, rows, saved_choices }
 
 with test_tabs
@@ -249,7 +250,7 @@ test "a second drop is in its option's column, sheet and chart" {
 test "five columns fit a phone, and no bill is split over two lines" {
   var choices = four_options()
   choices.rename(2, "W".repeat(30))
-  choices.terms.currency = :nzd
+  choices.set_terms(Terms { ..choices.terms, currency: :nzd })
   tab = open_choices(choices)
   tab.click("Comparison")
   for width in [320, 360, 640, 768] {
