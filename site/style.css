@@ -36,7 +36,7 @@ h1, h2 { font-family: var(--serif); letter-spacing: 0 }
 
 .headline { margin-top: 1rem }
 .bar [role="tablist"] { margin-right: auto; border: 0; box-shadow: none }
-.toolbar { display: flex; gap: 0.25rem }
+.toolbar { display: flex; flex-wrap: wrap; gap: 0.25rem }
 .bar .print { background: #f3d48a; color: #1c2a28; font-weight: 600 }
 
 .who { flex: 1 1 14rem; min-width: 0 }

@@ -7,6 +7,7 @@ import widgets/tooltips
 import ./state
 import ./views/comparison { Comparison }
 import ./views/course_form { CourseDialog }
+import ./views/home_form { HomeDialog }
 import ./views/option_bar { OptionBar }
 import ./views/rename_form { RenameDialog }
 import ./views/terms_form { TermsDialog }
@@ -68,6 +69,7 @@ view Page() {
     if @is_editing_terms { <TermsDialog on.close={@is_editing_terms = false}/> }
     <CourseDialog/>
     <RenameDialog/>
+    <HomeDialog/>
     <dialog.ConfirmDialog/>
     <toasts.ToastList/>
     <tooltips.Tooltips/>

@@ -5,6 +5,7 @@ import time { Date }
 import extra/undo
 import ./example { example_plan }
 import ./rules/courses { Course }
+import ./rules/home { Home }
 import ./rules/minimums { falls_short }
 import ./rules/options { Choices }
 import ./rules/plan { Change }
@@ -37,6 +38,7 @@ pub live saved = @saved_choices.plan_of(@open)
 pub live is_unreadable = @store.is_unreadable
 pub live plan = @choices.plan(@open.id) else panic("a slide deletes no option")
 pub live terms = @saved.terms
+pub live home = @saved_choices.home
 pub live statement = Statement(@terms, @plan.courses)
 pub live is_short = falls_short(@terms.minimums, @plan.courses)
 pub live can_undo = @history.can_undo()
@@ -188,6 +190,13 @@ pub fn replace_plan(next: Choices) {
 pub fn start_next_student() { replace_plan(Choices(@saved.for_next_student())) }
 
 pub fn set_terms(entered: Terms) { change_plan(all => all.set_terms(entered)) }
+
+// Returns false if it's the school's own currency.
+pub fn set_home(entered: Home?) -> Bool {
+  var is_set = false
+  change_plan(all => is_set = all.set_home(entered))
+  is_set
+}
 
 // A name is saved at each key, but is one step to undo.
 pub fn set_student(name: Str) {

@@ -42,6 +42,12 @@ pub fn rename(tab: BrowserTab, name: Str) {
   tab.click("Save name")
 }
 
+pub fn enter_home(tab: BrowserTab, code: Str, rate: Str) {
+  tab.click("Home currency")
+  fill(tab, [("Code", code), ("Rate", rate)])
+  tab.click("Save currency")
+}
+
 // Returns the example with its drop on another day, and any more courses.
 pub fn dropping_on(day: Date, also: [Course] = []) -> Plan {
   var plan = example_plan()

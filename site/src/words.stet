@@ -2,6 +2,7 @@
 import locale
 import time { Date }
 import ./rules/amounts { Credits, Money }
+import ./rules/home { Rate }
 import ./rules/span { Span, whole_term }
 import ./state
 
@@ -18,6 +19,8 @@ pub fn signed_money(amount: Money, is_brief: Bool = false) -> Text {
   text = money(amount, is_brief: is_brief)
   if amount > 0 { "+{text}" } else { text }
 }
+
+pub fn rate(at_home: Rate) -> Text { locale.number(at_home, max_decimals: 4) }
 
 pub fn effect(amount: Money) -> Text {
   if amount == 0 { return "doesn't change the bill" }

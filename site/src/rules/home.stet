@@ -1,13 +1,40 @@
 // The currency that the student's family pays in, and what a bill comes to there.
+import unicode
 import ./amounts { Money }
 import ./statement { Statement }
 
 pub type HomeCode = Text where it.size == 3 and it.bytes.all(letter => letter is 'A'..='Z')
 
+pub type FourPlaces = Decimal(4)
+
 // This is what one unit of the school's currency costs at home.
-pub type Rate = Decimal(4) where 0.0001 <= it <= 100_000
+pub type Rate = FourPlaces where 0.0001 <= it <= 100_000
 
 pub data Home { code: HomeCode, rate: Rate }
+
+pub fn read_code(typed: Str) -> HomeCode? { HomeCode.of(unicode.trim(typed).upper_ascii()) }
+
+// A rate is typed as the page writes numbers, so 25,400 is a whole one if the mark is a point.
+pub fn read_rate(typed: Str, decimal_mark: Str) -> Rate? {
+  (whole, rest) = unicode.trim(typed).cut_text(decimal_mark)
+  decimals = rest else ""
+  groups = whole.split(if decimal_mark == "," { '.' } else { ',' }).list()
+  if decimals.size > 4 or not are_thousands(groups) { return none }
+  if not (groups.join("") + decimals).bytes.all(digit => digit.is_digit()) { return none }
+  Rate.of(try FourPlaces.read("{groups.join("")}.{decimals}"))
+}
+
+// This tells 25,400 and India's 1,00,000 from 83,1 and 0,307, which are slips for a decimal mark.
+fn are_thousands(groups: [Str]) -> Bool {
+  match groups {
+    [_] => true
+    [first, .., last] => 1 <= first.size <= 3
+      and not first.starts_with("0")
+      and groups[1..].all(group => group.size >= 2)
+      and last.size == 3
+    else => false
+  }
+}
 
 // These are whole units. A large bill at a high rate doesn't fit in an Int.
 pub type HomeAmount = i128

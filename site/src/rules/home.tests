@@ -30,3 +30,33 @@ test "each day goes on from the bill that the day before left" {
   // The bills are 2.606, 2.606, 2.1644 and 2.0576.
   expect at(0.0002).adjustments(statement) == [0, -1, 0]
 }
+
+test "a code is three letters from A to Z, trimmed and in capitals" {
+  expect read_code(each("INR", " inr ", "\u{a0}iNr\t")) == "INR"
+  for typed in ["", "IN", "IN1", "INRS", "I R", "IÑ", "ınr", "ßp", "@[`"] {
+    expect read_code(typed) is none
+  }
+}
+
+test "a rate is from 0.0001 to 100,000, with up to four decimals" {
+  for (typed, rate) in [
+    (" 83.10 ", Rate(83.1)), ("0.0001", 0.0001), (".5", 0.5), ("83.", 83), ("83.1234", 83.1234),
+    ("25400", 25_400), ("25,400.5", 25_400.5), ("100,000", 100_000), ("1,00,000", 100_000),
+  ] {
+    expect read_rate(typed, ".") == rate
+  }
+
+  for typed in [
+    "", ".", "0", "0.0000", "-2", "100000.0001", "83.12345", "83.10000", "abc", "1e3", "1.2.3",
+    "83,1", "0,307", ",307", "1234,567", "1,,000", "1.2,3", "99999999999999999999999",
+  ] {
+    expect (typed, read_rate(typed, ".")) == (typed, none)
+  }
+}
+
+test "where the page writes a decimal comma, a rate is typed with one" {
+  expect read_rate("83,125", ",") == 83.125 and read_rate("25.400", ",") == 25_400
+  expect read_rate("83.1", ",") is none and read_rate("0.307", ",") is none
+}
+
+test "any rate reads back as itself" (rate: Rate) { expect read_rate(rate.text(), ".") == rate }

@@ -2,6 +2,7 @@
 import icons { Icon }
 import widgets/shortcuts
 import ../state
+import ./home_form
 import ./plan_menu { PlanMenu }
 
 type Step = undo | redo
@@ -40,6 +41,9 @@ pub view Toolbar() {
       on.click={state.step_forward()}
     >
       <Icon name={icons.redo_2}/>
+    </button>
+    <button class="ghost" on.click={home_form.open()}>
+      <span class="wide-only"><Icon name={icons.coins}/></span>"Home currency"
     </button>
     <PlanMenu/>
     <button class="print" on.click={Window.print()}><Icon name={icons.printer}/>"Print"</button>

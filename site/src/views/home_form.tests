@@ -1,0 +1,143 @@
+import test_tabs { BrowserTab, css, open_blank_tab, open_tab }
+import ../steps { enter_home, equation, fill, saved_choices }
+
+with test_tabs
+
+const rupees = Home { code: "INR", rate: 83.1 }
+
+fn saved_home(tab: BrowserTab) -> Home? { saved_choices(tab)?.home }
+
+fn in_rupees() -> BrowserTab {
+  tab = open_tab("/")
+  enter_home(tab, " inr ", "83.10")
+  tab
+}
+
+fn change_terms(tab: BrowserTab, label: Str, text: Str) {
+  tab.click("Edit terms")
+  tab.type(label, text)
+  tab.click("Save terms")
+}
+
+test "a home currency is saved, comes back in its form, and is one step to undo" {
+  tab = in_rupees()
+  expect saved_home(tab) == rupees and tab.count(css("dialog")) == 0
+  tab.click("Home currency")
+  expect (tab.value("Code"), tab.value("Rate")) == ("INR", "83.1")
+  tab.click("Save currency")
+  tab.click("Undo")
+  expect saved_home(tab) is none and tab.is_disabled("Undo")
+  tab.click("Redo")
+  expect saved_home(tab) == rupees
+}
+
+test "a wrong code or rate is refused with the reason, and changes nothing" {
+  no_code = "Enter a code of three letters from A to Z, such as INR."
+  no_rate = "Enter a rate from 0.0001 to 100,000, with up to four decimals."
+  tab = in_rupees()
+  for (code, rate, why) in [
+    ("IN", "83.1", no_code),
+    ("IN1", "83.1", no_code),
+    ("usd", "83.1", "The school bills in USD, so enter another currency."),
+    ("INR", "0", no_rate),
+    ("INR", "-2", no_rate),
+    ("INR", "100000.0001", no_rate),
+    ("INR", "83.12345", no_rate),
+    ("INR", "abc", no_rate),
+    ("VND", "", no_rate),
+    ("", "84", no_code),
+  ] {
+    enter_home(tab, code, rate)
+    expect tab.texts(css(".field-error")) == [why]
+    tab.click("Cancel")
+    expect saved_home(tab) == rupees
+  }
+
+  tab.click("Undo")
+  expect saved_home(tab) is none and tab.is_disabled("Undo")
+}
+
+test "saving with both blank removes it" {
+  tab = in_rupees()
+  enter_home(tab, " ", "")
+  expect saved_home(tab) is none and tab.count(css("dialog")) == 0
+}
+
+test "a rate is saved again as it was, however the reader's region writes numbers" {
+  (language, typed) = each(
+    ("en-US", "25,400.05"),
+    ("en-IN", "25400.05"),
+    ("en-DE", "25.400,05"),
+    ("en-ZA", "25400,05"),
+  )
+  tab = open_blank_tab()
+  tab.set_language(language)
+  tab.visit("/")
+  enter_home(tab, "INR", typed)
+  tab.click("Home currency")
+  tab.type("Code", "VND")
+  tab.click("Save currency")
+  expect saved_home(tab) == Home { code: "VND", rate: 25_400.05 }
+}
+
+test "Escape asks before it throws away a half-filled form" {
+  tab = open_tab("/")
+  tab.click("Home currency")
+  tab.type("Code", "INR")
+  tab.press("escape")
+  tab.click("Keep editing")
+  expect tab.value("Code") == "INR"
+}
+
+test "only a change of the school's currency removes it, and one undo brings both back" {
+  tab = in_rupees()
+  change_terms(tab, "Term fees", "525")
+  expect saved_home(tab) == rupees
+  change_terms(tab, "Currency", "CAD")
+  expect saved_home(tab) is none and equation(tab).starts_with("CA$13,130.00")
+  tab.click("Undo")
+  expect saved_home(tab) == rupees and equation(tab).starts_with("$13,130.00")
+}
+
+test "the forms of two tabs keep each other's changes" {
+  (first, second) = (open_tab("/"), open_tab("/"))
+  first.click("Home currency")
+  fill(first, [("Code", "INR"), ("Rate", "83.1")])
+  second.click("Keep CHEM 110")
+  second.click("Edit terms")
+  second.type("Term fees", "525")
+  first.click("Save currency")
+  second.click("Save terms")
+  expect saved_home(first) == rupees and equation(first) == "$13,130.00 $0.00 $13,130.00"
+}
+
+test "a form that's untouched keeps another tab's home currency" {
+  (first, second) = (in_rupees(), open_tab("/"))
+  first.click("Home currency")
+  enter_home(second, "VND", "25400")
+  first.click("Save currency")
+  expect saved_home(first) == Home { code: "VND", rate: 25_400 }
+}
+
+test "a rate isn't saved unseen for a code that another tab has entered" {
+  (first, second) = (in_rupees(), open_tab("/"))
+  first.click("Home currency")
+  first.type("Rate", "84")
+  enter_home(second, "VND", "25400")
+  first.click("Save currency")
+  expect first.has_text(css("dialog"), "this has changed since you opened it")
+  expect saved_home(first) == Home { code: "VND", rate: 25_400 } and first.value("Code") == "VND"
+}
+
+test "a save stops once if another tab has changed the school's currency" {
+  (first, second) = (open_tab("/"), open_tab("/"))
+  first.click("Home currency")
+  fill(first, [("Code", "INR"), ("Rate", "83.1")])
+  change_terms(second, "Currency", "CAD")
+  first.click("Save currency")
+  expect first.has_text(css("dialog"), "this has changed since you opened it")
+  expect saved_home(first) is none and first.has_text(css("dialog"), "what 1 CAD costs at home")
+  first.type("Rate", "61")
+  first.click("Save currency")
+  expect saved_home(second) == Home { code: "INR", rate: 61 }
+}
