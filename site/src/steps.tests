@@ -48,6 +48,12 @@ pub fn enter_home(tab: BrowserTab, code: Str, rate: Str) {
   tab.click("Save currency")
 }
 
+pub fn in_rupees() -> BrowserTab {
+  tab = open_tab("/")
+  enter_home(tab, " inr ", "83.10")
+  tab
+}
+
 // Returns the example with its drop on another day, and any more courses.
 pub fn dropping_on(day: Date, also: [Course] = []) -> Plan {
   var plan = example_plan()

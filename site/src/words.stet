@@ -2,7 +2,7 @@
 import locale
 import time { Date }
 import ./rules/amounts { Credits, Money }
-import ./rules/home { Rate }
+import ./rules/home { HomeAmount, Rate }
 import ./rules/span { Span, whole_term }
 import ./state
 
@@ -17,6 +17,16 @@ pub fn money(amount: Money, is_brief: Bool = false) -> Text {
 
 pub fn signed_money(amount: Money, is_brief: Bool = false) -> Text {
   text = money(amount, is_brief: is_brief)
+  if amount > 0 { "+{text}" } else { text }
+}
+
+pub fn home_money(code: Str, amount: HomeAmount) -> Text {
+  text = "{code} {locale.number(amount.abs())}"
+  if amount < 0 { "−{text}" } else { text }
+}
+
+pub fn signed_home_money(code: Str, amount: HomeAmount) -> Text {
+  text = home_money(code, amount)
   if amount > 0 { "+{text}" } else { text }
 }
 

@@ -8,6 +8,7 @@ import ../rules/plan { Change, Plan }
 import ../rules/span { whole_term }
 import ../state
 import ../words
+import ./home_amounts { HomeRate }
 import ./ledger { Ledger }
 import ./side_by_side { SideBySide }
 import ./terms_summary { TermsSummary }
@@ -26,6 +27,8 @@ pub view Comparison() {
           "Tuition comparison" if not state.plan.student.is_blank() { " for {state.plan.student}" }
         </h2>
         <p class="muted">"{state.terms.school} · {state.terms.term}"</p>
+        // With several options the rate is over their table, which comes first.
+        if state.choices.options.size == 1 { <HomeRate/> }
       </div>
       <Equation/>
     </header>

@@ -1,17 +1,11 @@
 import test_tabs { BrowserTab, css, open_blank_tab, open_tab }
-import ../steps { enter_home, equation, fill, saved_choices }
+import ../steps { enter_home, equation, fill, in_rupees, saved_choices }
 
 with test_tabs
 
 const rupees = Home { code: "INR", rate: 83.1 }
 
 fn saved_home(tab: BrowserTab) -> Home? { saved_choices(tab)?.home }
-
-fn in_rupees() -> BrowserTab {
-  tab = open_tab("/")
-  enter_home(tab, " inr ", "83.10")
-  tab
-}
 
 fn change_terms(tab: BrowserTab, label: Str, text: Str) {
   tab.click("Edit terms")

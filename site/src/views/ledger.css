@@ -13,4 +13,5 @@ small { display: block; color: var(--muted-foreground); font-size: 0.8rem; font-
   font-weight: 700;
 }
 
+.amount { text-align: end; white-space: nowrap }
 .reason { padding: 0.25rem 0 0.25rem 0.75rem; border-left: 2px solid var(--border) }

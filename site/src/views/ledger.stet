@@ -1,20 +1,26 @@
 // The dated adjustments, in order and with their reasons.
 import ../reasons { reasons }
 import ../rules/adjustment { Adjustment }
+import ../rules/home { HomeAmount }
 import ../state
 import ../words
+import ./home_amounts { HomeEffect }
 import ./totals { Effect }
 
 pub view Ledger() {
+  live at_home = state.home.map(home => home.adjustments(state.statement))
+
   if state.statement.adjustments.is_empty() {
     <p class="muted">"Nothing is added or dropped, so the original bill stands."</p>
   }
   <ol class="ledger">
-    for adjustment in state.statement.adjustments { <LedgerDay adjustment={adjustment}/> }
+    for at, adjustment in state.statement.adjustments {
+      <LedgerDay adjustment={adjustment} at_home={@at_home.map(amounts => amounts[at])}/>
+    }
   </ol>
 }
 
-view LedgerDay(adjustment: Adjustment) {
+view LedgerDay(adjustment: Adjustment, at_home: HomeAmount?) {
   live changes = state.changes.filter(change => state.plan.date_of(change) == adjustment.day)
 
   <li>
@@ -26,7 +32,9 @@ view LedgerDay(adjustment: Adjustment) {
           "{words.number(adjustment.before.credits)} → {words.credits(adjustment.after.credits)}"
         </small>
       </div>
-      <Effect amount={adjustment.change.total()}/>
+      <div class="amount">
+        <Effect amount={adjustment.change.total()}/><HomeEffect amount={at_home}/>
+      </div>
     </div>
     for reason in reasons(state.plan, adjustment) {
       <div class="reason">

@@ -8,6 +8,7 @@ import ../rules/putting_off { same_bill }
 import ../rules/side_by_side { Column, columns }
 import ../state
 import ../words
+import ./home_amounts { HomeBill, HomeChange, HomeRate }
 import ./totals { Effect }
 import ./warnings { Shortfalls, count_label, leaving_notice, outside_notices }
 
@@ -44,6 +45,7 @@ pub view SideBySide() {
       if not state.saved.student.is_blank() { "{state.saved.student} · " }
       "{state.terms.school} · {state.terms.term}"
     </p>
+    <HomeRate/>
     <OptionsTable all={@all}/>
     <p class="muted footnote">
       "The difference is from the original bill. The credits are the final ones, but the minimums "
@@ -85,9 +87,13 @@ view Cell(column: Column, figure: Figure) {
     :line(line) => "{words.money(@summary.final.amount(line))}"
     :final => {
       <strong>{words.money(@summary.final.total())}</strong>
+      <HomeBill bill={@summary.final.total()}/>
       if column.is_marked { " " <span class="mark">"Lowest bill with no warning"</span> }
     }
-    :difference => <Effect amount={@summary.difference()}/>
+    :difference => {
+      <Effect amount={@summary.difference()}/>
+      <HomeChange before={@summary.original.total()} after={@summary.final.total()}/>
+    }
     :credits(count) => "{words.number(@summary.load.counted(count))}"
     :minimums if @summary.falls_short => <span class="warning">"Not met"</span>
     :minimums => "Met"

@@ -11,7 +11,9 @@
 .equation .final { position: relative; padding-left: 2.25rem }
 .equation .final dd { font-weight: 700 }
 
-.equation .final dd::before {
+.equation .at-home { font: 1.05rem/1.3 var(--font-sans) }
+
+.equation .final dt + dd::before {
   content: "=";
   position: absolute;
   left: -0.25rem;
@@ -33,5 +35,11 @@
   .equation dt { font-size: 0.72rem }
   .equation dd { font-size: 1.15rem }
   .equation .final { padding-left: 1rem }
+
+  /* A home amount keeps room for two lines, so a slider that's being dragged holds still. */
+  .equation:has(.at-home) { align-items: start }
+  .equation:has(.at-home) > div { flex: 1 1 0; min-width: min-content }
+  .equation:has(.at-home) dt { white-space: nowrap }
+  .equation .at-home { min-height: 2lh; font-size: 0.85rem }
   .bill :global(:is(td, th)) { padding-inline: 0.25rem; font-size: 0.75rem; white-space: normal }
 }

@@ -6,14 +6,31 @@ import ../rules/bill { Line }
 import ../rules/outlook { EffectParts }
 import ../state
 import ../words { money, signed_money }
+import ./home_amounts { HomeBill, HomeChange }
 
 pub view Equation() {
+  live original = state.statement.original.total()
   live adjusted_by = state.statement.adjusted_by()
+  live final = state.statement.final.total()
 
   <dl class="equation">
-    <div><dt>"Original bill"</dt><dd>{money(state.statement.original.total())}</dd></div>
-    <div><dt>"Dated adjustments"</dt><dd>{signed_money(@adjusted_by)}</dd></div>
-    <div class="final"><dt>"Final bill"</dt><dd>{money(state.statement.final.total())}</dd></div>
+    <div>
+      <dt>"Original bill"</dt>
+      <dd>{money(@original)}</dd>
+      if state.home is not none { <dd class="at-home"><HomeBill bill={@original}/></dd> }
+    </div>
+    <div>
+      <dt>"Dated adjustments"</dt>
+      <dd>{signed_money(@adjusted_by)}</dd>
+      if state.home is not none {
+        <dd class="at-home"><HomeChange before={@original} after={@final}/></dd>
+      }
+    </div>
+    <div class="final">
+      <dt>"Final bill"</dt>
+      <dd>{money(@final)}</dd>
+      if state.home is not none { <dd class="at-home"><HomeBill bill={@final}/></dd> }
+    </div>
   </dl>
 }
 

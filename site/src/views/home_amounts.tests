@@ -1,0 +1,176 @@
+import test_tabs { BrowserTab, css, open_tab }
+import ../example { basket }
+import ../rules/samples { four_options }
+import ../steps { enter_home, equation, fill, in_rupees, open_choices, rename, rows, warnings }
+
+with test_tabs
+
+const case_1 = "$13,030.00 INR 1,082,793 −$1,068.00 −INR 88,751 $11,962.00 INR 994,042"
+const sentence = "Home amounts are at 1 USD = 83.1 INR, as entered. The school bills in USD."
+
+fn at_the_top(tab: BrowserTab) -> List<Text> { tab.texts(css(".masthead .home")) }
+
+fn days(tab: BrowserTab) -> List<Text> { tab.texts(css(".ledger .home")) }
+
+fn move(tab: BrowserTab, change: Str, day: Str) {
+  tab.type("Date of {change}", day)
+  tab.press("enter")
+}
+
+fn click_each(tab: BrowserTab, targets: [Str]) {
+  for target in targets { tab.click(target) }
+}
+
+test "the totals and each day have a home amount, on both screens and on paper" {
+  tab = in_rupees()
+  expect equation(tab) == case_1 and days(tab) == ["−INR 88,751"]
+  expect tab.screen().count("INR") == 4
+
+  if each(true, false) { tab.click("Comparison") } else { tab.set_printing(true) }
+  expect tab.texts(css(".sheet .equation dd")).join(" ") == case_1
+  expect tab.texts(css(".ledger .day .amount")) == ["−$1,068.00 −INR 88,751"]
+  expect tab.texts(css(".sheet > header .home-rate")) == [sentence] and warnings(tab).size == 2
+  expect tab.texts(css(".sheet"))[0].count("INR") == 5
+}
+
+test "home amounts follow the slider before it's let go" {
+  tab = in_rupees()
+  tab.point_at(css(".chart"), tab.bounding_box(css(".chart")).width * 32.5 / 53.0, 50.0)
+  tab.pointer_down()
+  expect tab.value("Date of Drop CHEM 110") == "2027-02-15"
+  expect at_the_top(tab) == ["INR 1,082,793", "+INR 62,325", "INR 1,145,118"]
+  expect days(tab) == ["+INR 62,325"]
+  tab.pointer_up()
+
+  move(tab, "Drop CHEM 110", "2027-02-03")
+  tab.click("Drop MATH 221")
+  move(tab, "Drop MATH 221", "2027-01-20")
+  expect days(tab) == ["INR 0", "−INR 183,485"] and at_the_top(tab)[2] == "INR 899,308"
+}
+
+test "a half rounds up, a large rate is grouped, and each change is one step to undo" {
+  tab = in_rupees()
+  enter_home(tab, "INR", "83.25")
+  expect at_the_top(tab) == ["INR 1,084,748", "−INR 88,911", "INR 995,837"]
+  enter_home(tab, "VND", "25400")
+  tab.click("Comparison")
+  expect at_the_top(tab)[2] == "VND 303,834,800"
+  expect tab.texts(css(".home-rate")) == [sentence.replace("83.1 INR", "25,400 VND")]
+  click_each(tab, ["Undo", "Undo"])
+  expect equation(tab) == case_1 and tab.texts(css(".home-rate")) == [sentence]
+}
+
+test "home amounts add up where rounding each by itself wouldn't" {
+  tab = in_rupees()
+  enter_home(tab, "INR", "83.15")
+  expect at_the_top(tab) == ["INR 1,083,445", "−INR 88,805", "INR 994,640"]
+  expect days(tab) == ["−INR 88,805"]
+  click_each(tab, ["New option", "Comparison"])
+  expect rows(tab, ".options-table", 4)[8]
+    == "Difference | $0.00 INR 0 | −$1,068.00 −INR 88,805 | $0.00 INR 0"
+}
+
+test "each column has a home bill and difference, and the mark goes by the school's figures" {
+  tab = in_rupees()
+  tab.click("Copy option")
+  rename(tab, "Swap")
+  click_each(tab, ["Add a course", "Added after the original registration"])
+  fill(tab, [("Code", "BIO 120"), ("Credits", "3"), ("Added on", "2027-02-03")])
+  click_each(tab, ["Save course", "Comparison"])
+  mark = "Lowest bill with no warning"
+  expect rows(tab, ".options-table", 4).filter(row => row.contains("INR")) == [
+    "Final bill | $13,030.00 INR 1,082,793 | $11,962.00 INR 994,042 | $12,997.00 INR 1,080,051 {mark}",
+    "Difference | $0.00 INR 0 | −$1,068.00 −INR 88,751 | −$33.00 −INR 2,742",
+  ]
+  expect tab.texts(css(".home-rate")) == [sentence]
+  expect tab.count(css(".home-rate + * .options-table, .home-rate + .options-table")) == 1
+
+  enter_home(tab, "XAU", "0.0001")
+  expect rows(tab, ".options-table", 4)[7..9] == [
+    "Final bill | $13,030.00 XAU 1 | $11,962.00 XAU 1 | $12,997.00 XAU 1 {mark}",
+    "Difference | $0.00 XAU 0 | −$1,068.00 XAU 0 | −$33.00 XAU 0",
+  ]
+  expect tab.has_text(css(".home-rate"), "1 USD = 0.0001 XAU,")
+}
+
+test "a negative bill's half goes away from zero, and its notice is in dollars alone" {
+  tab = in_rupees()
+  tab.click("Edit terms")
+  tab.type("Census date", "2027-01-20")
+  click_each(tab, ["Save terms", "Keep CHEM 110"])
+  for course in basket() {
+    tab.click("Drop {course.code}")
+    move(tab, "Drop {course.code}", "2027-01-22")
+  }
+
+  enter_home(tab, "KWD", "0.307")
+  expect equation(tab) == "$13,030.00 KWD 4,000 −$16,530.00 −KWD 5,075 −$3,500.00 −KWD 1,075"
+  expect tab.texts(css(".leaving")) == [
+    "The student ends with no credits, and this bill still counts $3,500.00 of scholarships. "
+      + "If the school takes them back, the bill is $0.00.",
+  ]
+}
+
+test "once it's removed, both screens are as they were" {
+  tab = open_choices(four_options())
+  tab.click(each("Plan", "Comparison"))
+  before = tab.texts(css(".headline, main"))
+  enter_home(tab, "INR", "83.1")
+  expect tab.texts(css(".headline, main")) != before
+  enter_home(tab, "", "")
+  expect tab.texts(css(".headline, main")) == before
+}
+
+test "a file, a reload and another tab have it, but a new student and the example don't" {
+  tab = in_rupees()
+  (item, figures) = each(
+    ("New student", "$0.00 $0.00 $0.00"),
+    ("Load the example", "$13,030.00 −$1,068.00 $11,962.00"),
+  )
+  click_each(tab, ["File", "Save to a file", "File", item, "Replace this plan"])
+  expect equation(tab) == figures
+
+  tab.add_file("plan.json", "application/json", tab.downloads()[0].body)
+  click_each(tab, ["File", "Open a file"])
+  tab.type(css("#plan-file"), "plan.json")
+  tab.click("Replace this plan")
+  expect equation(tab) == case_1
+  tab.reload()
+  expect equation(tab) == case_1 and equation(open_tab("/")) == case_1
+}
+
+test "home amounts fit a phone, and go under the school's figures" {
+  set_time_limit(120s)
+  tab = open_choices(four_options())
+  enter_home(tab, "VND", each("25400", "100,000"))
+  for width in [320, 360, 640, 768] {
+    tab.resize(width, 800)
+    for (screen, part) in [("Plan", ".workspace .ledger"), ("Comparison", ".options-table")] {
+      tab.click(screen)
+      for box in ["html", ".masthead", part] {
+        expect (width, box, tab.overflows_horizontally(css(box))) == (width, box, false)
+      }
+    }
+  }
+
+  tab.resize(1280, 800)
+  figures = tab.bounding_boxes(css(".equation dt + dd, .day .effect, .options-table strong"))
+  amounts = tab.bounding_boxes(css(".equation .home, .day .home, .options-table strong + .home"))
+  expect figures.size == 12 and amounts.size == 12
+  for at, figure in figures { expect amounts[at].y >= figure.y + figure.height - 1.0 }
+}
+
+test "on a phone, a slider holds still as the home amounts change" {
+  tab = open_tab("/")
+  enter_home(tab, "VND", each("25400", "100000"))
+  for width in [320, 360] {
+    tab.resize(width, 800)
+    var heights = Set<Text>()
+    for day in ["2027-01-20", "2027-02-15", "2027-03-01"] {
+      move(tab, "Drop CHEM 110", day)
+      _ = heights.add(tab.bounding_box(css(".masthead")).height.to_fixed(0))
+    }
+
+    expect (width, heights.size) == (width, 1)
+  }
+}
