@@ -46,3 +46,12 @@ test "an empty basket costs nothing in any column" {
   expect columns(choices).map(it => it.summary.final.total()) == [0, 0, 0]
   expect marked(choices).is_empty()
 }
+
+test "a negative bill doesn't keep the mark from a column" {
+  var plan = example_plan()
+  plan.terms.tuition.flat_rate = 1000
+  var choices = Choices(plan)
+  choices.add_unchanged(2)
+  expect columns(choices)[2].summary.final.total() == -370
+  expect marked(choices) == ["No changes", "Option 2"]
+}

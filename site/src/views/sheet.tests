@@ -4,6 +4,7 @@ import time { Date }
 import ../example { example_plan, spring }
 import ../rules/bill { Bill }
 import ../rules/courses { Course }
+import ../rules/home { Home, Rate }
 import ../rules/model { Account, bursars_account, bursars_days, bursars_same_bill }
 import ../rules/options { Choices }
 import ../rules/plan { Change, Kind, Plan }
@@ -37,6 +38,24 @@ fn dollars(cents: Int) -> Text {
 fn signed(cents: Int) -> Text {
   sign = if cents < 0 { "−" } else if cents > 0 { "+" } else { "" }
   "{sign}{dollars(cents)}"
+}
+
+// The adviser multiplies, and looks at what's left over.
+fn rupees(cents: Int, rate: Rate) -> Int {
+  exact = i128(cents.abs()) * rate.units
+  whole = Int(exact / 1_000_000) + if exact % 1_000_000 >= 500_000 { 1 } else { 0 }
+  if cents < 0 { -whole } else { whole }
+}
+
+fn in_rupees(amount: Int, plus: Str) -> Text {
+  sign = if amount < 0 { "−" } else if amount > 0 { plus } else { "" }
+  "{sign}INR {amount.abs().with_commas()}"
+}
+
+fn home_bill(cents: Int, rate: Rate) -> Text { in_rupees(rupees(cents, rate), "") }
+
+fn home_change(before: Int, after: Int, rate: Rate) -> Text {
+  in_rupees(rupees(after, rate) - rupees(before, rate), "+")
 }
 
 fn effect_in_words(cents: Int) -> Text {
@@ -140,7 +159,7 @@ fn expect_days_to_add_up(tab: BrowserTab, plan: Plan) {
   for at, (day, change) in account.days {
     entry = ".ledger > li:nth-child({at + 1})"
     expect tab.has_text(
-      css(".sheet {entry} .day small"),
+      css(".sheet {entry} .day h3 + small"),
       ", {day_name(day, whole_term(plan.terms))} ·",
     )
     (reasons, figures) =
@@ -154,8 +173,36 @@ fn expect_days_to_add_up(tab: BrowserTab, plan: Plan) {
   }
 
   (original, final) = (total(account.original), total(account.final))
-  expect amounts(tab, ".sheet .equation dd") == [original, day_totals.sum(), final]
+  expect amounts(tab, ".sheet .equation dt + dd") == [original, day_totals.sum(), final]
   expect original + day_totals.sum() == final
+}
+
+fn expect_home_amounts(tab: BrowserTab, plan: Plan, at_home: Rate?) {
+  shown = tab.texts(css(".sheet .equation .home, .ledger .home"))
+  expect tab.count(css(".home-rate")) == if at_home is none { 0 } else { 1 }
+  rate = at_home else {
+    expect shown.is_empty()
+    return
+  }
+
+  account = bursars_account(plan.terms, plan.courses)
+  (original, final) = (total(account.original), total(account.final))
+  var due: List<Text> = [
+    home_bill(original, rate),
+    home_change(original, final, rate),
+    home_bill(final, rate),
+  ]
+  var billed = original
+  for (_, change) in account.days {
+    due.push(home_change(billed, billed + total(change), rate))
+    billed += total(change)
+  }
+
+  expect shown == due
+
+  // They add up as they're shown.
+  figures = shown.map(text => cents(text.replace("INR ", "")))
+  expect figures[0] + figures[1] == figures[2] and figures[3..].sum() == figures[1]
 }
 
 fn expect_both_bills(tab: BrowserTab, plan: Plan) {
@@ -284,24 +331,34 @@ fn expect_true_chart(tab: BrowserTab, plan: Plan) {
   }
 }
 
-fn expect_true_sheet(tab: BrowserTab, plan: Plan) {
+fn expect_true_sheet(tab: BrowserTab, plan: Plan, rate: Rate? = none) {
   expect_every_shortfall(tab, plan)
   expect tab.texts(css(".leaving")) == due_leaving_notices(plan)
   expect tab.texts(css(".outside")) == due_outside_notices(plan)
   expect_days_to_add_up(tab, plan)
+  expect_home_amounts(tab, plan, rate)
   expect_both_bills(tab, plan)
   expect_other_dates(tab, plan)
 }
 
+fn open_at(take choices: Choices, rate: Rate?) -> BrowserTab {
+  expect choices.set_home(rate.map(it => Home { code: "INR", rate: it }))
+  open_choices(choices)
+}
+
 type Basket = List<Entry> where it.size <= 6
 
-test "any plan's chart and sheet say what the bursar does" (school: School, entries: Basket) {
+test "any plan's chart and sheet say what the bursar does" (
+  school: School,
+  entries: Basket,
+  rate: Rate?,
+) {
   set_time_limit(120s)
   plan = Plan { terms: school.terms(), courses: samples.courses(entries) }
-  tab = open_plan(plan)
+  tab = open_at(Choices(plan), rate)
   expect_true_chart(tab, plan)
   tab.click("Comparison")
-  expect_true_sheet(tab, plan)
+  expect_true_sheet(tab, plan, rate: rate)
 }
 
 fn money(cents: Int) -> Text {
@@ -333,13 +390,16 @@ fn due_same_bill(plan: Plan) -> Text {
   if more is some(cents) { "{day}, then {signed(cents)}" } else { day }
 }
 
-fn due_column(plan: Plan, original: Int, lowest: Int?) -> List<Text> {
+fn due_column(plan: Plan, original: Int, lowest: Int?, rate: Rate?) -> List<Text> {
   final = bursars_account(plan.terms, plan.courses).final
   is_marked = due_notes(plan).is_empty() and total(final) == lowest
   kept = plan.courses.filter(it => it.dropped is none)
   [due_changes(plan)] + lines(final).map(line => money(line.1)) + [
-    money(total(final)) + if is_marked { " Lowest bill with no warning" } else { "" },
-    signed(total(final) - original),
+    money(total(final))
+      + (rate.map(it => " {home_bill(total(final), it)}") else "")
+      + if is_marked { " Lowest bill with no warning" } else { "" },
+    signed(total(final) - original)
+      + (rate.map(it => " {home_change(original, total(final), it)}") else ""),
     number(kept.sum(it => it.credits.units)),
     number(kept.filter(it => it.mode == :in_person).sum(it => it.credits.units)),
     if due_warnings(plan).is_empty() { "Met" } else { "Not met" },
@@ -348,12 +408,12 @@ fn due_column(plan: Plan, original: Int, lowest: Int?) -> List<Text> {
 }
 
 // Each plan goes by its column's name.
-fn expect_true_table(tab: BrowserTab, plans: [(Text, Plan)]) {
+fn expect_true_table(tab: BrowserTab, plans: [(Text, Plan)], rate: Rate?) {
   expect tab.texts(css(".options-table th"))[1..] == plans.map(it => it.0)
   lowest = plans.filter(it => due_notes(it.1).is_empty()).map(it => final_cents(it.1)).min()
   for at, (_, plan) in plans {
     expect tab.texts(css(".options-table td:nth-child({at + 2})"))
-      == due_column(plan, final_cents(plans[0].1), lowest)
+      == due_column(plan, final_cents(plans[0].1), lowest, rate)
   }
 
   expect tab.is_visible("Every choice has a warning.") == (lowest is none)
@@ -382,6 +442,7 @@ test "any options' table says what the bursar does of each as a plan by itself" 
   entries: SmallBasket,
   others: Others,
   has_minimums: Bool,
+  rate: Rate?,
 ) {
   set_time_limit(120s)
   var first = Plan { terms: school.terms(), courses: samples.courses(entries) }
@@ -395,7 +456,7 @@ test "any options' table says what the bursar does of each as a plan by itself" 
   registered =
     first.courses.filter(it => it.added is none).map(it => Course { ..it, dropped: none })
 
-  tab = open_choices(choices)
+  tab = open_at(choices, rate)
   expect option_tabs(tab) == plans.map(((name, plan)) => {
     standing = if due_notes(plan).is_empty() { "No warning" } else { "Has a warning" }
     "{name} {money(final_cents(plan))} {standing}"
@@ -403,8 +464,8 @@ test "any options' table says what the bursar does of each as a plan by itself" 
 
   open_option(tab, "Option 2")
   tab.click("Comparison")
-  expect_true_table(tab, [("No changes", Plan { ..first, courses: registered })] + plans)
-  expect_true_sheet(tab, plans[1].1)
+  expect_true_table(tab, [("No changes", Plan { ..first, courses: registered })] + plans, rate)
+  expect_true_sheet(tab, plans[1].1, rate: rate)
 }
 
 test "nothing is lost on paper, from a plan that moves every line" {
@@ -420,10 +481,11 @@ test "nothing is lost on paper, from a plan that moves every line" {
   })
 
   plan.courses.push(Course { code: "BIO", credits: 12, mode: :online, added: spring(2, 9) })
-  tab = open_plan(plan)
+  rate: Rate? = each(none, some(Rate(83.1537)))
+  tab = open_at(Choices(plan), rate)
   tab.set_printing(true)
   expect warnings(tab).size == 13  // Seven are about total credits, and six about those in person.
-  expect_true_sheet(tab, plan)
+  expect_true_sheet(tab, plan, rate: rate)
 }
 
 test "a refund that shrinks every day has a row for each of them" {
