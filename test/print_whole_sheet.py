@@ -73,6 +73,11 @@ const add = at => ({ code: `NEW ${at}`, credits: "0", added: "2027-02-03" });
 plan.options[3].courses = [...courses, ...Array.from({ length: 40 }, (_, at) => add(at))];
 """
 
+
+def at_home(code, rate):
+    return f'plan.home = {{ code: "{code}", rate: "{rate}" }};'
+
+
 SHOW_COMPARISON = """
 await control("Screens");
 document.querySelector("[role=tab][aria-selected=false]").click();
@@ -110,6 +115,11 @@ CASES = [
     ("four options", with_plan(FOUR_OPTIONS), "the bill is $16,530.00.", 3),
     ("four options on A4", with_plan(FOUR_OPTIONS) + ON_A4, "the bill is $16,530.00.", 3),
     ("four wide options", with_plan(WIDE_PLAN + THREE_COPIES) + ON_A4, "Lowest bill", 5),
+    ("rupees", with_plan(at_home("INR", "83.1")), "at 1 USD = 83.1 INR, as entered.", 2),
+    ("four options in dong", with_plan(FOUR_OPTIONS + at_home("VND", "25400")) + ON_A4,
+     "VND 303,834,800", 3),
+    ("four wide options at the highest rate",
+     with_plan(WIDE_PLAN + THREE_COPIES + at_home("WWW", "100000")) + ON_A4, "= 100,000 WWW", 5),
 ]
 
 
