@@ -83,7 +83,10 @@ pub fn Home.adjustments(self, statement: Statement) -> List<HomeAmount> {
   claim every at, it in statement.adjustments { @is_fair(result[at], it.change.cents()) }
 
   var amounts = List<HomeAmount>(), billed = statement.original.total()
-  for adjustment in statement.adjustments {
+  for at, adjustment in statement.adjustments {
+    invariant amounts.size == at and billed.units == cents_after(statement, at)
+    invariant @rounded(statement.original.cents()) + amounts.sum() == @rounded(billed.units)
+
     next = billed + adjustment.change.total()
     amounts.push(@change(billed, next))
     billed = next
