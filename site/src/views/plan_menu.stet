@@ -15,7 +15,8 @@ var files_chosen = 0
 action ask_to_replace(next: Choices, question: Text) {
   skip if running
 
-  detail = "It takes the place of these courses, every option and the school's terms."
+  detail =
+    "It takes the place of these courses, every option, any home currency and the school's terms."
   if await dialog.confirm(question, detail: detail, accept: "Replace this plan") {
     state.replace_plan(next)
   }
@@ -24,7 +25,7 @@ action ask_to_replace(next: Choices, question: Text) {
 action start_new_student() {
   skip if running
 
-  detail = "This clears the name, courses, options, scholarships and insurance waiver. The school's other terms stay."
+  detail = "This clears the name, home currency, courses, options, scholarships and insurance waiver. The school's other terms stay."
   if await dialog.confirm("Start a new student?", detail: detail, accept: "Replace this plan") {
     state.start_next_student()
   }
