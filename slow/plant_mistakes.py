@@ -21,6 +21,8 @@ ANY_TABLE = ["test", "--thorough", "site/src/views/sheet.tests", "--only", "any 
 OPTION_BAR = ["test", "site/src/views/option_bar.tests"]
 COURSE_FORM = ["test", "site/src/views/course_form.tests"]
 PUTTING_OFF = ["test", "site/src/rules/putting_off.tests"]
+HOME_AMOUNTS = ["test", "site/src/views/home_amounts.tests"]
+HOME_FORM = ["test", "site/src/views/home_form.tests"]
 WHOLE_SHEET = "test/print_whole_sheet.py"
 
 
@@ -71,6 +73,19 @@ MISTAKES = [
     ("an option's changes skip the term's first deadline", PUTTING_OFF, "rules/putting_off.stet",
      "idle = max(time.days_between(last, whole_term(terms).first), 0)",
      "idle = max(time.days_between(last, terms.calendar.first_day), 0)"),
+
+    ("a day's home amount is rounded by itself", PAPER, "views/ledger.stet",
+     "home.adjustments(state.statement)",
+     "state.statement.adjustments.map(it => home.bill(it.change.total()))"),
+    ("a home difference is rounded by itself", HOME_AMOUNTS, "views/home_amounts.stet",
+     "home.change(before, after)", "home.bill(after - before)"),
+    ("a column's home bill is the open option's", HOME_AMOUNTS, "views/side_by_side.stet",
+     "bill={@summary.final.total()}", "bill={state.statement.final.total()}"),
+    ("the home rate is given twice", HOME_AMOUNTS, "views/comparison.stet",
+     "options.size == 1", "options.size >= 1"),
+    ("a home rate is saved for another tab's school currency", HOME_FORM, "views/home_form.stet",
+     "school: state.terms.currency", "school: :usd"),
+    ("print hides the home amounts", *print_style(".sheet :global(.home) { display: none }")),
 
     ("print loses the last option", *print_style(".sheet :global(.options-table table) { width: 120% }")),
     ("print stops after a page", *print_style(".sheet { max-height: 100vh; overflow: hidden }")),
