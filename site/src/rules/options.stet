@@ -328,6 +328,7 @@ pub type CourseRefusal = option_is_gone | course_is_gone | switched | added_by(T
 // registered course goes in every option, and an added one in just this one.
 pub fn Choices.put(edit self, id: Int, course: Course, replacing: Text? = none) {
   claim if fails { self == old self }
+  claim shares_the_same(old self, self)
   claim if course.added is not none { changes_only(old self, self, id) }
   claim if succeeds and course.added is none and @options.size > 1 {
     is_registered_in_all(old self, self, course, replacing)
