@@ -481,7 +481,9 @@ test "nothing is lost on paper, from a plan that moves every line" {
   })
 
   plan.courses.push(Course { code: "BIO", credits: 12, mode: :online, added: spring(2, 9) })
-  rate: Rate? = each(none, some(Rate(83.1537)))
+
+  // At this rate, three of the days would differ if each were rounded by itself.
+  rate: Rate? = each(none, some(Rate(0.307)))
   tab = open_at(Choices(plan), rate)
   tab.set_printing(true)
   expect warnings(tab).size == 13  // Seven are about total credits, and six about those in person.
