@@ -27,7 +27,8 @@ The first visit opens a made-up example, in which a student drops chemistry in t
 2. **Add a course** for each one on the registration. Then press **Drop** beside one, or add another with a later date.
 3. **Slide the date.** The chart shows what that change does to the bill on every day, and is striped where the plan would fall below a minimum.
 4. **Copy option** or **New option** to try another answer, and keep this one.
-5. **Print** the comparison. It has any options side by side, both bills, the warnings, the reason for each adjustment, and what other dates would cost. All of it prints, however many pages that takes.
+5. **Home currency** adds what the bill comes to in the family's money.
+6. **Print** the comparison. It has any options side by side, both bills, the warnings, the reason for each adjustment, and what other dates would cost. All of it prints, however many pages that takes.
 
 **File** starts a new student, or saves a plan to open later. Undo goes back a step at a time, until the page is reloaded or another tab changes the plan. Escape and a reload both ask before they throw away a half-filled form, though a phone's browser may not.
 
@@ -84,20 +85,22 @@ These are proved for any terms, courses and dates, in site/src/rules.
 - **A column's bill, credits and warnings are just what its option gives as a plan by itself,** so the rules above hold in every option, open or not. "No changes" is the registration alone.
 - **A marked column never has a warning.** It's never below a minimum, doesn't leave with scholarships, and has no date outside the term. Of the columns like that, just the cheapest are marked.
 - "Same bill through" puts no change past the last day of classes, and gives a date alone only at that limit. The bill is the same on each day through its date, and differs on the next by the amount that's given. If every change is before the term's dates, the days until the last one reaches them are skipped, and it's only tested that the bill holds over those.
+- **A home currency never changes a figure in the school's currency, a warning or a mark.** Setting or removing it leaves every option the same plan, and the rules above hold whatever it is. No edit to an option or a course changes it. Saving the terms removes it just when their currency changes, and setting it is refused just when it's the school's. Reading a typed code or rate is only tested.
+- **The original home bill plus each day's home adjustment equals the final home bill exactly,** and so does the original plus the whole change or a column's difference. A home bill is the nearest whole number, with a half away from zero. A home adjustment or difference is within one unit of its exact worth, never has the opposite sign to the school's, and is zero when that is.
 - No option in a file that opens has two courses whose codes differ only in case or in the spaces round them.
 
 **Where the proofs stop.** They're about values, so nothing that's drawn is proved, and nor is it that a view passes the rules the right plan. They say nothing of a sum that's too large for 64 bits, which stops with an error. They show that the bill follows this project's reading of the terms, given below, and not that a school reads them that way. The claims have their own definitions of which courses are held and of each price, and the code is proved to agree with those. Keep the two apart.
 
 ### Checked as it runs
 
-The limits on amounts, credits and deadlines are checked whenever a form, a file or a saved plan is read. So is it that refunds shrink, that no two courses share a code, and that none is dropped before it's added. That there are one to four options, with different names of the right length, is checked then and at every edit.
+The limits on amounts, credits and deadlines are checked whenever a form, a file or a saved plan is read. So is it that refunds shrink, that no two courses share a code, and that none is dropped before it's added. That there are one to four options, with different names of the right length, is checked then and at every edit. A home currency's code and rate are checked whenever they're read, and so is it that the code isn't the school's.
 
 ### Only tested
 
-- **What the student sees.** For generated schools and baskets of up to six courses, a page test reads back every warning, every notice of scholarships at risk or of a date outside the term, each day's lines, both bills, every row of the other dates, each effect's two parts, and the chart's description and stripes. It compares them with a slow day-by-day model, and adds up the figures as they're shown. The sheet is read in the same way with its print styles, for one plan.
-- **The options side by side.** For two to four generated options, a page test reads back every cell, the marks, each column's warnings and notices, each option's tab and the open one's sheet, and compares them with the same model. Generated edits to the options are compared with a slow adviser's notes, including which courses are refused.
-- **The whole comparison reaches paper.** test/print_whole_sheet.py has Chromium print PDFs of the example, a plan of ten pages or more, four options, and plans with overlong words, names and amounts, on Letter or A4. Every word of the sheet has to be drawn there as often as it's on the sheet, inside the page and unclipped. It wouldn't notice text that's covered or too faint to read, or an awkward page break.
-- **The rest of the page,** by examples: the wording of reasons and terms, the table of courses, the size and place of bars, adding and editing courses, naming and opening options, older files, the forms, dragging, undo, files, two tabs at once, which dates have a year, and printing or leaving with a form open or a date half typed.
+- **What the student sees.** For generated schools and baskets of up to six courses, a page test reads back every warning, every notice of scholarships at risk or of a date outside the term, each day's lines, both bills, every row of the other dates, each effect's two parts, and the chart's description and stripes. It does so with and without a home currency, whose amounts it reads too. It compares them with a slow day-by-day model, and adds up the figures as they're shown. The sheet is read in the same way with its print styles, for one plan.
+- **The options side by side.** For two to four generated options, a page test reads back every cell and its home amount, the marks, each column's warnings and notices, each option's tab and the open one's sheet, and compares them with the same model. Generated edits to the options are compared with a slow adviser's notes, including which courses are refused.
+- **The whole comparison reaches paper.** test/print_whole_sheet.py has Chromium print PDFs of the example, a plan of ten pages or more, four options, home amounts up to the highest rate, and plans with overlong words, names and amounts, on Letter or A4. Every word of the sheet has to be drawn there as often as it's on the sheet, inside the page and unclipped. It wouldn't notice text that's covered or too faint to read, or an awkward page break.
+- **The rest of the page,** by examples: the wording of reasons and terms, the table of courses, the size and place of bars, adding and editing courses, naming and opening options, entering a home currency and the sentence about its rate, older files, the forms, dragging, undo, files, two tabs at once, which dates have a year, and printing or leaving with a form open or a date half typed.
 
 The same model is a second opinion on the proved bill, for every line of every day. slow/plant_mistakes.py plants mistakes in the views and the rules, and checks that tests catch each one.
 
@@ -117,7 +120,7 @@ The brief leaves these open, and schools differ, so check them against yours. Th
 
 ## The code
 
-- site/src/rules has the rules and their claims, with no vars or views. Start at statement.stet and minimums.stet. falls.stet decides what a rise is charged, policy.stet says what's owed, for the claims, and model.tests has the slow model. A `Plan` is one option by itself. options.stet has `Choices`, which holds them all and is what's saved, and side_by_side.stet and putting_off.stet work out the table.
+- site/src/rules has the rules and their claims, with no vars or views. Start at statement.stet and minimums.stet. falls.stet decides what a rise is charged, policy.stet says what's owed, for the claims, and model.tests has the slow model. A `Plan` is one option by itself. options.stet has `Choices`, which holds them all and is what's saved, and side_by_side.stet and putting_off.stet work out the table. home.stet works out the home amounts.
 - site/src/state.stet has the saved plan, and every way to change it.
 - site/src/views has the views, each with its styles and tests beside it.
 
