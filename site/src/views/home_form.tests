@@ -102,7 +102,8 @@ test "the forms of two tabs keep each other's changes" {
   second.type("Term fees", "525")
   first.click("Save currency")
   second.click("Save terms")
-  expect saved_home(first) == rupees and equation(first) == "$13,130.00 $0.00 $13,130.00"
+  expect saved_home(first) == rupees
+  expect equation(first) == "$13,130.00 INR 1,091,103 $0.00 INR 0 $13,130.00 INR 1,091,103"
 }
 
 test "a form that's untouched keeps another tab's home currency" {
