@@ -1,7 +1,10 @@
 import test_tabs { BrowserTab, css, open_tab }
-import ../example { basket }
+import ../example { basket, example_plan, spring }
+import ../rules/plan { Change }
 import ../rules/samples { four_options }
-import ../steps { enter_home, equation, fill, in_rupees, open_choices, rename, rows, warnings }
+import ../steps {
+  enter_home, equation, fill, in_rupees, open_choices, open_plan, rename, rows, warnings,
+}
 
 with test_tabs
 
@@ -172,5 +175,18 @@ test "on a phone, a slider holds still as the home amounts change" {
     }
 
     expect (width, heights.size) == (width, 1)
+  }
+}
+
+test "on a phone, home amounts don't squeeze a minus sign off the school's figure" {
+  var plan = example_plan()
+  plan.terms.tuition.flat_rate = 150_000
+  plan.set_date(Change { code: "CHEM 110", kind: :drop }, spring(1, 20))
+  tab = open_plan(plan)
+  enter_home(tab, "VND", "25400")
+  for width in [320, 360] {
+    tab.resize(width, 800)
+    expect tab.bounding_boxes(css(".masthead dt + dd")).all(figure => figure.height < 30.0)
+    expect not tab.overflows_horizontally(css("html"))
   }
 }

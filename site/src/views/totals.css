@@ -39,7 +39,7 @@
   /* A home amount keeps room for two lines, so a slider that's being dragged holds still. */
   .equation:has(.at-home) { align-items: start }
   .equation:has(.at-home) > div { flex: 1 1 0; min-width: min-content }
-  .equation:has(.at-home) dt { white-space: nowrap }
+  .equation:has(.at-home) :is(dt, dt + dd) { white-space: nowrap }
   .equation .at-home { min-height: 2lh; font-size: 0.85rem }
   .bill :global(:is(td, th)) { padding-inline: 0.25rem; font-size: 0.75rem; white-space: normal }
 }
