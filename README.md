@@ -68,28 +68,50 @@ With two or more options, the comparison begins with **Options side by side**, w
 
 These are proved for any terms, courses and dates, in site/src/rules.
 
+#### The bill
+
 - **A drop that stays within the flat-rate range refunds no tuition.** If the credits are in the range before and after a day's changes, that day's tuition adjustment is zero.
-- **Falling below a stated minimum always brings a warning, even when it saves money.** Every point in the term at which total or in-person credits are short is covered by a warning with the right number of credits, and no other point is.
-- **The original bill plus the dated adjustments equals the final bill exactly,** in total and on each line. Each day that has an add or a drop has one adjustment, and the lines that are chosen to go under it add up to it.
+- **The original bill plus the dated adjustments equals the final bill exactly,** in total and on each line. Each day that has an add or a drop has one adjustment, and its lines add up to it.
 - Each line of the original bill is the school's price for the courses on the registration.
 - **Tuition is never less than the price of the credits that remain, and never more than the price of the most credits held** at registration or at the end of any day so far. That holds after each day's adjustment, and on the final bill.
-- A fall in the price of tuition is refunded at that day's rate, to the nearest cent, and a rise is charged as rule 1 says. The rate never grows as the days pass, and fewer credits never have a higher price. The final tuition is the school's price for the final credits, plus what wasn't refunded.
-- An add is charged its course's fee, and the late-add fee if it's late. A drop gets its course's fee back at the day's rate, unless the school keeps it. A day's drops never get back more than their fees, so those of the remaining courses are always charged in full.
-- Insurance is on the final bill just if the student needs it at the end, or began a day needing it after its deadline. Term fees are on it just if the student has credits at the end, or began a day with some once the refund was below 100%. Neither is charged twice.
-- Scholarships follow the credits through the census, or all term if that's blank. No later add or drop moves them.
-- The figures for rule 3's notice are worked out just when a bill has scholarships and the plan ends with no credits. They're that bill's scholarships, and its total without them.
-- The outlook for an add or a drop, from which the chart and the table of other dates are drawn, has each date that the change may have just once, and no other. It runs to the last day of classes, from no later than the first day or any deadline. Each date has the final bill and the "Met" or "Not met" that moving the change there gives. Its effect is that bill less the bill without the change.
-- **An effect's two parts add up to it exactly,** and the day's part is that day's adjustment with the change, less that day's adjustment without it. That the rest all comes on later days is only tested.
-- Moving or canceling a change leaves the other courses and the terms alone. So does adding or editing a course, and an edit never adds one.
-- **Changing one option's adds or drops never changes another, and all have the same original bill,** line by line. Every edit leaves them with the same registration. With several options, a registered course is put in each or removed from each, and the adds and drops of other courses stay as they were, as do its own drops when it's edited. Making, renaming or deleting an option leaves the others alone. Which courses and names are refused is only tested.
-- **A column's bill, credits and warnings are just what its option gives as a plan by itself,** so the rules above hold in every option, open or not. "No changes" is the registration alone.
-- **A marked column never has a warning.** It's never below a minimum, doesn't leave with scholarships, and has no date outside the term. Of the columns like that, just the cheapest are marked.
-- "Same bill through" puts no change past the last day of classes, and gives a date alone only at that limit. The bill is the same on each day through its date, and differs on the next by the amount that's given. If every change is before the term's dates, the days until the last one reaches them are skipped, and it's only tested that the bill holds over those.
-- **A home currency never changes a figure in the school's currency, a warning or a mark.** Setting or removing it leaves every option the same plan, and the rules above hold whatever it is. No edit to an option or a course changes it. Saving the terms removes it just when their currency changes, and setting it is refused just when it's the school's. Reading a typed code or rate is only tested.
-- **The original home bill plus each day's home adjustment equals the final home bill exactly,** and so does the original plus the whole change or a column's difference. A home bill is the nearest whole number, with a half away from zero. A home adjustment or difference is within one unit of its exact worth, never has the opposite sign to the school's, and is zero when that is.
-- No option in a file that opens has two courses whose codes differ only in case or in the spaces round them.
+- A fall in the price of tuition is refunded at that day's rate, to the nearest cent, and a rise is charged as rule 1 says. The refund rate never grows as the days pass, and fewer credits never have a higher price. The final tuition is the school's price for the final credits, plus what wasn't refunded.
+- An add is charged its course's fee, and the late-add fee if it's late. A drop gets its course's fee back at the day's rate, unless the school keeps it, and never gets back more. The fees of the remaining courses are always charged in full.
+- Insurance is on the final bill if the student needs it at the end, or still needed it as a day began after its refund deadline. Term fees are on it if the student has credits at the end, or still had some as a day began with a refund below 100%. Neither is charged otherwise, or twice.
+- Scholarships follow the credits through the census, or all term if that's blank. No add or drop after the census moves them.
 
-**Where the proofs stop.** They're about values, so nothing that's drawn is proved, and nor is it that a view passes the rules the right plan. They say nothing of a sum that's too large for 64 bits, which stops with an error. They show that the bill follows this project's reading of the terms, given below, and not that a school reads them that way. The claims have their own definitions of which courses are held and of each price, and the code is proved to agree with those. Keep the two apart.
+#### Warnings
+
+- **Falling below a stated minimum always brings a warning, even when it saves money.** Whenever total or in-person credits are short, at registration or after a day's changes, a warning covers that time and has the right number of credits. No other time has one.
+- Rule 3's notice is raised when a plan ends with no credits and its bill has scholarships, and at no other time. Its figures are those scholarships, and the bill without them.
+
+#### Other dates for an add or a drop
+
+- Each date has the final bill and the "Met" or "Not met" that moving the change there would give. Its effect is that bill less the bill without the change.
+- The dates begin no later than the first day of classes or any deadline, and run to the last day. Each is there once, unless it would put a course's drop before its add.
+- **An effect's two parts add up to it exactly,** and the day's part is as rule 2 says. That the rest all comes on later days is only tested.
+
+#### Edits and options
+
+- Adding or editing a course, or moving or canceling a change, leaves the other courses and the terms alone. Editing a course never adds one.
+- **Changing one option's adds or drops never changes another.** Nor does making, renaming or deleting an option.
+- **All options have the same registration, and the same original bill,** line by line. Entering, editing or removing a registered course does so in every option, and moves no other course's dates. Editing it keeps each option's drop of it.
+- **A column's bill, credits and warnings are just what its option gives as a plan by itself,** so the rules above hold in every option, open or not. "No changes" is the registration alone.
+- **A marked column never has a warning.** It's never below a minimum, doesn't end with scholarships and no credits, and has no date outside the term. Of the columns like that, the cheapest are marked, and no others. For this, the term begins four days before the first day of classes, or before the earliest deadline if that's sooner. That it begins no earlier is only tested.
+- "Same bill through" puts no change past the last day of classes, and gives a date with no amount only at that limit. The figure that it compares is the same through its date, and differs the next day by the amount that's given. That this figure is the final bill is only tested, and so are any days on which every change is still before the term.
+- A file never opens if one of its options has the same course code twice, ignoring case and the spaces round it.
+
+#### Home currency
+
+- **A home currency never changes a figure in the school's currency, a warning or a mark.**
+- No edit to an option or a course changes it. Saving the terms removes it only if their currency changes, and then always does. It can't be set to the school's currency.
+- **The original home bill plus each day's home adjustment equals the final home bill exactly.** So does the original plus "Dated adjustments", or plus a column's difference.
+- A home bill is rounded to the nearest whole number, with a half away from zero. A home adjustment or difference is within one unit of its exact worth, never has the opposite sign to the school's figure, and is zero when that is.
+
+#### Where the proofs stop
+
+- They cover the calculations, and not the page round them. Reading what's typed, which courses and names are refused, saving, undo, other tabs, handing the right plan to the rules, and all that's drawn or printed are only tested.
+- They show that the bill follows this project's reading of the terms, given below, and not that a school reads them that way.
+- They say nothing of a sum that's too large for 64 bits, which stops with an error.
 
 ### Checked as it runs
 
@@ -121,6 +143,7 @@ The brief leaves these open, and schools differ, so check them against yours. Th
 ## The code
 
 - site/src/rules has the rules and their claims, with no vars or views. Start at statement.stet and minimums.stet. falls.stet decides what a rise is charged, policy.stet says what's owed, for the claims, and model.tests has the slow model. A `Plan` is one option by itself. options.stet has `Choices`, which holds them all and is what's saved, and side_by_side.stet and putting_off.stet work out the table. home.stet works out the home amounts.
+- The claims have their own definitions of which courses are held and of each price, and the code is proved to agree with those. Keep the two apart.
 - site/src/state.stet has the saved plan, and every way to change it.
 - site/src/views has the views, each with its styles and tests beside it.
 
