@@ -45,3 +45,52 @@ All of it was on the built page in Chromium, with real key and mouse events.
 - With four options and a year-long term, each key of the student's name takes 0.3 s with 12 dropped courses, 2 s with 30 and 11 s with 60. No real basket is that large.
 
 **What's called proved.** Two slips, made in a scratch copy, left `stet prove` passing: "Same bill through" comparing tuition alone, and the term's dates starting 4,000 days early. README.md now says that those parts are only tested.
+
+## 2027-01-08, of 29d8200, a second look
+
+Three more bugs were found. In each, the page saves a date that nobody chose, and says nothing. The bill is right for the dates that it then shows, and Undo takes back a stray move until the page is reloaded. The program wasn't changed, so the two bugs above still stand.
+
+### Bugs, worst first
+
+**1. On a touch screen, scrolling the page from a slider moves that add or drop, and saves it.**
+
+- **Input:** open the example at 390 × 800 with touch. Put a finger on the rail of "Drop CHEM 110", four fifths of the way along and well clear of its thumb, and swipe straight up to scroll.
+- **Right answer:** the page scrolls, the drop stays on Feb 3, and the final bill stays $11,962.00. The same swipe on the chart just above does that, and chart.tests has "a touch that turns into a scroll leaves the date alone".
+- **What it did:** the page scrolled, the drop moved to Feb 26, and the final bill became **$13,780.00**. It was still so after a reload. From near the rail's left end, it became Jan 20 and $10,750.00.
+- Each rail is nearly as wide as the phone, and lies on the way down to the warnings. A tablet's size, 820 × 1180, does the same. This was seen with Chromium's touch emulation (`Input.dispatchTouchEvent`), and not on a real phone.
+
+**2. A double click on a dialog's button also moves the selected add or drop.**
+
+- **Input:** open the example at 1366 × 768. Press Home currency, enter INR and 83.1, and double-click the middle of Save currency.
+- **Right answer:** the ticket's case 1, with the drop on Feb 3 and a final bill of $11,962.00, or INR 994,042. Saving a form should change only what's in it.
+- **What it did:** the drop moved to Jan 22, and the final bill became **$10,750.00**, or INR 893,325. It did so with 80, 150 and 300 ms between the clicks.
+- Other buttons that lie over the chart do it too. **Cancel** in "Edit course" moved the drop to Jan 18, and Save name moved it to Jan 23. "Replace this plan" opened a file whose drop is on Feb 3 with it on Jan 28, and $11,356.00. All but Save name also did it at 1920 × 1000.
+
+**3. "Move the other dates with the first day" moves them too far, if another tab has moved the term.**
+
+- **Input:** in the example, open Edit terms, and leave it untouched. In a second tab, set the first day to Jan 25, press "Move the other dates with the first day", and save. The first tab's form now shows Jan 25. There, set the first day to Feb 1, press the same button, and save.
+- **Right answer:** every date moves one more week, as it does when both edits are made in one tab. Classes end on May 21, the refund is 100% through Feb 7, and the census is Mar 14.
+- **What it did:** the first day moved one week, and the rest moved two. Classes end on May 28, the refund is 100% through **Feb 14**, and the census is Mar 21. The save didn't stop to say that anything had changed.
+
+### For the owner to decide
+
+Each of these was seen. None is counted as a bug.
+
+- **"Save and add another" forgets the add's date.** Add a course on Jan 20 that way. The switch stays on for the next one, but its date goes back to Feb 3, so unless that's noticed it's charged the $75 late-add fee.
+- **"Move the other dates" also moves a last day that has just been typed.** Fill in Aug 23 and Dec 10, 2027, in the form's own order, and press the button under them. The term is saved as ending on Jul 14, 2028.
+- **A double click on Keep moves the drop,** since the second click drops the course again on the suggested date. The example's goes from Feb 3 to Jan 18.
+- **Two columns can have what looks like one name.** "No changes" is accepted as an option's name with two spaces or a no-break space in it, and so is a name that's just a zero-width space.
+- **"Remove from basket" closes its form and removes nothing,** with no message, if another tab has changed that course's code.
+
+### What was tried
+
+All of it was on the built page in Chromium, with its own key, mouse and touch events. Apart from what's above, these held:
+
+- Scrolling from the chart, dragging a slider by touch, letting go outside the chart, and Ctrl+Z in a dialog or a date field.
+- Escape pressed many times over a half-filled form. Nothing is lost, though from the fourth press only the question's buttons close it.
+- The terms' form in two tabs: editing, adding and removing different refund steps and scholarships, two edits that contradict each other, and a new student meanwhile. A course's form kept another tab's edit after a refusal too.
+- Removing rows from the terms, a half-typed or cleared census, and typed dates that are impossible or outside the term.
+- Saving a course and the terms again with no change to their amounts, in nine browser languages, and the example's dates in three far-apart time zones.
+- A name typed through an input method, codes such as `__proto__` and `<b>x</b>`, odd names for a saved file, and undoing a file that replaced three options. With Arabic names the sheet is readable, though a scholarship's amount shows as "3,000$" in the terms.
+
+As the issue asked, what README.md calls proved wasn't checked again.
