@@ -1,6 +1,6 @@
 // Steps and readings that the page tests share.
 import json
-import test_tabs { BrowserTab, css, open_tab }
+import test_tabs { BrowserTab, css, open_blank_tab, open_tab }
 import time { Date }
 import ./example { example_plan }
 import ./rules/courses { Course }
@@ -24,6 +24,14 @@ pub fn open_plan(plan: Plan) -> BrowserTab {
 pub fn open_choices(choices: Choices) -> BrowserTab {
   tab = open_tab("/")
   tab.store(:local, "plan", json.encode(choices))
+  tab
+}
+
+pub fn on_touch_screen(width: Int, height: Int) -> BrowserTab {
+  tab = open_blank_tab()
+  tab.add_touch_screen()
+  tab.resize(width, height)
+  tab.visit("/")
   tab
 }
 

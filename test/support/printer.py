@@ -42,16 +42,29 @@ class Handler(http.server.SimpleHTTPRequestHandler):
         self.wfile.write(text.encode())
 
 
-def print_after(steps):
-    """Runs some JavaScript in the page, and then prints it. Returns the browser's log and the PDF."""
+def find_chromium():
     chromium = os.environ.get("CHROME_PATH") or shutil.which("chromium")
     if not chromium:
-        Path(os.environ["SKIP_FILE"]).write_text("Chromium wasn't found.")
-        sys.exit(0)
+        skip("Chromium wasn't found.")
+    return chromium
 
+
+def skip(why):
+    Path(os.environ["SKIP_FILE"]).write_text(why)
+    sys.exit(0)
+
+
+def serve(steps):
+    """Serves the page with some JavaScript to run in it, until the script ends."""
     server = http.server.ThreadingHTTPServer(("127.0.0.1", 0), Handler)
     server.steps = steps
     threading.Thread(target=server.serve_forever, daemon=True).start()
+    return server
+
+
+def print_after(steps):
+    """Runs some JavaScript in the page, and then prints it. Returns the browser's log and the PDF."""
+    chromium, server = find_chromium(), serve(steps)
     with tempfile.TemporaryDirectory(ignore_cleanup_errors=True) as folder:
         pdf = Path(folder, "sheet.pdf")
         command = [

@@ -1,7 +1,7 @@
 import test_tabs { BrowserTab, css, open_blank_tab, open_tab }
 import ../example { spring }
 import ../rules/courses { Course }
-import ../steps { dropping_on, equation, open_plan, saved_plan, warnings }
+import ../steps { dropping_on, equation, on_touch_screen, open_plan, saved_plan, warnings }
 
 with test_tabs
 
@@ -121,14 +121,6 @@ test "however the typing ends, a date is saved just if all of it fits" {
   }
 
   expect saved_plan(open_blank_tab()) == dropping_on(due)
-}
-
-fn on_touch_screen(width: Int, height: Int) -> BrowserTab {
-  tab = open_blank_tab()
-  tab.add_touch_screen()
-  tab.resize(width, height)
-  tab.visit("/")
-  tab
 }
 
 test "scrolling from a slider leaves its date, and nothing to undo" {

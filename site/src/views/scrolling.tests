@@ -1,0 +1,65 @@
+// Whatever it begins on, a scroll changes nothing.
+import json
+import test_tabs { BrowserTab, css }
+import ../example { spring }
+import ../steps { dropping_math_on, on_touch_screen, saved_plan }
+
+with test_tabs
+
+// This is all that the page shows, with what's in the lanes' fields and sliders.
+fn shown(tab: BrowserTab) -> List<Text> {
+  fields = tab.texts(css(".lane .name"))
+    .flat_map(change => [tab.value("Date of {change}"), tab.value("Slide {change}")])
+  fields + [tab.screen()]
+}
+
+type Swipe = up | down | slanted | joined
+
+// A swipe that's `joined` begins in the margin, and a second finger then lands on the target.
+fn Swipe.make(self, tab: BrowserTab, target: Str, x: F64) {
+  tab.finger_down(target, x, 10.0)
+  top = tab.bounding_box(css(".masthead")).y
+  match self {
+    :up => tab.finger_move(target, x, -70.0)
+    :down => tab.finger_move(target, x, 90.0)
+    :slanted => tab.finger_move(target, x - 80.0, -70.0)
+    :joined => {
+      tab.finger_move(target, x, -70.0)
+      tab.finger_down(css(".lane.selected .slider"), 30.0, 18.0, finger: 2)
+      tab.finger_up(finger: 2)
+    }
+  }
+
+  tab.finger_up()
+  expect tab.bounding_box(css(".masthead")).y != top
+}
+
+test "a scroll changes nothing, wherever on the timeline it begins and however it goes" {
+  set_time_limit(120s)
+  swipe = each(Swipe.all)
+  plan = dropping_math_on(spring(1, 20))
+  tab = on_touch_screen(390, 800)
+  tab.store(:local, "plan", json.encode(plan))
+  before = shown(tab)
+  for part in [
+    ".chart",
+    ".lane.selected .slider",
+    ".lane:not(.selected) .slider",
+    ".lane.selected .controls",
+    ".refunds .track",
+  ] {
+    swipe.make(tab, css(part), 250.0)
+    expect (part, shown(tab)) == (part, before)
+    expect saved_plan(tab) == plan and tab.is_disabled("Undo")
+  }
+}
+
+test "a scroll keeps a date that has just been typed" {
+  tab = on_touch_screen(390, 800)
+  tab.type("Date of Drop CHEM 110", "2027-02-10")
+  before = shown(tab)
+  Swipe.up.make(tab, css(each(".chart", ".slider")), 250.0)
+  expect shown(tab) == before
+  tab.reload()
+  expect tab.value("Date of Drop CHEM 110") == "2027-02-10"
+}
