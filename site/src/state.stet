@@ -45,8 +45,10 @@ pub live can_undo = @history.can_undo()
 pub live can_redo = @history.can_redo()
 pub live changes = @plan.changes()
 
-// This is the add or drop that the adviser is looking at.
-pub live selected: Change? = @changes.first_where(it => it == @last_touched) else @changes.first()
+// This is the add or drop that the adviser is looking at. A slide that's given up leaves it as it
+// was.
+pub live selected: Change? =
+  @changes.first_where(it => it == (@sliding?.change else @last_touched)) else @changes.first()
 
 // Printing or leaving the page doesn't take the focus from a date that's being typed. If that
 // stayed unsaved it would be lost, or the sheet's other dates would disagree with its bill.
@@ -153,7 +155,6 @@ pub fn select(change: Change) { @last_touched = change }
 pub fn slide(change: Change, day: Date) {
   if @sliding is some(other) and other.change != change { finish_slide() }
   @sliding = Slide { option: @open.id, change, day }
-  @last_touched = change
 }
 
 pub fn finish_slide() {

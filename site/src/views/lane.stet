@@ -6,6 +6,7 @@ import ../rules/plan { Change }
 import ../rules/span { Span, whole_term }
 import ../state
 import ../words
+import ./scrolling
 import ./track { Track, middle_of }
 
 pub view Lane(change: Change, day: Date, shown: Span) {
@@ -32,7 +33,8 @@ pub view Lane(change: Change, day: Date, shown: Span) {
       </div>
     }
 
-    // The padding puts the thumb in the middle of its day.
+    // The padding puts the thumb in the middle of its day. A press first saves any date that's
+    // being typed, so that it isn't given up if the press turns into a scroll.
     <div
       class="slider"
       style.padding-inline="{middle_of(shown.first, shown)}%"
@@ -46,10 +48,11 @@ pub view Lane(change: Change, day: Date, shown: Span) {
         max={shown.size() - 1}
         key={shown}
         value={shown.offset_of(shown.nearest(day))}
-        on.input={state.slide(change, shown.day_at(value))}
+        on.pointerdown={state.finish_slide()}
+        on.input={if not scrolling.is_under_way { state.slide(change, shown.day_at(value)) }}
         on.change={state.finish_slide()}
         on.pointerup={state.finish_slide()}
-        on.pointercancel={state.finish_slide()}
+        on.pointercancel={state.abandon_slide()}
       />
     </div>
     if not whole_term(state.terms).has(day) {
@@ -76,6 +79,7 @@ view DateField(change: Change, day: Date) {
     @is_edited = true
     date = @entered else return state.withhold_slide()
     if not @term.has(date) or not state.plan.allows(change, date) { return state.withhold_slide() }
+    state.select(change)
     if @is_typing { state.slide(change, date) } else { state.set_date(change, date) }
   }
 

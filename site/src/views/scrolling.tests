@@ -2,7 +2,7 @@
 import json
 import test_tabs { BrowserTab, css }
 import ../example { spring }
-import ../steps { dropping_math_on, on_touch_screen, saved_plan }
+import ../steps { dropping_math_on, equation, on_touch_screen, saved_plan }
 
 with test_tabs
 
@@ -15,8 +15,11 @@ fn shown(tab: BrowserTab) -> List<Text> {
 
 type Swipe = up | down | slanted | joined
 
-// A swipe that's `joined` begins in the margin, and a second finger then lands on the target.
+// In a swipe that's `joined`, a second finger lands on a slider once the page is moving.
 fn Swipe.make(self, tab: BrowserTab, target: Str, x: F64) {
+  // This brings the target to the middle of the screen, so that there's room to swipe.
+  tab.hover(target)
+  tab.scroll_by(target, 0.0, tab.bounding_box(target).y - 400.0)
   tab.finger_down(target, x, 10.0)
   top = tab.bounding_box(css(".masthead")).y
   match self {
@@ -25,7 +28,7 @@ fn Swipe.make(self, tab: BrowserTab, target: Str, x: F64) {
     :slanted => tab.finger_move(target, x - 80.0, -70.0)
     :joined => {
       tab.finger_move(target, x, -70.0)
-      tab.finger_down(css(".lane.selected .slider"), 30.0, 18.0, finger: 2)
+      tab.finger_down("Slide Drop CHEM 110", 30.0, 18.0, finger: 2)
       tab.finger_up(finger: 2)
     }
   }
@@ -42,13 +45,13 @@ test "a scroll changes nothing, wherever on the timeline it begins and however i
   tab.store(:local, "plan", json.encode(plan))
   before = shown(tab)
   for part in [
-    ".chart",
-    ".lane.selected .slider",
-    ".lane:not(.selected) .slider",
-    ".lane.selected .controls",
-    ".refunds .track",
+    css(".chart"),
+    "Slide Drop CHEM 110",
+    "Slide Drop MATH 221",
+    css(".lane.selected .controls"),
+    css(".refunds .track"),
   ] {
-    swipe.make(tab, css(part), 250.0)
+    swipe.make(tab, part, 250.0)
     expect (part, shown(tab)) == (part, before)
     expect saved_plan(tab) == plan and tab.is_disabled("Undo")
   }
@@ -57,9 +60,8 @@ test "a scroll changes nothing, wherever on the timeline it begins and however i
 test "a scroll keeps a date that has just been typed" {
   tab = on_touch_screen(390, 800)
   tab.type("Date of Drop CHEM 110", "2027-02-10")
-  before = shown(tab)
   Swipe.up.make(tab, css(each(".chart", ".slider")), 250.0)
-  expect shown(tab) == before
+  expect shown(tab)[..2] == ["2027-02-10", "27"] and equation(tab).ends_with(" $12,568.00")
   tab.reload()
   expect tab.value("Date of Drop CHEM 110") == "2027-02-10"
 }
