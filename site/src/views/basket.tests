@@ -131,3 +131,13 @@ test "Escape asks before it throws away a half-filled course" {
   tab.press("escape")
   expect tab.count(css("dialog")) == 0
 }
+
+test "a double click on Keep or Drop counts once, but both presses of Undo count" {
+  tab = open_tab("/")
+  tab.double_click("Keep CHEM 110")
+  expect equation(tab) == "$13,030.00 $0.00 $13,030.00" and tab.count(css(".dropped")) == 0
+  tab.double_click("Drop MATH 221")
+  expect tab.texts(css(".dropped strong")) == ["MATH 221"]
+  tab.double_click("Undo")
+  expect equation(tab) == "$13,030.00 −$1,068.00 $11,962.00" and tab.is_disabled("Undo")
+}
