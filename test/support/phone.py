@@ -39,9 +39,9 @@ class Phone:
             assert time.monotonic() < deadline, f"This never came true: {code}"
             time.sleep(0.05)
 
-    def touch(self, kind, *points):
+    def touch(self, kind, *points, **params):
         fingers = [{"x": x, "y": y} for x, y in points]
-        self.call("Input.dispatchTouchEvent", type=f"touch{kind}", touchPoints=fingers)
+        self.call("Input.dispatchTouchEvent", type=f"touch{kind}", touchPoints=fingers, **params)
 
 
 @contextmanager
