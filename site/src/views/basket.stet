@@ -59,7 +59,12 @@ view CourseRow(course: Course) {
       if course.added is some(day) { <span class="badge success">"Add {words.day(day)}"</span> }
       if course.dropped is some(day) { <span class="badge danger">"Drop {words.day(day)}"</span> }
     </div>
-    <button class="small" aria-label="{@verb} {course.code}" on.click={drop_or_keep()}>
+    <button
+      class="small"
+      aria-label="{@verb} {course.code}"
+      data-single-press=""
+      on.click={drop_or_keep()}
+    >
       {@verb}
     </button>
     <button

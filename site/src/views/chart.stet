@@ -7,7 +7,7 @@ import ../rules/plan { Change }
 import ../rules/span { Span, shifted, whole_term }
 import ../state
 import ../words { money }
-import ./scrolling
+import ./presses
 import ./totals { SplitEffect }
 import ./track { Band, Track, middle_of }
 
@@ -88,13 +88,13 @@ view Chart(change: Change, day: Date, shown: Span, bars: List<Period>) {
       role="img"
       aria-label={bars.map(bar => "{words.days(bar.span)}: {words.effect(bar.effect)}.").join(" ")}
       on.pointerdown={
-        if event.button == 0 and not scrolling.is_under_way {
+        if event.button == 0 and not presses.is_stray {
           state.finish_slide()  // A typed date has to outlast a press that turns into a scroll.
           @is_held = true
           follow(event)
         }
       }
-      on.pointermove={if @is_held { follow(event) }}
+      on.pointermove={if @is_held and not presses.is_stray { follow(event) }}
       on.pointerup={
         @is_held = false
         state.finish_slide()

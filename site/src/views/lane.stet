@@ -6,7 +6,7 @@ import ../rules/plan { Change }
 import ../rules/span { Span, whole_term }
 import ../state
 import ../words
-import ./scrolling
+import ./presses
 import ./track { Track, middle_of }
 
 pub view Lane(change: Change, day: Date, shown: Span) {
@@ -49,7 +49,7 @@ pub view Lane(change: Change, day: Date, shown: Span) {
         key={shown}
         value={shown.offset_of(shown.nearest(day))}
         on.pointerdown={state.finish_slide()}
-        on.input={if not scrolling.is_under_way { state.slide(change, shown.day_at(value)) }}
+        on.input={if not presses.is_stray { state.slide(change, shown.day_at(value)) }}
         on.change={state.finish_slide()}
         on.pointerup={state.finish_slide()}
         on.pointercancel={state.abandon_slide()}
