@@ -35,6 +35,13 @@ pub fn on_touch_screen(width: Int, height: Int) -> BrowserTab {
   tab
 }
 
+pub fn in_language(language: Str) -> BrowserTab {
+  tab = open_blank_tab()
+  tab.set_language(language)
+  tab.visit("/")
+  tab
+}
+
 pub fn open_option(tab: BrowserTab, name: Str) { tab.click(css(".option .name", text: name)) }
 
 pub fn open_name(tab: BrowserTab) -> Text {

@@ -1,5 +1,5 @@
-import test_tabs { BrowserTab, css, open_blank_tab, open_tab }
-import ../steps { enter_home, equation, fill, in_rupees, saved_choices }
+import test_tabs { BrowserTab, css, open_tab }
+import ../steps { enter_home, equation, fill, in_language, in_rupees, saved_choices }
 
 with test_tabs
 
@@ -64,14 +64,42 @@ test "a rate is saved again as it was, however the reader's region writes number
     ("en-DE", "25.400,05"),
     ("en-ZA", "25400,05"),
   )
-  tab = open_blank_tab()
-  tab.set_language(language)
-  tab.visit("/")
+  tab = in_language(language)
   enter_home(tab, "INR", typed)
   tab.click("Home currency")
   tab.type("Code", "VND")
   tab.click("Save currency")
   expect saved_home(tab) == Home { code: "VND", rate: 25_400.05 }
+}
+
+fn final_bills(tab: BrowserTab) -> Text { tab.texts(css(".masthead .equation dd"))[4..].join(" ") }
+
+test "where only money is written with a decimal point, a rate and home amounts have one too" {
+  tab = in_language(each("en-DE", "en-NL", "en-FI"))
+  enter_home(tab, "VND", "25,400")
+  expect final_bills(tab) == "US$11,962.00 VND 303,834,800"
+  tab.click("Comparison")
+  expect tab.has_text(css(".home-rate"), "1 USD = 25,400 VND")
+  for (rate, due) in [("83.10", "INR 994,042"), ("83.125", "INR 994,341")] {
+    enter_home(tab, "INR", rate)
+    expect final_bills(tab) == "US$11,962.00 {due}"
+  }
+
+  enter_home(tab, "INR", "83,1")
+  expect tab.texts(css(".field-error"))
+    == ["Enter a rate from 0.0001 to 100,000, with up to four decimals."]
+  for target in ["Cancel", "Home currency", "Save currency"] { tab.click(target) }
+  expect saved_home(tab) == Home { code: "INR", rate: 83.125 }
+}
+
+test "a region whose bills have a decimal comma or lakhs keeps them" {
+  (language, rate, due) = each(
+    ("en-ZA", "83,125", "US$11 962,00 INR 994 341"),
+    ("en-IN", "83.1", "$11,962.00 INR 9,94,042"),
+  )
+  tab = in_language(language)
+  enter_home(tab, "INR", rate)
+  expect final_bills(tab).replace("\u{a0}", " ") == due
 }
 
 test "Escape asks before it throws away a half-filled form" {
