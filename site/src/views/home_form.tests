@@ -102,6 +102,47 @@ test "a region whose bills have a decimal comma or lakhs keeps them" {
   expect final_bills(tab).replace("\u{a0}", " ") == due
 }
 
+// There's one of these for each way in which an English browser writes numbers and money.
+const regions = [
+  "en-US", "en-IN", "en-AT", "en-DE", "en-CH", "en-SE", "en-DK", "en-FI", "en-FR", "en-GE", "en-ZA",
+]
+
+// Returns what stands between the digits of the example's final bill, which is 11962.00.
+fn marks_on_the_bill(tab: BrowserTab) -> (Text, Text) {
+  bill = tab.texts(css(".option .total"))[0]
+  (thousands, rest) = (bill.cut_text("11").1 else "").cut_text("962")
+  (thousands, (rest else "").cut_text("00").0)
+}
+
+test "in any region, a mark means in a rate and a home amount what it does in the school's bills" {
+  tab = in_language(each(regions))
+
+  // Some regions write euros in another way than dollars.
+  change_terms(tab, "Currency", each("USD", "EUR"))
+  (thousands, decimal) = marks_on_the_bill(tab)
+  for (typed, rate) in [
+    ("25{thousands}400", Rate(25_400)),
+    ("83{decimal}125", 83.125),
+    ("1{thousands}234{decimal}5678", 1234.5678),
+    ("2", 2),
+  ] {
+    enter_home(tab, "INR", typed)
+    expect (typed, saved_home(tab)?.rate) == (typed, rate)
+    for target in ["Home currency", "Save currency", "Comparison"] { tab.click(target) }
+    expect saved_home(tab)?.rate == rate and tab.has_text(css(".home-rate"), "= {typed} INR")
+  }
+
+  expect tab.texts(css(".masthead .home"))
+    == ["INR 26{thousands}060", "−INR 2{thousands}136", "INR 23{thousands}924"]
+
+  // A mark that the bills don't have could mean either.
+  for mark in [".", ","] {
+    if mark == thousands or mark == decimal { continue }
+    enter_home(tab, "INR", "83{mark}125")
+    expect tab.count(css(".field-error")) == 1 and saved_home(tab)?.rate == 2
+  }
+}
+
 test "Escape asks before it throws away a half-filled form" {
   tab = open_tab("/")
   tab.click("Home currency")
