@@ -14,14 +14,22 @@ pub data Home { code: HomeCode, rate: Rate }
 
 pub fn read_code(typed: Str) -> HomeCode? { HomeCode.of(unicode.trim(typed).upper_ascii()) }
 
-// A rate is typed as the page writes numbers, so 25,400 is a whole one if the mark is a point.
-pub fn read_rate(typed: Str, decimal_mark: Str) -> Rate? {
-  (whole, rest) = unicode.trim(typed).cut_text(decimal_mark)
+// These stand between the digits of the school's bills, in the reader's region.
+pub data Marks { thousands: Text, decimal: Text }
+
+// A rate is typed as those bills are written, so 25,400 is a whole one if they group with a comma.
+pub fn read_rate(typed: Str, marks: Marks) -> Rate? {
+  (whole, rest) = unicode.trim(typed).cut_text(marks.decimal)
   decimals = rest else ""
-  groups = whole.split(if decimal_mark == "," { '.' } else { ',' }).list()
+  groups = as_keyed(whole).split_text(as_keyed(marks.thousands)).list()
   if decimals.size > 4 or not are_thousands(groups) { return none }
   if not (groups.join("") + decimals).bytes.all(digit => digit.is_digit()) { return none }
   Rate.of(try FourPlaces.read("{groups.join("")}.{decimals}"))
+}
+
+// Some regions group digits with a space or an apostrophe that no key makes.
+fn as_keyed(text: Str) -> Text {
+  text.replace("\u{a0}", " ").replace("\u{202f}", " ").replace("’", "'")
 }
 
 // This tells 25,400 and India's 1,00,000 from 83,1 and 0,307, which are slips for a decimal mark.

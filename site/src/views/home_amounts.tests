@@ -1,5 +1,6 @@
 import test_tabs { BrowserTab, css, open_tab }
 import ../example { basket, example_plan, spring }
+import ../rules/courses { Course }
 import ../rules/plan { Change }
 import ../rules/samples { four_options }
 import ../steps {
@@ -189,4 +190,14 @@ test "on a phone, home amounts don't squeeze a minus sign off the school's figur
     expect tab.bounding_boxes(css(".masthead dt + dd")).all(figure => figure.height < 30.0)
     expect not tab.overflows_horizontally(css("html"))
   }
+}
+
+test "a home bill that's too large for a float has every digit" {
+  var plan = example_plan()
+  plan.terms.tuition.per_credit_above = 9_999_999
+  for i in 0..10 { plan.courses.push(Course { code: "LAB {i}", credits: 999 }) }
+  tab = open_plan(plan)
+  enter_home(tab, "VND", "99,999")
+  expect tab.texts(css(".masthead .equation dd"))[..2]
+    == ["$99,870,003,043.00", "VND 9,986,900,434,296,957"]
 }

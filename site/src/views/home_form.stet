@@ -2,7 +2,6 @@
 import calls
 import editing { Draft }
 import form_state
-import locale
 import unicode
 import ../rules/home { Home, Rate, read_code, read_rate }
 import ../rules/terms { Currency }
@@ -25,9 +24,8 @@ fn as_saved() -> Entry {
   }
 }
 
-// This leaves the digits ungrouped, since some regions group with a space, which isn't read back.
 fn as_typed(rate: Rate) -> Text {
-  rate.text().without_trailing_zeros().replace(".", locale.decimal_mark())
+  rate.text().without_trailing_zeros().replace(".", words.marks().decimal)
 }
 
 fn Entry.home(self) -> Home? {
@@ -36,7 +34,7 @@ fn Entry.home(self) -> Home? {
     "Enter a code of three letters from A to Z, such as INR.",
     field: "code",
   )
-  rate = read_rate(@rate, locale.decimal_mark()) else fail calls.invalid(
+  rate = read_rate(@rate, words.marks()) else fail calls.invalid(
     "Enter a rate from {words.rate(0.0001)} to {words.rate(100_000)}, with up to four decimals.",
     field: "rate",
   )

@@ -1,4 +1,7 @@
+import json
 import test_tabs { BrowserTab, css, open_tab }
+import ../example { example_plan }
+import ../rules/options { Choices }
 import ../steps { enter_home, equation, fill, in_language, in_rupees, saved_choices }
 
 with test_tabs
@@ -61,7 +64,8 @@ test "a rate is saved again as it was, however the reader's region writes number
   (language, typed) = each(
     ("en-US", "25,400.05"),
     ("en-IN", "25400.05"),
-    ("en-DE", "25.400,05"),
+    ("en-DE", "25,400.05"),
+    ("en-AT", "25.400,05"),
     ("en-ZA", "25400,05"),
   )
   tab = in_language(language)
@@ -102,6 +106,15 @@ test "a region whose bills have a decimal comma or lakhs keeps them" {
   expect final_bills(tab).replace("\u{a0}", " ") == due
 }
 
+test "a rate that's already saved keeps its worth in any region" {
+  var choices = Choices(example_plan())
+  expect choices.set_home(Home { code: "VND", rate: 25.4 })
+  tab = in_language("en-DE")
+  tab.store(:local, "plan", json.encode(choices))
+  for target in ["Home currency", "Save currency"] { tab.click(target) }
+  expect saved_choices(tab) == choices and final_bills(tab) == "US$11,962.00 VND 303,835"
+}
+
 // There's one of these for each way in which an English browser writes numbers and money.
 const regions = [
   "en-US", "en-IN", "en-AT", "en-DE", "en-CH", "en-SE", "en-DK", "en-FI", "en-FR", "en-GE", "en-ZA",
@@ -129,7 +142,8 @@ test "in any region, a mark means in a rate and a home amount what it does in th
     enter_home(tab, "INR", typed)
     expect (typed, saved_home(tab)?.rate) == (typed, rate)
     for target in ["Home currency", "Save currency", "Comparison"] { tab.click(target) }
-    expect saved_home(tab)?.rate == rate and tab.has_text(css(".home-rate"), "= {typed} INR")
+    expect saved_home(tab)?.rate == rate
+    expect tab.texts(css(".home-rate"))[0].contains("= {typed} INR")
   }
 
   expect tab.texts(css(".masthead .home"))
