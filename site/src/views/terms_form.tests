@@ -1,7 +1,10 @@
-import test_tabs { css, open_tab }
+import test_tabs { BrowserTab, css, open_tab }
 import ../steps { equation, fill, warnings }
 
 with test_tabs
+
+const first_day = "First day of classes"
+const move_dates = "Move the other dates with the first day"
 
 test "the terms are given in words" {
   expect open_tab("/").texts(css(".terms dd")) == [
@@ -67,8 +70,8 @@ test "terms that contradict themselves are refused with the reason" {
 test "every date can be moved to the next term at once" {
   tab = open_tab("/")
   tab.click("Edit terms")
-  tab.type("First day of classes", "2027-08-23")
-  tab.double_click("Move the other dates with the first day")
+  tab.type(first_day, "2027-08-23")
+  tab.double_click(move_dates)
   tab.click("Save terms")
   for part in [
     "Aug 23, 2027 to Dec 10, 2027",
@@ -78,6 +81,48 @@ test "every date can be moved to the next term at once" {
     "Fixed after Oct 3",
   ] {
     expect tab.has_text(css(".terms"), part)
+  }
+}
+
+fn other_date_fields() -> List<Text> {
+  ["Last day of classes"]
+    + List.filled_by(4, i => css(".refund-step:nth-of-type({i + 1}) [type=date]"))
+    + ["Adds are free through", "Refundable through", "Census date"]
+}
+
+fn other_dates(tab: BrowserTab) -> Text {
+  other_date_fields().map(field => tab.value(field).replace("2027-", "")).join(" ")
+}
+
+fn move_term(tab: BrowserTab, start: Str) {
+  tab.type(first_day, start)
+  tab.click(move_dates)
+}
+
+test "a date that has been typed stays as the others move, and goes with them the next time" {
+  tab = open_tab("/")
+  tab.click("Edit terms")
+  fill(tab, [(first_day, "2027-08-23"), ("Last day of classes", "2027-12-10")])
+  tab.click(move_dates)
+  expect other_dates(tab) == "12-10 08-29 09-05 09-12 09-19 09-05 09-05 10-03"
+  move_term(tab, "2027-08-30")
+  tab.click("Save terms")
+  for part in ["Aug 30, 2027 to Dec 17, 2027", "100% through Sep 5,", "Fixed after Oct 10."] {
+    expect tab.has_text(css(".terms"), part)
+  }
+}
+
+test "dates that another tab has moved aren't moved by as much again" {
+  (first, second) = (open_tab("/"), open_tab("/"))
+  first.click("Edit terms")
+  second.click("Edit terms")
+  move_term(second, "2027-01-25")
+  second.click("Save terms")
+  expect first.value(first_day) == "2027-01-25" and first.is_disabled(move_dates)
+  move_term(first, "2027-02-01")
+  first.click("Save terms")
+  for part in ["Feb 1, 2027 to May 21, 2027", "100% through Feb 7,", "Fixed after Mar 14."] {
+    expect second.has_text(css(".terms"), part)
   }
 }
 
