@@ -1,4 +1,8 @@
+import json
 import test_tabs { BrowserTab, css, open_tab }
+import ../example { example_plan, lakeside, spring }
+import ../rules/plan { Plan }
+import ../rules/terms { Calendar }
 import ../steps { equation, fill, warnings }
 
 with test_tabs
@@ -123,6 +127,84 @@ test "dates that another tab has moved aren't moved by as much again" {
   first.click("Save terms")
   for part in ["Feb 1, 2027 to May 21, 2027", "100% through Feb 7,", "Fixed after Mar 14."] {
     expect second.has_text(css(".terms"), part)
+  }
+}
+
+type Weeks = Int where -1 <= it <= 2
+type Field = Int where 0 <= it < 8
+type Move = type_first_day(Weeks) | type_other(Field, Weeks) | press | other_tab(Weeks)
+type Moves = List<Move> where it.size <= 7
+
+fn date_in(tab: BrowserTab, field: Str) -> Date {
+  Date.parse(tab.value(field)) else panic("it has a date")
+}
+
+fn type_later(tab: BrowserTab, field: Str, weeks: Int) {
+  tab.type(field, "{shifted(date_in(tab, field), 7 * weeks)}")
+  tab.focus("School")
+}
+
+// This is the example's terms, with every date that many weeks later.
+fn store_term(tab: BrowserTab, weeks: Int) {
+  days = 7 * weeks
+  var moved = lakeside()
+  for edit step in moved.refunds { step.through = shifted(step.through, days) }
+  moved.late_add.free_through = shifted(spring(1, 31), days)
+  moved.insurance.refund_through = shifted(spring(1, 31), days)
+  moved.census = shifted(spring(2, 28), days)
+  moved.calendar = Calendar {
+    first_day: shifted(spring(1, 18), days),
+    last_day: shifted(spring(5, 7), days),
+  }
+
+  tab.store(:local, "plan", json.encode(Plan { ..example_plan(), terms: moved }))
+}
+
+test "whatever has been done in either tab, a date stays as typed or keeps its distance" (
+  moves: Moves,
+) {
+  set_time_limit(120s)
+  tab = open_tab("/")
+  tab.click("Edit terms")
+  fields = other_date_fields()
+
+  // Each date is due this many days after the first day, unless it has been typed.
+  saved_gaps = [109, 6, 13, 20, 27, 13, 13, 41]
+  var gaps = copy saved_gaps, is_typed = [false; 8]
+  for move in moves + [:type_first_day(1), :press] {
+    before = fields.map(field => date_in(tab, field))
+    match move {
+      :type_first_day(weeks) => type_later(tab, first_day, weeks)
+      :type_other(at, weeks) => {
+        type_later(tab, fields[at], weeks)
+        is_typed[at] = true
+      }
+      :other_tab(weeks) => {
+        store_term(tab, weeks)
+
+        // A date that the form takes from that tab is no longer this one's.
+        for at, field in fields {
+          if date_in(tab, field) == before[at] { continue }
+          gaps[at] = saved_gaps[at]
+          is_typed[at] = false
+        }
+      }
+      :press => {
+        first = date_in(tab, first_day)
+        due = List.filled_by(8, at => if is_typed[at] {
+          before[at]
+        } else {
+          shifted(first, gaps[at])
+        })
+
+        expect tab.is_disabled(move_dates) == (due == before)
+        if due == before { continue }
+        tab.click(move_dates)
+        expect fields.map(field => date_in(tab, field)) == due
+        for at, day in due { gaps[at] = time.days_between(first, day) }
+        is_typed = [false; 8]
+      }
+    }
   }
 }
 
