@@ -3,17 +3,17 @@ import calls
 import editing { Draft }
 import form_state
 import icons { Icon }
-import time { Date }
-import ../rules/span { shifted }
 import ../rules/terms { Currency, Terms, WhenShort }
 import ../state
 import ./form_dialog { FormDialog }
+import ./move_dates { MoveDates, Placed }
 
 // Taking an Edit makes the form stop and say so, if another tab has changed the terms meanwhile.
 fn save(terms: calls.Edit<Terms>) { state.set_terms(form_state.typed(terms)) }
 
 pub view TermsDialog(on.close) {
   var draft = Draft.of(state.terms)
+  var placed = Placed()
 
   <FormDialog
     form_id="terms"
@@ -32,11 +32,11 @@ pub view TermsDialog(on.close) {
       }
     >
       <h2>"The school's terms"</h2>
-      <TermFields draft={edit @draft}/>
+      <TermFields draft={edit @draft} placed={edit @placed}/>
       <TuitionFields draft={edit @draft}/>
-      <RefundFields draft={edit @draft}/>
-      <FeeFields draft={edit @draft}/>
-      <ScholarshipFields draft={edit @draft}/>
+      <RefundFields draft={edit @draft} placed={edit @placed}/>
+      <FeeFields draft={edit @draft} placed={edit @placed}/>
+      <ScholarshipFields draft={edit @draft} placed={edit @placed}/>
       <footer>
         <button class="primary">"Save terms"</button>
         <button type="button" class="ghost" on.click={on.close()}>"Cancel"</button>
@@ -45,21 +45,7 @@ pub view TermsDialog(on.close) {
   </FormDialog>
 }
 
-view TermFields(edit draft: Draft<Terms>) {
-  // This is the first day that the draft's other dates go with.
-  var aligned_with = state.terms.calendar.first_day
-  live moved_by =
-    time.days_between(@aligned_with, @draft.calendar.first_day.value() else @aligned_with)
-
-  fn move_other_dates(days: Int) {
-    move(edit @draft.calendar.last_day, days)
-    move(edit @draft.late_add.free_through, days)
-    move(edit @draft.insurance.refund_through, days)
-    for i in 0..@draft.refunds.size { move(edit @draft.refunds[i].through, days) }
-    if @draft.census.value() is some(census) { @draft.census.set(shifted(census, days)) }
-    @aligned_with = shifted(@aligned_with, days)
-  }
-
+view TermFields(edit draft: Draft<Terms>, edit placed: Placed) {
   <fieldset>
     <legend>"The term"</legend>
     <div class="fields">
@@ -69,7 +55,12 @@ view TermFields(edit draft: Draft<Terms>) {
         "First day of classes" <input type="date" value={edit @draft.calendar.first_day}/>
       </label>
       <label>
-        "Last day of classes" <input type="date" value={edit @draft.calendar.last_day}/>
+        "Last day of classes"
+        <input
+          type="date"
+          value={edit @draft.calendar.last_day}
+          on.input={@placed.note_typed(:last_day, @draft.calendar.last_day.value())}
+        />
       </label>
       <label>
         "Currency"
@@ -78,14 +69,7 @@ view TermFields(edit draft: Draft<Terms>) {
         </select>
       </label>
     </div>
-    <button
-      type="button"
-      class="small"
-      disabled={@moved_by == 0}
-      on.click={move_other_dates(@moved_by)}
-    >
-      "Move the other dates with the first day"
-    </button>
+    <MoveDates draft={edit @draft} placed={edit @placed}/>
   </fieldset>
   <fieldset>
     <legend>"Credit minimums"</legend>
@@ -96,10 +80,6 @@ view TermFields(edit draft: Draft<Terms>) {
       </label>
     </div>
   </fieldset>
-}
-
-fn move(edit date: Draft<Date>, days: Int) {
-  if date.value() is some(day) { date.set(shifted(day, days)) }
 }
 
 view TuitionFields(edit draft: Draft<Terms>) {
@@ -125,12 +105,22 @@ view TuitionFields(edit draft: Draft<Terms>) {
   </fieldset>
 }
 
-view RefundFields(edit draft: Draft<Terms>) {
+view RefundFields(edit draft: Draft<Terms>, edit placed: Placed) {
   <fieldset>
     <legend>"Refunds"</legend>
-    for i, _ in @draft.refunds {
+    for i, step in @draft.refunds {
       <div class="fields refund-step">
-        <label>"Through" <input type="date" value={edit @draft.refunds[i].through}/></label>
+        <label>
+          "Through"
+          <input
+            type="date"
+            value={edit @draft.refunds[i].through}
+            on.input={@placed.note_typed(
+              :refund(step.id.value()),
+              @draft.refunds[i].through.value(),
+            )}
+          />
+        </label>
         <label>
           "Percent refunded" <input inputmode="numeric" value={edit @draft.refunds[i].percent}/>
         </label>
@@ -147,14 +137,19 @@ view RefundFields(edit draft: Draft<Terms>) {
   </fieldset>
 }
 
-view FeeFields(edit draft: Draft<Terms>) {
+view FeeFields(edit draft: Draft<Terms>, edit placed: Placed) {
   <fieldset>
     <legend>"Fees"</legend>
     <div class="fields">
       <label>"Term fees" <input inputmode="decimal" value={edit @draft.term_fees}/></label>
       <label>"Late-add fee" <input inputmode="decimal" value={edit @draft.late_add.fee}/></label>
       <label>
-        "Adds are free through" <input type="date" value={edit @draft.late_add.free_through}/>
+        "Adds are free through"
+        <input
+          type="date"
+          value={edit @draft.late_add.free_through}
+          on.input={@placed.note_typed(:free_adds, @draft.late_add.free_through.value())}
+        />
       </label>
     </div>
   </fieldset>
@@ -167,7 +162,12 @@ view FeeFields(edit draft: Draft<Terms>) {
         <input inputmode="decimal" value={edit @draft.insurance.min_credits}/>
       </label>
       <label>
-        "Refundable through" <input type="date" value={edit @draft.insurance.refund_through}/>
+        "Refundable through"
+        <input
+          type="date"
+          value={edit @draft.insurance.refund_through}
+          on.input={@placed.note_typed(:insurance, @draft.insurance.refund_through.value())}
+        />
       </label>
     </div>
     <label>
@@ -176,7 +176,7 @@ view FeeFields(edit draft: Draft<Terms>) {
   </fieldset>
 }
 
-view ScholarshipFields(edit draft: Draft<Terms>) {
+view ScholarshipFields(edit draft: Draft<Terms>, edit placed: Placed) {
   <fieldset>
     <legend>"Scholarships"</legend>
     for i, _ in @draft.scholarships {
@@ -205,7 +205,14 @@ view ScholarshipFields(edit draft: Draft<Terms>) {
       "Add a scholarship"
     </button>
     <div class="fields">
-      <label>"Census date" <input type="date" value={edit @draft.census}/></label>
+      <label>
+        "Census date"
+        <input
+          type="date"
+          value={edit @draft.census}
+          on.input={@placed.note_typed(:census, @draft.census.value())}
+        />
+      </label>
     </div>
     <small>
       "Changes after the census leave scholarships as they are. Leave it blank if they can change all term."
