@@ -115,7 +115,20 @@ test "late adds can be entered one after another" {
   expect tab.is_checked("Added after the original registration")
   tab.type("Code", "ART 2")
   tab.click("Save course")
-  expect tab.texts(css(".course .badge")) == ["Drop Feb 3", "Add Feb 6", "Add Feb 3"]
+  expect tab.texts(css(".course .badge")) == ["Drop Feb 3", "Add Feb 6", "Add Feb 6"]
+}
+
+test "the course after a free add isn't charged for being late" {
+  tab = open_tab("/")
+  tab.click("Add a course")
+  tab.click("Added after the original registration")
+  fill(tab, [("Code", "BIO 120"), ("Credits", "2"), ("Added on", "2027-01-20")])
+  tab.click("Save and add another")
+  expect tab.value("Added on") == "2027-01-20"
+  fill(tab, [("Code", "BIO 121"), ("Credits", "1")])
+  tab.click("Save course")
+  expect tab.texts(css(".course .badge")) == ["Drop Feb 3", "Add Jan 20", "Add Jan 20"]
+  expect equation(tab) == "$13,030.00 −$108.00 $12,922.00"
 }
 
 test "Escape asks before it throws away a half-filled course" {
