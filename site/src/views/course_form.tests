@@ -1,6 +1,7 @@
 import test_tabs { BrowserTab, css, open_tab }
+import ../example { spring }
 import ../rules/samples { four_options }
-import ../steps { fill, open_choices, open_option, rename, saved_choices }
+import ../steps { fill, open_choices, open_option, rename, saved_choices, saved_plan }
 
 with test_tabs
 
@@ -32,6 +33,30 @@ test "a registered course joins every option, and an added one just the open one
   tab.click("Edit BIO 120")
   tab.click("Remove from basket")
   expect options_with(tab, "BIO 120") == ["Swap", "Online"]
+}
+
+type Dating = registered | as_offered | early | late
+
+test "in any run of courses, an add whose date isn't typed gets the last add's" {
+  tab = open_tab("/")
+  tab.click("Add a course")
+  var offered = spring(2, 3)
+  for at, dating in [each(Dating.early, Dating.late), each(Dating.all), Dating.as_offered] {
+    tab.type("Code", "ART {at}")
+    if tab.is_checked(switch) == (dating == :registered) { tab.click(switch) }
+    if dating is :early | :late {
+      offered = if dating == :early { spring(1, 20) } else { spring(4, 1) }
+      tab.type("Added on", "{offered}")
+    }
+
+    tab.click("Save and add another")
+    added = saved_plan(tab)?.course("ART {at}")?.added
+    expect added == if dating == :registered { none } else { offered }
+  }
+
+  // The date that's offered isn't an entry that would be lost.
+  tab.press("escape")
+  expect tab.count(css("dialog")) == 0
 }
 
 test "a code that any option adds can't be registered, and the message names that option" {
