@@ -11,7 +11,8 @@ import ../state
 import ../words
 import ./form_dialog { FormDialog }
 
-// `course` is as it was when the form opened, or none for a new course.
+// `course` is as it was when the form opened, or none for a new course. `suggested` is the date
+// that an add starts with.
 data Opened { option: Int, course: Course?, suggested: Date }
 
 type Then = close | add_another
@@ -84,6 +85,7 @@ fn save(option: Int, replacing: Text?, entry: Entry) {
   match entry.then {
     :close => @opened = none
     :add_another => {
+      if edit @opened is some(next) { next.suggested = course.added else next.suggested }
       toasts.show("{course.code} is in the basket.", kind: :success)
       Window.focus("course-code")
     }
