@@ -23,6 +23,10 @@ COURSE_FORM = ["test", "site/src/views/course_form.tests"]
 PUTTING_OFF = ["test", "site/src/rules/putting_off.tests"]
 HOME_AMOUNTS = ["test", "site/src/views/home_amounts.tests"]
 HOME_FORM = ["test", "site/src/views/home_form.tests"]
+REGIONS = [*HOME_FORM, "--only", "any region"]
+SCROLLING = ["test", "site/src/views/scrolling.tests"]
+PRESSES = ["test", "site/src/views/presses.tests"]
+ANY_MOVES = ["test", "site/src/views/terms_form.tests", "--only", "either tab"]
 WHOLE_SHEET = "test/print_whole_sheet.py"
 
 
@@ -86,6 +90,19 @@ MISTAKES = [
     ("a home rate is saved for another tab's school currency", HOME_FORM, "views/home_form.stet",
      "school: state.terms.currency", "school: :usd"),
     ("print hides the home amounts", *print_style(".sheet :global(.home) { display: none }")),
+
+    ("unasked, a slider follows a finger that scrolls", SCROLLING, "views/lane.stet",
+     "if not presses.is_stray {", "if true {"),
+    ("unasked, a scroll selects a lane", SCROLLING, "state.stet",
+     "  @sliding = Slide { option", "  @last_touched = change\n  @sliding = Slide { option"),
+    ("unasked, the chart keeps a double click's second half", PRESSES, "views/presses.stet",
+     "  state.abandon_slide()", "  _ = state.selected"),
+    ("unasked, a rate is read with a dollar's marks", REGIONS, "words.stet",
+     "locale.money(amount, state.terms.currency.code,", 'locale.money(amount, "USD",'),
+    ("unasked, a typed census is moved", ANY_MOVES, "views/terms_form.stet",
+     "note_typed(:census,", "note_typed(:last_day,"),
+    ("unasked, a date that another tab puts back counts as typed", ANY_MOVES,
+     "views/move_dates.stet", "=> @dates.has(date)", "=> @dates.has(date) or true"),
 
     ("print loses the last option", *print_style(".sheet :global(.options-table table) { width: 120% }")),
     ("print stops after a page", *print_style(".sheet { max-height: 100vh; overflow: hidden }")),
