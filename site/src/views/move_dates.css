@@ -1,0 +1,1 @@
+button { justify-self: start }
