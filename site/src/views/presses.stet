@@ -10,6 +10,7 @@ const double_tap_pixels = 30.0
 data ButtonClick { button: Element, event: MouseEvent }
 
 var is_swiping = false
+var was_last_press_a_swipe = false
 
 // The page goes on moving after a flick, and a finger that stops it is part of that scroll.
 var is_gliding = false
@@ -18,26 +19,30 @@ var last_click: ButtonClick? = none
 var is_second_half = false
 var is_down = false
 
-live is_scrolling = @is_swiping or @is_gliding
-
 // Whatever acts on a press, and not on a click, has to ask this first.
-pub live is_stray = @is_scrolling or (@is_down and @is_second_half)
+pub live is_stray = @is_swiping or @is_gliding or (@is_down and @is_second_half)
 
 task follow_fingers {
   // The browser cancels a finger's pointer as it takes over to scroll.
-  window.on_pointercancel(event => @is_swiping = event.pointer_type == "touch")
+  window.on_pointercancel(event => note_swipe(event.pointer_type == "touch"))
   window.on_touchend(event => if event.touches.is_empty() { @is_swiping = false })
   window.on_touchcancel(_ => @is_swiping = false)
 
   // The window doesn't hear the end of a touch whose element has gone, and in some browsers it
   // never hears that a scroll has ended.
-  window.on_pointerdown(_ => @is_swiping = false, capture: true)
+  window.on_pointerdown(_ => note_swipe(false), capture: true)
   window.on_pointerup(_ => @is_gliding = false)
   await sleep(forever)
 }
 
+fn note_swipe(is_one: Bool) {
+  @is_swiping = is_one
+  @was_last_press_a_swipe = is_one
+}
+
+// After a quick flick, the page may not say that it's moving until the finger has lifted.
 task follow_page {
-  run while @is_scrolling
+  run while @was_last_press_a_swipe or @is_gliding
 
   window.on_scroll(_ => @is_gliding = true)
   window.on_scrollend(_ => @is_gliding = false)
