@@ -6,7 +6,7 @@ It's written in Stet, whose pages are experimental. It's meant for Chromium, and
 
     stet run --watch    # serves the page, and needs Node 22.15 or later
     stet prove
-    stet test --scripts # some of the tests need Chromium, and two need Python
+    stet test --scripts # some of the tests need Chromium, and the scripts need Python
     stet release        # writes the site to site/dist
 
 ## Five rules from the owner
@@ -34,6 +34,13 @@ The first visit opens a made-up example, in which a student drops chemistry in t
 
 Every tab shows the same plan. Saving a form keeps what another tab has changed meanwhile, and a course that has been removed or renamed there can't be saved. If two tabs change the same field, the last save wins.
 
+No date is saved that nobody chose:
+
+- **Scrolling never changes the plan.** A tap on a slider or the chart moves the date, and so does a sideways drag. A touch that turns into a scroll doesn't, and nor does a finger that joins a scroll or stops the page's glide. A date that was being typed is kept.
+- **Closing a form or a question changes only what was saved or agreed to in it.** A double click or tap on its button does just what one does, and so does one on Keep or Drop. Quick presses of Undo all count, and so do those of Delete option.
+- **Move the other dates with the first day** leaves any date that's been typed since the form opened, or since the button was last pressed. Every other date ends as far from the first day as it was before that was changed, even if another tab has moved the term meanwhile. The button is off when it has nothing to move.
+- After **Save and add another**, the next add starts on the date of the one that was just saved.
+
 ## Options
 
 A plan holds one to four named options, such as keeping a class, dropping it and swapping it. One is open, and both screens show it. Each has its final bill beside its name, and says whether it has a warning or a notice. Older plans and files, the example and a new student have just "Option 1".
@@ -43,7 +50,7 @@ A plan holds one to four named options, such as keeping a class, dropping it and
 - **New option** opens one with no adds or drops, and **Copy option** opens a copy of the open one. Both go last, under the first free name of "Option 1", "Option 2" and so on. The open one can be renamed, or deleted unless it's the only one.
 - Names are trimmed, have 1 to 30 characters (Unicode code points), and differ from each other and from "No changes", ignoring case.
 - Making, renaming or deleting an option is a step to undo, but opening one isn't. Undoing or redoing an option's edit opens it.
-- Each browser tab has its own open option, and a reload opens the first. When the open one goes, the one that was open before it opens again.
+- Each browser tab has its own open option, and a reload opens the first. When the open one goes, the one that was open before it opens again. But an edit in another tab makes this one forget which were open before, so the first option then opens, unless this tab has switched options since.
 - A course's form saves to the option that it was opened in, and is refused if that's gone. Starting a new student, opening a file or loading the example replaces every option.
 
 With two or more options, the comparison begins with **Options side by side**, which has a column for "No changes" and one for each option. A column's bill, credits and warnings are just what that option gives as a plan by itself. On a phone each row is a block, with a name over each figure. The open option's sheet follows, under its name. With one option, the sheet has no table and no option's name.
@@ -55,12 +62,13 @@ With two or more options, the comparison begins with **Options side by side**, w
 
 **Home currency** takes a code and a rate, so that the family can read the bill in its own money. It never changes a figure in the school's currency, a warning or a mark.
 
-- The code is three letters from A to Z, trimmed and shown in capitals, and can't be the school's. The rate is what one unit of the school's currency costs at home, from 0.0001 to 100,000, with up to four decimals. It's typed as the page writes numbers, so 25400 and 25,400 are the same, and 83,1 is refused. Saving with both blank removes it.
+- The code is three letters from A to Z, trimmed and shown in capitals, and can't be the school's. The rate is what one unit of the school's currency costs at home, from 0.0001 to 100,000, with up to four decimals. Saving with both blank removes it.
+- **A point or a comma means the same in the school's bills, the home amounts and the rate.** Their marks are those that the browser's region gives the school's currency. Beside a bill of $11,962.00, 25400 and 25,400 are the same rate, and 83,1 is refused. Beside US$11 962,00, the rate is 83,1 or 25 400, and one with a point is refused. A rate that's already saved keeps its worth in every region.
 - It belongs to the student, and all options share it. Changing it is one step to undo. A new student, the example and older plans have none, and changing the school's currency removes it.
 - A code and its rate go together. So if another tab changes either one, or the school's currency, a form that has been begun stops once to say so.
 - A home amount goes under the original bill, the dated adjustments and the final bill, under each day's adjustment but not its lines, and under each column's final bill and difference. Everything else is in the school's currency alone. The sheet gives the rate once, under its first heading.
 - Home amounts are whole numbers. A bill is rounded to the nearest, and a half goes away from zero.
-- **Home amounts add up exactly too,** as the brief asks of every bill. So an adjustment or a difference isn't rounded by itself: it's the rounded bill after it, less the rounded bill before. That can be one unit from what a calculator gives. At 83.15, the example's bills are INR 1,083,445 and INR 994,640, so its −$1,068.00 is −INR 88,805, and not −INR 88,804.
+- **Home amounts add up exactly too,** as the brief asks of every bill. So an adjustment or a difference isn't rounded by itself: it's the rounded bill after it, less the rounded bill before. That can be one unit from what a calculator gives, as the owner has agreed. At 83.15, the example's bills are INR 1,083,445 and INR 994,640, so its −$1,068.00 is −INR 88,805, and not −INR 88,804.
 
 ## The rules that it keeps
 
@@ -122,6 +130,7 @@ The limits on amounts, credits and deadlines are checked whenever a form, a file
 - **What the student sees.** For generated schools and baskets of up to six courses, a page test reads back every warning, every notice of scholarships at risk or of a date outside the term, each day's lines, both bills, every row of the other dates, each effect's two parts, and the chart's description and stripes. It does so with and without a home currency, whose amounts it reads too. It compares them with a slow day-by-day model, and adds up the figures as they're shown. The sheet is read in the same way with its print styles, for one plan.
 - **The options side by side.** For two to four generated options, a page test reads back every cell and its home amount, the marks, each column's warnings and notices, each option's tab and the open one's sheet, and compares them with the same model. Generated edits to the options are compared with a slow adviser's notes, including which courses are refused.
 - **The whole comparison reaches paper.** test/print_whole_sheet.py has Chromium print PDFs of the example, a plan of ten pages or more, four options, home amounts up to the highest rate, and plans with overlong words, names and amounts, on Letter or A4. Every word of the sheet has to be drawn there as often as it's on the sheet, inside the page and unclipped. It wouldn't notice text that's covered or too faint to read, or an awkward page break.
+- **No date or rate is saved unasked.** Swipes of four kinds from the chart and the sliders have to leave the page as it was. Every button that closes a dialog is double-clicked over the chart and over a slider. test/double_tap.py and test/stop_a_glide.py tap and flick in real time. All touch is Chromium's emulation, and none was tried on a real phone. Random runs of typing, moving the term and another tab's moves are compared with where each date should be. Rates and home amounts are compared with the bill's marks in eleven regions, in dollars and euros.
 - **The rest of the page,** by examples: the wording of reasons and terms, the table of courses, the size and place of bars, adding and editing courses, naming and opening options, entering a home currency and the sentence about its rate, older files, the forms, dragging, undo, files, two tabs at once, which dates have a year, and printing or leaving with a form open or a date half typed.
 
 The same model is a second opinion on the proved bill, for every line of every day. slow/plant_mistakes.py plants mistakes in the views and the rules, and checks that tests catch each one.
@@ -145,6 +154,6 @@ The brief leaves these open, and schools differ, so check them against yours. Th
 - site/src/rules has the rules and their claims, with no vars or views. Start at statement.stet and minimums.stet. falls.stet decides what a rise is charged, policy.stet says what's owed, for the claims, and model.tests has the slow model. A `Plan` is one option by itself. options.stet has `Choices`, which holds them all and is what's saved, and side_by_side.stet and putting_off.stet work out the table. home.stet works out the home amounts.
 - The claims have their own definitions of which courses are held and of each price, and the code is proved to agree with those. Keep the two apart.
 - site/src/state.stet has the saved plan, and every way to change it.
-- site/src/views has the views, each with its styles and tests beside it.
+- site/src/views has the views, each with its styles and tests beside it. Anything there that acts on a press, and not a click, has to ask presses.stet whether the press is a stray one.
 
 It uses Stet's look, data_table, undo, icons, dialog, menus, tabs, toasts, tooltips and shortcuts. It leaves out range_slider, since each date has one thumb, data_table's cards, which didn't show the options' names on a phone, and uploads, since a plan's file is read at once and sent nowhere. Stet has no part for charts, so that's drawn here.

@@ -96,6 +96,15 @@ test "each tab has its own open option, and opening one leaves the other's Undo 
   expect option_tabs(second)[0] == "Drop $13,030.00 No warning"
 }
 
+test "after another tab's edit, deleting the open option opens the first" {
+  (first, second) = (open_choices(four_options()), open_tab("/"))
+  open_option(first, "Online")
+  open_option(first, "Swap")
+  second.type("Student's name", "Wei Chen")
+  first.click("Delete option")
+  expect open_name(first) == "Drop"
+}
+
 test "the open option's bill and warning follow the slider, which holds still" {
   tab = open_choices(four_options())
   tab.resize(each(360, 1280), 1600)
