@@ -34,7 +34,10 @@ fn other_dates(draft: Draft<Terms>) -> List<(DateField, Date)> {
     (:insurance, draft.insurance.refund_through.value()),
     (:census, draft.census.value()),
   ]
-  for step in draft.refunds { fields.push((:refund(step.id.value()), step.through.value())) }
+  for step in draft.refunds {
+    fields.push((:refund(step.id.value()), step.through.value()))
+  }
+
   fields.filter_map(((field, day)) => (field, try day))
 }
 
@@ -43,7 +46,10 @@ fn Placed.all_moved(self, take draft: Draft<Terms>, first_day: Date) -> Draft<Te
   @move(:free_adds, edit draft.late_add.free_through, first_day)
   @move(:insurance, edit draft.insurance.refund_through, first_day)
   if draft.census.value() is some(day) { draft.census.set(@moved(:census, day, first_day)) }
-  for edit step in draft.refunds { @move(:refund(step.id.value()), edit step.through, first_day) }
+  for edit step in draft.refunds {
+    @move(:refund(step.id.value()), edit step.through, first_day)
+  }
+
   draft
 }
 
