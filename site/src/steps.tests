@@ -11,6 +11,10 @@ pub fn equation(tab: BrowserTab) -> Text { tab.texts(css(".masthead .equation dd
 
 pub fn warnings(tab: BrowserTab) -> List<Text> { tab.texts(css(".standing li")) }
 
+pub fn click_each(tab: BrowserTab, targets: [Str]) {
+  for target in targets { tab.click(target) }
+}
+
 pub fn fill(tab: BrowserTab, entries: [(Str, Str)]) {
   for (label, text) in entries { tab.type(label, text) }
 }
@@ -42,6 +46,27 @@ pub fn in_language(language: Str) -> BrowserTab {
   tab
 }
 
+// `change` is a lane's name, such as "Drop CHEM 110".
+pub fn enter_date(tab: BrowserTab, change: Str, day: Str) {
+  tab.type("Date of {change}", day)
+  tab.press("enter")
+}
+
+// The example's timeline runs from January 14 to March 7.
+pub const days_shown = 53.0
+
+// Returns how far across the example's chart, or a slider under it, that many days reach.
+pub fn x_of(tab: BrowserTab, days: F64) -> F64 {
+  tab.bounding_box(css(".chart")).width * days / days_shown
+}
+
+// This stops at the question, or at the message if the file is refused.
+pub fn open_file(tab: BrowserTab, contents: [u8]) {
+  tab.add_file("plan.json", "application/json", contents)
+  click_each(tab, ["File", "Open a file"])
+  tab.type(css("#plan-file"), "plan.json")
+}
+
 pub fn open_option(tab: BrowserTab, name: Str) { tab.click(css(".option .name", text: name)) }
 
 pub fn open_name(tab: BrowserTab) -> Text {
@@ -63,7 +88,7 @@ pub fn enter_home(tab: BrowserTab, code: Str, rate: Str) {
   tab.click("Save currency")
 }
 
-pub fn in_rupees() -> BrowserTab {
+pub fn open_in_rupees() -> BrowserTab {
   tab = open_tab("/")
   enter_home(tab, " inr ", "83.10")
   tab

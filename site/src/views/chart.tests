@@ -1,7 +1,7 @@
 import test_tabs { BrowserTab, css, open_tab }
 import ../example { spring }
 import ../rules/courses { Course }
-import ../steps { dropping_math_on, dropping_on, equation, open_plan }
+import ../steps { dropping_math_on, dropping_on, equation, open_plan, x_of }
 
 with test_tabs
 
@@ -9,11 +9,6 @@ const field = "Date of Drop CHEM 110"
 
 fn verdict(tab: BrowserTab) -> Text {
   tab.texts(css(".verdict .sentence, .verdict small")).join(" ")
-}
-
-// The example's chart has 53 days, from January 14.
-fn x_of(tab: BrowserTab, offset: F64) -> F64 {
-  tab.bounding_box(css(".chart")).width * offset / 53.0
 }
 
 test "the verdict gives the effect, and how long it holds" {
@@ -108,7 +103,7 @@ test "each bar covers its days and is as tall as its amount, and the flag marks 
   zero = plot.y + plot.height * 750.0 / 3030.0
   for (drawn, expected) in [
     (bars[2].x - plot.x, x_of(tab, 18.0)),
-    (flag.x + flag.width * 20.5 / 53.0 - plot.x, x_of(tab, 20.5)),
+    (flag.x + flag.width * 20.5 / steps.days_shown - plot.x, x_of(tab, 20.5)),
     (bars[2].y, zero),
     (bars[2].height, plot.height * 1068.0 / 3030.0),
     (bars[4].width + 2.0, x_of(tab, 14.0)),

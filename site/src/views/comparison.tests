@@ -1,7 +1,7 @@
 import test_tabs { css, open_tab }
 import ../example { spring }
 import ../rules/span { shifted }
-import ../steps { dropping_math_on, dropping_on, equation, open_plan, rows, warnings }
+import ../steps { click_each, dropping_math_on, dropping_on, equation, open_plan, rows, warnings }
 
 with test_tabs
 
@@ -129,7 +129,7 @@ test "the paper has the comparison and nothing else, whatever is open" {
     ("File, New student", "dialog"),
     ("Drop MATH 221", "#notices"),
   )
-  for target in clicks.split_text(", ") { tab.click(target) }
+  click_each(tab, clicks.split_text(", ").list())
   expect tab.is_visible(css(opened))
 
   tab.set_printing(true)

@@ -1,7 +1,7 @@
 import test_tabs { BrowserTab, css, open_tab }
 import ../example { spring }
 import ../rules/samples { four_options }
-import ../steps { fill, open_choices, open_option, rename, saved_choices, saved_plan }
+import ../steps { click_each, open_choices, open_option, rename, saved_choices, saved_plan }
 
 with test_tabs
 
@@ -107,7 +107,7 @@ test "a form is refused if its option is gone, whatever has taken its place" {
   begin_adding_art(first)
   open_option(second, name)
   if loss == :new_student {
-    for target in ["File", "New student", "Replace this plan"] { second.click(target) }
+    click_each(second, ["File", "New student", "Replace this plan"])
   } else {
     second.click("Delete option")
   }

@@ -4,56 +4,48 @@ import ../rules/courses { Course }
 import ../rules/plan { Change }
 import ../rules/samples { four_options }
 import ../steps {
-  enter_home, equation, fill, in_rupees, open_choices, open_plan, rename, rows, warnings,
+  click_each, enter_date, enter_home, equation, fill, open_choices, open_file, open_in_rupees,
+  open_plan, rename, rows, warnings, x_of,
 }
 
 with test_tabs
 
-const case_1 = "$13,030.00 INR 1,082,793 −$1,068.00 −INR 88,751 $11,962.00 INR 994,042"
+const equation_in_rupees = "$13,030.00 INR 1,082,793 −$1,068.00 −INR 88,751 $11,962.00 INR 994,042"
 const sentence = "Home amounts are at 1 USD = 83.1 INR, as entered. The school bills in USD."
 
 fn at_the_top(tab: BrowserTab) -> List<Text> { tab.texts(css(".masthead .home")) }
 
 fn days(tab: BrowserTab) -> List<Text> { tab.texts(css(".ledger .home")) }
 
-fn move(tab: BrowserTab, change: Str, day: Str) {
-  tab.type("Date of {change}", day)
-  tab.press("enter")
-}
-
-fn click_each(tab: BrowserTab, targets: [Str]) {
-  for target in targets { tab.click(target) }
-}
-
 test "the totals and each day have a home amount, on both screens and on paper" {
-  tab = in_rupees()
-  expect equation(tab) == case_1 and days(tab) == ["−INR 88,751"]
+  tab = open_in_rupees()
+  expect equation(tab) == equation_in_rupees and days(tab) == ["−INR 88,751"]
   expect tab.screen().count("INR") == 4
 
   if each(true, false) { tab.click("Comparison") } else { tab.set_printing(true) }
-  expect tab.texts(css(".sheet .equation dd")).join(" ") == case_1
+  expect tab.texts(css(".sheet .equation dd")).join(" ") == equation_in_rupees
   expect tab.texts(css(".ledger .day .amount")) == ["−$1,068.00 −INR 88,751"]
   expect tab.texts(css(".sheet > header .home-rate")) == [sentence] and warnings(tab).size == 2
   expect tab.texts(css(".sheet"))[0].count("INR") == 5
 }
 
 test "home amounts follow the slider before it's let go" {
-  tab = in_rupees()
-  tab.point_at(css(".chart"), tab.bounding_box(css(".chart")).width * 32.5 / 53.0, 50.0)
+  tab = open_in_rupees()
+  tab.point_at(css(".chart"), x_of(tab, 32.5), 50.0)
   tab.pointer_down()
   expect tab.value("Date of Drop CHEM 110") == "2027-02-15"
   expect at_the_top(tab) == ["INR 1,082,793", "+INR 62,325", "INR 1,145,118"]
   expect days(tab) == ["+INR 62,325"]
   tab.pointer_up()
 
-  move(tab, "Drop CHEM 110", "2027-02-03")
+  enter_date(tab, "Drop CHEM 110", "2027-02-03")
   tab.click("Drop MATH 221")
-  move(tab, "Drop MATH 221", "2027-01-20")
+  enter_date(tab, "Drop MATH 221", "2027-01-20")
   expect days(tab) == ["INR 0", "−INR 183,485"] and at_the_top(tab)[2] == "INR 899,308"
 }
 
 test "a half rounds up, a large rate is grouped, and each change is one step to undo" {
-  tab = in_rupees()
+  tab = open_in_rupees()
   enter_home(tab, "INR", "83.25")
   expect at_the_top(tab) == ["INR 1,084,748", "−INR 88,911", "INR 995,837"]
   enter_home(tab, "VND", "25400")
@@ -61,11 +53,11 @@ test "a half rounds up, a large rate is grouped, and each change is one step to 
   expect at_the_top(tab)[2] == "VND 303,834,800"
   expect tab.texts(css(".home-rate")) == [sentence.replace("83.1 INR", "25,400 VND")]
   click_each(tab, ["Undo", "Undo"])
-  expect equation(tab) == case_1 and tab.texts(css(".home-rate")) == [sentence]
+  expect equation(tab) == equation_in_rupees and tab.texts(css(".home-rate")) == [sentence]
 }
 
 test "home amounts add up where rounding each by itself wouldn't" {
-  tab = in_rupees()
+  tab = open_in_rupees()
   enter_home(tab, "INR", "83.15")
   expect at_the_top(tab) == ["INR 1,083,445", "−INR 88,805", "INR 994,640"]
   expect days(tab) == ["−INR 88,805"]
@@ -75,7 +67,7 @@ test "home amounts add up where rounding each by itself wouldn't" {
 }
 
 test "each column has a home bill and difference, and the mark goes by the school's figures" {
-  tab = in_rupees()
+  tab = open_in_rupees()
   tab.click("Copy option")
   rename(tab, "Swap")
   click_each(tab, ["Add a course", "Added after the original registration"])
@@ -98,13 +90,13 @@ test "each column has a home bill and difference, and the mark goes by the schoo
 }
 
 test "a negative bill's half goes away from zero, and its notice is in dollars alone" {
-  tab = in_rupees()
+  tab = open_in_rupees()
   tab.click("Edit terms")
   tab.type("Census date", "2027-01-20")
   click_each(tab, ["Save terms", "Keep CHEM 110"])
   for course in basket() {
     tab.click("Drop {course.code}")
-    move(tab, "Drop {course.code}", "2027-01-22")
+    enter_date(tab, "Drop {course.code}", "2027-01-22")
   }
 
   enter_home(tab, "KWD", "0.307")
@@ -126,7 +118,7 @@ test "once it's removed, both screens are as they were" {
 }
 
 test "a file, a reload and another tab have it, but a new student and the example don't" {
-  tab = in_rupees()
+  tab = open_in_rupees()
   (item, figures) = each(
     ("New student", "$0.00 $0.00 $0.00"),
     ("Load the example", "$13,030.00 −$1,068.00 $11,962.00"),
@@ -134,13 +126,11 @@ test "a file, a reload and another tab have it, but a new student and the exampl
   click_each(tab, ["File", "Save to a file", "File", item, "Replace this plan"])
   expect equation(tab) == figures
 
-  tab.add_file("plan.json", "application/json", tab.downloads()[0].body)
-  click_each(tab, ["File", "Open a file"])
-  tab.type(css("#plan-file"), "plan.json")
+  open_file(tab, tab.downloads()[0].body)
   tab.click("Replace this plan")
-  expect equation(tab) == case_1
+  expect equation(tab) == equation_in_rupees
   tab.reload()
-  expect equation(tab) == case_1 and equation(open_tab("/")) == case_1
+  expect equation(tab) == equation_in_rupees and equation(open_tab("/")) == equation_in_rupees
 }
 
 test "home amounts fit a phone, and go under the school's figures" {
@@ -171,7 +161,7 @@ test "on a phone, a slider holds still as the home amounts change" {
     tab.resize(width, 800)
     var heights = Set<Text>()
     for day in ["2027-01-20", "2027-02-15", "2027-03-01"] {
-      move(tab, "Drop CHEM 110", day)
+      enter_date(tab, "Drop CHEM 110", day)
       _ = heights.add(tab.bounding_box(css(".masthead")).height.to_fixed(0))
     }
 

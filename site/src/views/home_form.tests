@@ -2,7 +2,9 @@ import json
 import test_tabs { BrowserTab, css, open_tab }
 import ../example { example_plan }
 import ../rules/options { Choices }
-import ../steps { enter_home, equation, fill, in_language, in_rupees, saved_choices }
+import ../steps {
+  click_each, enter_home, equation, fill, in_language, open_in_rupees, saved_choices,
+}
 
 with test_tabs
 
@@ -17,7 +19,7 @@ fn change_terms(tab: BrowserTab, label: Str, text: Str) {
 }
 
 test "a home currency is saved, comes back in its form, and is one step to undo" {
-  tab = in_rupees()
+  tab = open_in_rupees()
   expect saved_home(tab) == rupees and tab.count(css("dialog")) == 0
   tab.click("Home currency")
   expect (tab.value("Code"), tab.value("Rate")) == ("INR", "83.1")
@@ -31,7 +33,7 @@ test "a home currency is saved, comes back in its form, and is one step to undo"
 test "a wrong code or rate is refused with the reason, and changes nothing" {
   no_code = "Enter a code of three letters from A to Z, such as INR."
   no_rate = "Enter a rate from 0.0001 to 100,000, with up to four decimals."
-  tab = in_rupees()
+  tab = open_in_rupees()
   for (code, rate, why) in [
     ("IN", "83.1", no_code),
     ("IN1", "83.1", no_code),
@@ -55,7 +57,7 @@ test "a wrong code or rate is refused with the reason, and changes nothing" {
 }
 
 test "saving with both blank removes it" {
-  tab = in_rupees()
+  tab = open_in_rupees()
   enter_home(tab, " ", "")
   expect saved_home(tab) is none and tab.count(css("dialog")) == 0
 }
@@ -92,7 +94,7 @@ test "where only money is written with a decimal point, a rate and home amounts 
   enter_home(tab, "INR", "83,1")
   expect tab.texts(css(".field-error"))
     == ["Enter a rate from 0.0001 to 100,000, with up to four decimals."]
-  for target in ["Cancel", "Home currency", "Save currency"] { tab.click(target) }
+  click_each(tab, ["Cancel", "Home currency", "Save currency"])
   expect saved_home(tab) == Home { code: "INR", rate: 83.125 }
 }
 
@@ -111,7 +113,7 @@ test "a rate that's already saved keeps its worth in any region" {
   expect choices.set_home(Home { code: "VND", rate: 25.4 })
   tab = in_language("en-DE")
   tab.store(:local, "plan", json.encode(choices))
-  for target in ["Home currency", "Save currency"] { tab.click(target) }
+  click_each(tab, ["Home currency", "Save currency"])
   expect saved_choices(tab) == choices and final_bills(tab) == "US$11,962.00 VND 303,835"
 }
 
@@ -141,7 +143,7 @@ test "in any region, a mark means in a rate and a home amount what it does in th
   ] {
     enter_home(tab, "INR", typed)
     expect (typed, saved_home(tab)?.rate) == (typed, rate)
-    for target in ["Home currency", "Save currency", "Comparison"] { tab.click(target) }
+    click_each(tab, ["Home currency", "Save currency", "Comparison"])
     expect saved_home(tab)?.rate == rate
     expect tab.texts(css(".home-rate"))[0].contains("= {typed} INR")
   }
@@ -167,7 +169,7 @@ test "Escape asks before it throws away a half-filled form" {
 }
 
 test "only a change of the school's currency removes it, and one undo brings both back" {
-  tab = in_rupees()
+  tab = open_in_rupees()
   change_terms(tab, "Term fees", "525")
   expect saved_home(tab) == rupees
   change_terms(tab, "Currency", "CAD")
@@ -190,7 +192,7 @@ test "the forms of two tabs keep each other's changes" {
 }
 
 test "a form that's untouched keeps another tab's home currency" {
-  (first, second) = (in_rupees(), open_tab("/"))
+  (first, second) = (open_in_rupees(), open_tab("/"))
   first.click("Home currency")
   enter_home(second, "VND", "25400")
   first.click("Save currency")
@@ -198,7 +200,7 @@ test "a form that's untouched keeps another tab's home currency" {
 }
 
 test "a rate isn't saved unseen for a code that another tab has entered" {
-  (first, second) = (in_rupees(), open_tab("/"))
+  (first, second) = (open_in_rupees(), open_tab("/"))
   first.click("Home currency")
   first.type("Rate", "84")
   enter_home(second, "VND", "25400")

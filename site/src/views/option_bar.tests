@@ -2,7 +2,7 @@ import json
 import test_tabs { css, open_tab }
 import ../rules/samples { four_options }
 import ../steps {
-  equation, open_choices, open_name, open_option, option_tabs, rename, saved_choices,
+  equation, open_choices, open_name, open_option, option_tabs, rename, saved_choices, x_of,
 }
 
 with test_tabs
@@ -109,12 +109,12 @@ test "the open option's bill and warning follow the slider, which holds still" {
   tab = open_choices(four_options())
   tab.resize(each(360, 1280), 1600)
   open_option(tab, "Swap")
-  (before, chart) = (option_tabs(tab), tab.bounding_box(css(".chart")))
+  before = option_tabs(tab)
   bar = tab.bounding_box(css(".option-bar"))
   expect before[1] == "Swap $12,997.00 No warning"
 
-  // The chart has 53 days from January 14, so this moves the drop to January 20.
-  tab.point_at(css(".chart"), chart.width * 6.5 / 53.0, 50.0)
+  // This moves the drop to January 20.
+  tab.point_at(css(".chart"), x_of(tab, 6.5), 50.0)
   tab.pointer_down()
   expect option_tabs(tab) == [before[0], "Swap $12,925.00 Has a warning", before[2], before[3]]
   expect tab.bounding_box(css(".option-bar")).height == bar.height

@@ -1,22 +1,12 @@
-import test_tabs { BrowserTab, css, open_tab }
+import test_tabs { css, open_tab }
 import ../rules/home { Home }
 import ../rules/samples { four_options }
 import ../steps {
-  equation, open_choices, open_name, open_option, option_tabs, saved_choices, saved_plan,
+  click_each, equation, open_choices, open_file, open_name, open_option, option_tabs, saved_choices,
+  saved_plan,
 }
 
 with test_tabs
-
-fn choose(tab: BrowserTab, item: Str) {
-  tab.click("File")
-  tab.click(item)
-}
-
-fn open(tab: BrowserTab, contents: [u8]) {
-  tab.add_file("plan.json", "application/json", contents)
-  choose(tab, "Open a file")
-  tab.type(css("#plan-file"), "plan.json")
-}
 
 test "a new student has the school's prices, but not the last one's scholarships or waiver" {
   tab = open_tab("/")
@@ -25,8 +15,7 @@ test "a new student has the school's prices, but not the last one's scholarships
   tab.click("Save terms")
   expect equation(tab) == "$11,650.00 −$1,068.00 $10,582.00"
 
-  choose(tab, "New student")
-  tab.click("Replace this plan")
+  click_each(tab, ["File", "New student", "Replace this plan"])
   expect equation(tab) == "$0.00 $0.00 $0.00" and tab.value("Student's name") == ""
   tab.click("Add a course")
   tab.type("Code", "ART")
@@ -42,23 +31,22 @@ test "a new student has the school's prices, but not the last one's scholarships
 test "a plan that's saved to a file can be opened again" {
   tab = open_tab("/")
   tab.click("Drop ENGL 105")
-  choose(tab, "Save to a file")
+  click_each(tab, ["File", "Save to a file"])
   file = tab.downloads()[0]
   expect file.name == "Ananya Rao.json"
-  choose(tab, "Load the example")
-  tab.click("Replace this plan")
+  click_each(tab, ["File", "Load the example", "Replace this plan"])
 
-  open(tab, file.body)
+  open_file(tab, file.body)
   tab.click("Cancel")
   expect tab.texts(css(".load")) == ["15 → 11 credits"]
-  open(tab, file.body)
+  open_file(tab, file.body)
   tab.click("Replace this plan")
   expect tab.texts(css(".load")) == ["15 → 8 credits"]
 }
 
 test "a file or a saved plan that can't be read is reported" {
   tab = open_tab("/")
-  open(tab, "[1, 2]")
+  open_file(tab, "[1, 2]")
   expect tab.has_text(css(".toasts"), "That file isn't a plan that this page can read.")
   tab.store(:local, "plan", "[1, 2]")
   tab.reload()
@@ -67,7 +55,7 @@ test "a file or a saved plan that can't be read is reported" {
 
 test "a file that has a course twice is refused, however it's capitalized" {
   tab = open_tab("/")
-  open(
+  open_file(
     tab,
     each(
       json.encode(example_plan()).replace("MATH 221", "cs 201"),
@@ -82,16 +70,15 @@ test "a file has every option, and the example and a new student have just Optio
   tab = open_choices(four_options())
   open_option(tab, "Swap")
   before = option_tabs(tab)
-  choose(tab, "Save to a file")
+  click_each(tab, ["File", "Save to a file"])
   (item, bill) = each(("New student", "$0.00"), ("Load the example", "$11,962.00"))
-  choose(tab, item)
-  tab.click("Replace this plan")
+  click_each(tab, ["File", item, "Replace this plan"])
   expect option_tabs(tab) == ["Option 1 {bill} Has a warning"]
   tab.click("Undo")
   expect option_tabs(tab) == before
   tab.click("Redo")
 
-  open(tab, tab.downloads()[0].body)
+  open_file(tab, tab.downloads()[0].body)
   tab.click("Replace this plan")
   expect saved_choices(tab)?.with_ids_from(1) == four_options() and open_name(tab) == "Drop"
 }
@@ -120,7 +107,7 @@ test "a file or a plan that was saved before there were options opens as Option 
   tab = open_tab("/")
   tab.click("Keep CHEM 110")
   if each(true, false) {
-    open(tab, older_file)
+    open_file(tab, older_file)
     tab.click("Replace this plan")
   } else {
     tab.store(:local, "plan", older_file)
@@ -149,7 +136,7 @@ test "options that were saved before there was a home currency all open, and hav
   expect theirs.set_home(Home { code: "INR", rate: 83.1 })
   tab = open_choices(theirs)
   if each(true, false) {
-    open(tab, older_options())
+    open_file(tab, older_options())
     tab.click("Replace this plan")
   } else {
     tab.store(:local, "plan", older_options())

@@ -2,7 +2,10 @@ import test_tabs { BrowserTab, css, open_tab }
 import ../example { basket }
 import ../rules/samples { four_options }
 import ../rules/terms { Terms }
-import ../steps { fill, open_choices, open_name, open_option, rename, rows, saved_choices }
+import ../steps {
+  click_each, enter_date, fill, open_choices, open_file, open_name, open_option, rename, rows,
+  saved_choices,
+}
 
 with test_tabs
 
@@ -47,11 +50,6 @@ fn add_biology(tab: BrowserTab, credits: Str, taught: Str) {
   tab.click("Save course")
 }
 
-fn move(tab: BrowserTab, change: Str, day: Str) {
-  tab.type("Date of {change}", day)
-  tab.press("enter")
-}
-
 fn edit_course(tab: BrowserTab, code: Str, label: Str, text: Str) {
   tab.click("Edit {code}")
   tab.type(label, text)
@@ -93,7 +91,7 @@ test "four options are made from the example, and set side by side" {
   rename(tab, "Leave")
   for course in basket() {
     tab.click("Drop {course.code}")
-    move(tab, "Drop {course.code}", "2027-03-01")
+    enter_date(tab, "Drop {course.code}", "2027-03-01")
   }
 
   expect on_paper(tab) == four_columns
@@ -170,8 +168,8 @@ test "columns that tie are both marked, and a swap's dates are put off together"
     == ["$13,030.00{mark}", "$11,962.00", "$13,030.00{mark}", "$12,997.00", "$13,030.00"]
 
   edit_course(tab, "BIO 120", "Course fee", "")
-  move(tab, "Add BIO 120", "2027-01-25")
-  move(tab, "Drop CHEM 110", "2027-01-29")
+  enter_date(tab, "Add BIO 120", "2027-01-25")
+  enter_date(tab, "Drop CHEM 110", "2027-01-29")
   expect row(tab, "Adds and drops")[2] == "Add BIO 120 on Jan 25 Drop CHEM 110 on Jan 29"
   expect row(tab, "Final bill")[2] == "$12,886.00{mark}"
   expect row(tab, "Same bill through")[2] == "Jan 27, then +$36.00"
@@ -208,7 +206,7 @@ test "the cheapest column isn't marked if it has the notice about scholarships" 
   fill(tab, [("Total credits", "0"), ("In-person credits", "0"), ("Census date", "2027-01-20")])
   tab.click("Save terms")
   open_option(tab, "Leave")
-  for course in basket() { move(tab, "Drop {course.code}", "2027-01-22") }
+  for course in basket() { enter_date(tab, "Drop {course.code}", "2027-01-22") }
 
   expect row(tab, "Credit minimums") == List.filled(5, Text("Met"))
   expect row(tab, "Final bill")
@@ -223,14 +221,8 @@ test "the cheapest column isn't marked if it has the notice about scholarships" 
 
 test "the table is the same after a file is saved and opened for a new student" {
   tab = open_choices(four_options())
-  for target in ["File", "Save to a file", "File", "New student", "Replace this plan"] {
-    tab.click(target)
-  }
-
-  tab.add_file("plan.json", "application/json", tab.downloads()[0].body)
-  tab.click("File")
-  tab.click("Open a file")
-  tab.type(css("#plan-file"), "plan.json")
+  click_each(tab, ["File", "Save to a file", "File", "New student", "Replace this plan"])
+  open_file(tab, tab.downloads()[0].body)
   tab.click("Replace this plan")
   expect on_paper(tab) == four_columns
 }
@@ -238,7 +230,7 @@ test "the table is the same after a file is saved and opened for a new student" 
 test "a second drop is in its option's column, sheet and chart" {
   tab = open_choices(four_options())
   tab.click("Drop MATH 221")
-  move(tab, "Drop MATH 221", "2027-01-20")
+  enter_date(tab, "Drop MATH 221", "2027-01-20")
   expect row(tab, "Final bill")[1] == "$10,822.00"
   expect printed(tab, ".split") == [
     "As planned, it saves $1,140.00. That's $0.00 on Jan 20, and −$1,140.00 through later adds and drops.",

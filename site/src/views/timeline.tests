@@ -1,7 +1,9 @@
 import test_tabs { BrowserTab, css, open_blank_tab, open_tab }
 import ../example { spring }
 import ../rules/courses { Course }
-import ../steps { dropping_on, equation, on_touch_screen, open_plan, saved_plan, warnings }
+import ../steps {
+  dropping_on, enter_date, equation, on_touch_screen, open_plan, saved_plan, warnings, x_of,
+}
 
 with test_tabs
 
@@ -51,8 +53,7 @@ test "the strips show the weeks, the refunds and the credits" {
 
 test "a typed date moves the slider, and a late one shows the whole term" {
   tab = open_tab("/")
-  tab.type(field, "2027-04-01")
-  tab.press("enter")
+  enter_date(tab, "Drop CHEM 110", "2027-04-01")
   expect tab.is_checked("Whole term") and tab.value(slider) == "77"
   expect equation(tab) == "$13,030.00 $0.00 $13,030.00"
 }
@@ -143,14 +144,11 @@ test "scrolling from a slider leaves its date, and nothing to undo" {
 
 test "a tap on a slider and a sideways drag each move the date, as one step to undo" {
   tab = on_touch_screen(390, 800)
-
-  // The example's slider has 53 days, from January 14.
-  day_width = tab.bounding_box(css(".slider")).width / 53.0
-  tab.finger_down(css(".slider"), 43.5 * day_width, 18.0)
+  tab.finger_down(css(".slider"), x_of(tab, 43.5), 18.0)
   tab.finger_up()
   expect tab.value(field) == "2027-02-26" and equation(tab).ends_with(" $13,780.00")
-  tab.finger_down(css(".slider"), 43.5 * day_width, 18.0)
-  tab.finger_move(css(".slider"), 27.5 * day_width, 18.0)
+  tab.finger_down(css(".slider"), x_of(tab, 43.5), 18.0)
+  tab.finger_move(css(".slider"), x_of(tab, 27.5), 18.0)
   tab.finger_up()
   expect tab.value(field) == "2027-02-10" and equation(tab).ends_with(" $12,568.00")
   tab.click("Undo")
