@@ -128,14 +128,6 @@ test "the bill changes while the chart or the slider is dragged, and they agree 
   }
 }
 
-test "a touch that turns into a scroll leaves the date alone" {
-  tab = open_tab("/")
-  tab.finger_down(css(".chart"), x_of(tab, 5.5), 80.0)
-  expect tab.value(field) == "2027-01-19"
-  tab.cancel_touch()
-  expect tab.value(field) == "2027-02-03"
-}
-
 test "a drag that takes the focus from a control is still one step to undo" {
   tab = open_tab("/")
   for control in [field, "Slide Drop CHEM 110"] {

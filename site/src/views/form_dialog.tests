@@ -1,6 +1,6 @@
 import test_tabs { css, open_tab }
 import ../example { example_plan }
-import ../steps { DialogEdit, equation, fill, saved_plan }
+import ../steps { DialogEdit, saved_plan }
 
 with test_tabs
 
@@ -37,14 +37,4 @@ test "a form that's untouched goes without a question" {
   tab.click(button)
   tab.reload()
   expect tab.browser_messages().is_empty()
-}
-
-test "a double click on Save currency doesn't move the drop on the chart under it" {
-  tab = open_tab("/")
-  tab.resize(1366, 768)
-  tab.click("Home currency")
-  fill(tab, [("Code", "INR"), ("Rate", "83.1")])
-  tab.double_click("Save currency")
-  expect tab.value("Date of Drop CHEM 110") == "2027-02-03"
-  expect equation(tab).ends_with(" $11,962.00 INR 994,042")
 }

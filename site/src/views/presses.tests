@@ -1,6 +1,6 @@
 // Whatever lies under a button, a double click on it does just what one click does.
 import test_tabs { BrowserTab, css, open_tab }
-import ../steps { fill }
+import ../steps { equation, fill }
 
 with test_tabs
 
@@ -90,4 +90,24 @@ test "a click on the chart still moves the drop after a double click over it" {
     expect tab.value(field) == "2027-02-09"
     tab.click("Undo")
   }
+}
+
+test "a double click on Save currency doesn't move the drop on the chart under it" {
+  tab = open_tab("/")
+  tab.resize(1366, 768)
+  tab.click("Home currency")
+  fill(tab, [("Code", "INR"), ("Rate", "83.1")])
+  tab.double_click("Save currency")
+  expect tab.value("Date of Drop CHEM 110") == "2027-02-03"
+  expect equation(tab).ends_with(" $11,962.00 INR 994,042")
+}
+
+test "a double click on Keep or Drop counts once, but both presses of Undo count" {
+  tab = open_tab("/")
+  tab.double_click("Keep CHEM 110")
+  expect equation(tab) == "$13,030.00 $0.00 $13,030.00" and tab.count(css(".dropped")) == 0
+  tab.double_click("Drop MATH 221")
+  expect tab.texts(css(".dropped strong")) == ["MATH 221"]
+  tab.double_click("Undo")
+  expect equation(tab) == "$13,030.00 −$1,068.00 $11,962.00" and tab.is_disabled("Undo")
 }

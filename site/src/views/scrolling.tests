@@ -1,10 +1,13 @@
 // Whatever it begins on, a scroll changes nothing.
 import json
-import test_tabs { BrowserTab, css }
+import test_tabs { BrowserTab, css, open_tab }
 import ../example { spring }
-import ../steps { dropping_math_on, equation, on_touch_screen, saved_plan }
+import ../steps { dropping_math_on, equation, on_touch_screen, saved_plan, x_of }
 
 with test_tabs
+
+const slider = "Slide Drop CHEM 110"
+const field = "Date of Drop CHEM 110"
 
 // This is all that the page shows, with what's in the lanes' fields and sliders.
 fn shown(tab: BrowserTab) -> List<Text> {
@@ -28,13 +31,39 @@ fn Swipe.make(self, tab: BrowserTab, target: Str, x: F64) {
     :slanted => tab.finger_move(target, x - 80.0, -70.0)
     :joined => {
       tab.finger_move(target, x, -70.0)
-      tab.finger_down("Slide Drop CHEM 110", 30.0, 18.0, finger: 2)
+      tab.finger_down(slider, 30.0, 18.0, finger: 2)
       tab.finger_up(finger: 2)
     }
   }
 
   tab.finger_up()
   expect tab.bounding_box(css(".masthead")).y != top
+}
+
+test "a touch that turns into a scroll leaves the date alone" {
+  tab = open_tab("/")
+  tab.finger_down(css(".chart"), x_of(tab, 5.5), 80.0)
+  expect tab.value(field) == "2027-01-19"
+  tab.cancel_touch()
+  expect tab.value(field) == "2027-02-03"
+}
+
+test "scrolling from a slider leaves its date, and nothing to undo" {
+  (width, height) = each((390, 800), (820, 1180))
+  tab = on_touch_screen(width, height)
+  for (along, down) in [(0.8, -100.0), (0.1, -100.0), (0.8, 100.0)] {
+    x = tab.bounding_box(css(".slider")).width * along
+    tab.finger_down(css(".slider"), x, 18.0)
+    top = tab.bounding_box(css(".masthead")).y
+    tab.finger_move(css(".slider"), x, 18.0 + down)
+    tab.finger_up()
+    expect tab.bounding_box(css(".masthead")).y != top
+    expect (tab.value(field), tab.value(slider)) == ("2027-02-03", "20")
+    expect equation(tab) == "$13,030.00 −$1,068.00 $11,962.00" and tab.is_disabled("Undo")
+  }
+
+  tab.reload()
+  expect equation(tab) == "$13,030.00 −$1,068.00 $11,962.00"
 }
 
 test "a scroll changes nothing, wherever on the timeline it begins and however it goes" {
@@ -46,7 +75,7 @@ test "a scroll changes nothing, wherever on the timeline it begins and however i
   before = shown(tab)
   for part in [
     css(".chart"),
-    "Slide Drop CHEM 110",
+    slider,
     "Slide Drop MATH 221",
     css(".lane.selected .controls"),
     css(".refunds .track"),
@@ -59,9 +88,9 @@ test "a scroll changes nothing, wherever on the timeline it begins and however i
 
 test "a scroll keeps a date that has just been typed" {
   tab = on_touch_screen(390, 800)
-  tab.type("Date of Drop CHEM 110", "2027-02-10")
+  tab.type(field, "2027-02-10")
   Swipe.up.make(tab, css(each(".chart", ".slider")), 250.0)
   expect shown(tab)[..2] == ["2027-02-10", "27"] and equation(tab).ends_with(" $12,568.00")
   tab.reload()
-  expect tab.value("Date of Drop CHEM 110") == "2027-02-10"
+  expect tab.value(field) == "2027-02-10"
 }

@@ -124,24 +124,6 @@ test "however the typing ends, a date is saved just if all of it fits" {
   expect saved_plan(open_blank_tab()) == dropping_on(due)
 }
 
-test "scrolling from a slider leaves its date, and nothing to undo" {
-  (width, height) = each((390, 800), (820, 1180))
-  tab = on_touch_screen(width, height)
-  for (along, down) in [(0.8, -100.0), (0.1, -100.0), (0.8, 100.0)] {
-    x = tab.bounding_box(css(".slider")).width * along
-    tab.finger_down(css(".slider"), x, 18.0)
-    top = tab.bounding_box(css(".masthead")).y
-    tab.finger_move(css(".slider"), x, 18.0 + down)
-    tab.finger_up()
-    expect tab.bounding_box(css(".masthead")).y != top
-    expect (tab.value(field), tab.value(slider)) == ("2027-02-03", "20")
-    expect equation(tab) == "$13,030.00 −$1,068.00 $11,962.00" and tab.is_disabled("Undo")
-  }
-
-  tab.reload()
-  expect equation(tab) == "$13,030.00 −$1,068.00 $11,962.00"
-}
-
 test "a tap on a slider and a sideways drag each move the date, as one step to undo" {
   tab = on_touch_screen(390, 800)
   tab.finger_down(css(".slider"), x_of(tab, 43.5), 18.0)
