@@ -26,7 +26,7 @@ HOME_FORM = ["test", "site/src/views/home_form.tests"]
 REGIONS = [*HOME_FORM, "--only", "any region"]
 SCROLLING = ["test", "site/src/views/scrolling.tests"]
 PRESSES = ["test", "site/src/views/presses.tests"]
-ANY_MOVES = ["test", "site/src/views/terms_form.tests", "--only", "either tab"]
+ANY_MOVES = ["test", "site/src/views/move_dates.tests", "--only", "either tab"]
 WHOLE_SHEET = "test/print_whole_sheet.py"
 
 
