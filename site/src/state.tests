@@ -1,8 +1,9 @@
 import json
 import test_tabs { css, open_tab }
+import ./dialog_edits { DialogEdit, example_after }
 import ./example { spring }
 import ./rules/plan { Plan }
-import ./steps { DialogEdit, dropping_on, equation, open_plan, saved_plan, warnings }
+import ./steps { dropping_on, equation, open_plan, stored_choices, stored_plan, warnings }
 
 with test_tabs
 
@@ -83,16 +84,11 @@ test "an edit in any dialog keeps every other that's made while it's open" {
   tab = open_tab("/")
   mine.begin(tab)
 
-  var due = example_plan()
-  for theirs in DialogEdit.all {
-    // A new student would leave no course to edit.
-    if theirs != mine and theirs != :new_student { theirs.apply(edit due) }
-  }
-
-  tab.store(:local, "plan", json.encode(due))
+  // A new student would leave no course to edit.
+  theirs = DialogEdit.all.filter(it => it != mine and it != :new_student)
+  tab.store(:local, "plan", json.encode(example_after(theirs)))
   mine.finish(tab)
-  mine.apply(edit due)
-  expect saved_plan(tab) == due
+  expect stored_choices(tab)?.with_ids_from(1) == example_after(theirs + [mine])
 }
 
 test "a course's form keeps the date that another tab slides its add to" {
@@ -130,7 +126,7 @@ test "after another tab's change, Undo takes back just what has been done since"
     else => tab.type("Student's name", "x")
   }
 
-  expect saved_plan(tab) != theirs and tab.is_enabled("Undo")
+  expect stored_plan(tab) != theirs and tab.is_enabled("Undo")
   tab.click("Undo")
-  expect saved_plan(tab) == theirs and tab.is_disabled("Undo")
+  expect stored_plan(tab) == theirs and tab.is_disabled("Undo")
 }

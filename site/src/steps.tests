@@ -107,72 +107,17 @@ pub fn dropping_math_on(day: Date) -> Plan {
   example_plan().with_date(Change { code: "MATH 221", kind: :drop }, day)
 }
 
-pub fn saved_choices(tab: BrowserTab) -> Choices? {
+pub fn stored_choices(tab: BrowserTab) -> Choices? {
   json.try_decode<Choices>(try tab.stored(:local, "plan"))
 }
 
 // Returns none unless there's just one option.
-pub fn saved_plan(tab: BrowserTab) -> Plan? {
-  choices = try saved_choices(tab)
+pub fn stored_plan(tab: BrowserTab) -> Plan? {
+  choices = try stored_choices(tab)
   [only] = choices.options else return none
   choices.plan_of(only)
 }
 
 pub fn rows(tab: BrowserTab, selector: Str, width: Int) -> List<Text> {
   tab.texts(css("{selector} td")).chunks(width).map(row => row.join(" | "))
-}
-
-// Each of these is made in a dialog, and counts once its last button is pressed.
-pub table DialogEdit | button: Str     | last_button: Str {
-  title              | "Edit CHEM 110" | "Save course"
-  credits            | "Edit CHEM 110" | "Save course"
-  mode               | "Edit CHEM 110" | "Save course"
-  fee                | "Edit CHEM 110" | "Save course"
-  late_add           | "Edit CHEM 110" | "Save course"
-  new_course         | "Add a course"  | "Save course"
-  minimum            | "Edit terms"    | "Save terms"
-  scholarship        | "Edit terms"    | "Save terms"
-  new_student        | "File"          | "Replace this plan"
-}
-
-pub fn DialogEdit.begin(self, tab: BrowserTab) {
-  tab.click(@button)
-  match self {
-    :title => tab.type("Title", "Chemistry")
-    :credits => tab.type("Credits", "2.5")
-    :mode => tab.type("Taught", "Online")
-    :fee => tab.type("Course fee", "200")
-    :late_add => tab.click("Added after the original registration")
-    :new_course => tab.type("Code", "ART")
-    :minimum => tab.type("Total credits", "15")
-    :scholarship => tab.click("Remove scholarship 1")
-    :new_student => tab.click("New student")
-  }
-}
-
-pub fn DialogEdit.finish(self, tab: BrowserTab) {
-  tab.click(@last_button)
-
-  // The terms stop once, to show what another tab has changed.
-  if tab.is_visible(css(".terms-dialog")) { tab.click(@last_button) }
-  expect tab.count(css("dialog")) == 0
-}
-
-// This is what the edit should do to the example.
-pub fn DialogEdit.apply(self, edit plan: Plan) {
-  match self {
-    :title => plan.courses[1].title = "Chemistry"
-    :credits => plan.courses[1].credits = 2.5
-    :mode => plan.courses[1].mode = :online
-    :fee => plan.courses[1].fee = 200
-    :late_add => plan.courses[1].added = plan.courses[1].dropped
-    :new_course => plan.courses.push(Course { code: "ART", credits: 3 })
-    :minimum => plan.terms.minimums.total = 15
-    :scholarship => _ = plan.terms.scholarships.remove(0)
-    :new_student => {
-      plan.student = ""
-      plan.courses.clear()
-      plan.terms.scholarships.clear()
-    }
-  }
 }

@@ -3,7 +3,7 @@ import ../example { spring }
 import ../rules/samples { four_options }
 import ../steps {
   click_each, dropping_on, equation, fill, open_choices, open_option, open_plan, rename,
-  saved_choices, saved_plan, warnings,
+  stored_choices, stored_plan, warnings,
 }
 
 with test_tabs
@@ -17,7 +17,7 @@ fn begin_adding_art(tab: BrowserTab) {
 }
 
 fn options_with(tab: BrowserTab, code: Str) -> List<Text> {
-  choices = saved_choices(tab) else panic("it's saved")
+  choices = stored_choices(tab) else panic("it's saved")
   choices.options.filter(it => it.courses.any(course => course.code == code)).map(it => it.name)
 }
 
@@ -133,20 +133,6 @@ test "the course after a free add isn't charged for being late" {
   expect equation(tab) == "$13,030.00 −$108.00 $12,922.00"
 }
 
-test "Escape asks before it throws away a half-filled course" {
-  tab = open_tab("/")
-  tab.click("Add a course")
-  tab.type("Code", "ART 1")
-  tab.press("escape")
-  tab.click("Keep editing")
-  expect tab.value("Code") == "ART 1"
-
-  // Once that's saved, there's nothing to lose.
-  tab.click("Save and add another")
-  tab.press("escape")
-  expect tab.count(css("dialog")) == 0
-}
-
 type Dating = registered | as_offered | early | late
 
 test "in any run of courses, an add whose date isn't typed gets the last add's" {
@@ -162,7 +148,7 @@ test "in any run of courses, an add whose date isn't typed gets the last add's" 
     }
 
     tab.click("Save and add another")
-    added = saved_plan(tab)?.course("ART {at}")?.added
+    added = stored_plan(tab)?.course("ART {at}")?.added
     expect added == if dating == :registered { none } else { offered }
   }
 
@@ -179,7 +165,7 @@ test "a code that any option adds can't be registered, and the message names tha
   tab.click("Save course")
   expect tab.texts(css(".field-error"))
     == ["“Swap” adds that course, so it can't also be registered."]
-  expect saved_choices(tab) == four_options()
+  expect stored_choices(tab) == four_options()
 }
 
 test "with several options, a course can't be switched between registered and added" {
@@ -193,7 +179,7 @@ test "with several options, a course can't be switched between registered and ad
     "Every option shares the registration, so with several options a course can't be switched "
       + "between registered and added.",
   )
-  expect saved_choices(tab) == four_options()
+  expect stored_choices(tab) == four_options()
 }
 
 test "a form saves to its own option, though another tab has renamed it and deleted one before it" {

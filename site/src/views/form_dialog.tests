@@ -1,6 +1,6 @@
 import test_tabs { css, open_tab }
-import ../example { example_plan }
-import ../steps { DialogEdit, saved_plan }
+import ../dialog_edits { DialogEdit, example_after }
+import ../steps { click_each, equation, open_name, stored_choices }
 
 with test_tabs
 
@@ -13,12 +13,40 @@ test "whatever is entered in a form, Escape asks and can keep it" {
   tab.press("escape")
   tab.click("Keep editing")
   entry.finish(tab)
-
-  var due = example_plan()
-  entry.apply(edit due)
-  expect saved_plan(tab) == due
+  expect stored_choices(tab) == example_after([entry])
   tab.reload()
   expect tab.browser_messages().is_empty()
+}
+
+test "each form has its own question, after which it's as it was, or is gone with nothing saved" {
+  (button, field, text, question) = each(
+    ("Add a course", "Code", "ART 1", "Discard your changes to this course?"),
+    ("Edit terms", "Flat rate", "15000", "Discard your changes to the terms?"),
+    ("Home currency", "Code", "INR", "Discard your changes to the home currency?"),
+    ("Rename option", "Name", "Wait", "Discard the new name?"),
+  )
+  tab = open_tab("/")
+  tab.click(button)
+  tab.type(field, text)
+  tab.press("escape")
+  expect tab.is_visible(question)
+  tab.click("Keep editing")
+  expect tab.value(field) == text
+
+  tab.press("escape")
+  tab.click("Discard")
+  expect tab.count(css("dialog")) == 0 and equation(tab) == "$13,030.00 −$1,068.00 $11,962.00"
+  expect open_name(tab) == "Option 1" and tab.is_disabled("Undo")
+}
+
+test "a course that's kept from Escape and then saved leaves nothing to ask about" {
+  tab = open_tab("/")
+  tab.click("Add a course")
+  tab.type("Code", "ART 1")
+  tab.press("escape")
+  click_each(tab, ["Keep editing", "Save and add another"])
+  tab.press("escape")
+  expect tab.count(css("dialog")) == 0
 }
 
 test "whatever is entered in a form, a reload asks first" {
@@ -29,7 +57,7 @@ test "whatever is entered in a form, a reload asks first" {
 }
 
 test "a form that's untouched goes without a question" {
-  button = each("Add a course", "Edit CHEM 110", "Edit terms")
+  button = each(Set.of(form_edits.map(it => it.button)).keys())
   tab = open_tab("/")
   tab.click(button)
   tab.press("escape")

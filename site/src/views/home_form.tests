@@ -3,14 +3,14 @@ import test_tabs { BrowserTab, css, open_tab }
 import ../example { example_plan }
 import ../rules/options { Choices }
 import ../steps {
-  click_each, enter_home, equation, fill, in_language, open_in_rupees, saved_choices,
+  click_each, enter_home, equation, fill, in_language, open_in_rupees, stored_choices,
 }
 
 with test_tabs
 
 const rupees = Home { code: "INR", rate: 83.1 }
 
-fn saved_home(tab: BrowserTab) -> Home? { saved_choices(tab)?.home }
+fn saved_home(tab: BrowserTab) -> Home? { stored_choices(tab)?.home }
 
 fn change_terms(tab: BrowserTab, label: Str, text: Str) {
   tab.click("Edit terms")
@@ -114,7 +114,7 @@ test "a rate that's already saved keeps its worth in any region" {
   tab = in_language("en-DE")
   tab.store(:local, "plan", json.encode(choices))
   click_each(tab, ["Home currency", "Save currency"])
-  expect saved_choices(tab) == choices and final_bills(tab) == "US$11,962.00 VND 303,835"
+  expect stored_choices(tab) == choices and final_bills(tab) == "US$11,962.00 VND 303,835"
 }
 
 // There's one of these for each way in which an English browser writes numbers and money.
@@ -157,15 +157,6 @@ test "in any region, a mark means in a rate and a home amount what it does in th
     enter_home(tab, "INR", "83{mark}125")
     expect tab.count(css(".field-error")) == 1 and saved_home(tab)?.rate == 2
   }
-}
-
-test "Escape asks before it throws away a half-filled form" {
-  tab = open_tab("/")
-  tab.click("Home currency")
-  tab.type("Code", "INR")
-  tab.press("escape")
-  tab.click("Keep editing")
-  expect tab.value("Code") == "INR"
 }
 
 test "only a change of the school's currency removes it, and one undo brings both back" {

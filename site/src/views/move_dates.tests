@@ -6,7 +6,7 @@ import ../example { example_plan, lakeside, spring }
 import ../rules/plan { Plan }
 import ../rules/span { shifted }
 import ../rules/terms { Calendar, RefundStep }
-import ../steps { fill, saved_plan }
+import ../steps { fill, stored_plan }
 
 with test_tabs
 
@@ -83,7 +83,7 @@ test "a typed refund date stays when a step before it is removed, and a blank ce
   move_term(tab, "2027-01-25")
   tab.click("Save terms")
   expect tab.has_text(css(".terms"), "80% through Feb 7, 60% through Feb 12, 40% through Feb 21,")
-  expect saved_plan(tab) is some(plan) and plan.terms.census is none
+  expect stored_plan(tab) is some(plan) and plan.terms.census is none
 }
 
 // The Ints are weeks later, after the position of any other date's field.

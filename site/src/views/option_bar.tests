@@ -2,7 +2,7 @@ import json
 import test_tabs { css, open_tab }
 import ../rules/samples { four_options }
 import ../steps {
-  equation, open_choices, open_name, open_option, option_tabs, rename, saved_choices, x_of,
+  equation, open_choices, open_name, open_option, option_tabs, rename, stored_choices, x_of,
 }
 
 with test_tabs
@@ -49,7 +49,7 @@ test "a name that can't be used is refused, with the reason" {
     expect tab.texts(css(".field-error")) == [message]
   }
 
-  expect saved_choices(tab) == four_options()
+  expect stored_choices(tab) == four_options()
   tab.type("Name", "Leave now and return next fall")
   tab.press("enter")
   expect open_name(tab) == "Leave now and return next fall"
@@ -74,7 +74,7 @@ test "making, renaming and deleting are steps to undo, but opening isn't" {
     expect open_name(tab) == opens
   }
 
-  expect saved_choices(tab) == four_options() and tab.is_disabled("Undo")
+  expect stored_choices(tab) == four_options() and tab.is_disabled("Undo")
 }
 
 test "undoing an edit to what's shared leaves the same option open" {
@@ -85,7 +85,7 @@ test "undoing an edit to what's shared leaves the same option open" {
   open_option(tab, "Online")
   tab.click("Undo")
   tab.click("Undo")
-  expect open_name(tab) == "Online" and saved_choices(tab) == four_options()
+  expect open_name(tab) == "Online" and stored_choices(tab) == four_options()
 }
 
 test "each tab has its own open option, and opening one leaves the other's Undo alone" {
@@ -130,13 +130,13 @@ test "a drag in an option that another tab deletes moves nothing in the rest" {
   tab.store(:local, "plan", json.encode(rest))
   tab.point_at(css(".chart"), 20.0, 50.0)
   tab.pointer_up()
-  expect saved_choices(tab) == rest and equation(tab) == "$13,030.00 −$1,068.00 $11,962.00"
+  expect stored_choices(tab) == rest and equation(tab) == "$13,030.00 −$1,068.00 $11,962.00"
 
   // Nor does it count if the option comes back.
   tab.store(:local, "plan", json.encode(four_options()))
   expect open_name(tab) == "Drop"
   open_option(tab, "Online")
-  expect saved_choices(tab) == four_options()
+  expect stored_choices(tab) == four_options()
 }
 
 test "a date that's being typed is saved to its own option when another is opened or made" {

@@ -2,8 +2,8 @@ import test_tabs { css, open_tab }
 import ../rules/home { Home }
 import ../rules/samples { four_options }
 import ../steps {
-  click_each, equation, open_choices, open_file, open_name, open_option, option_tabs, saved_choices,
-  saved_plan,
+  click_each, equation, open_choices, open_file, open_name, open_option, option_tabs,
+  stored_choices, stored_plan,
 }
 
 with test_tabs
@@ -80,7 +80,7 @@ test "a file has every option, and the example and a new student have just Optio
 
   open_file(tab, tab.downloads()[0].body)
   tab.click("Replace this plan")
-  expect saved_choices(tab)?.with_ids_from(1) == four_options() and open_name(tab) == "Drop"
+  expect stored_choices(tab)?.with_ids_from(1) == four_options() and open_name(tab) == "Drop"
 }
 
 // The page wrote this for the example, before a plan had options.
@@ -115,8 +115,8 @@ test "a file or a plan that was saved before there were options opens as Option 
   }
 
   expect equation(tab) == "$13,030.00 −$1,068.00 $11,962.00"
-  expect saved_plan(tab) == example_plan()
-  expect saved_choices(tab)?.options[0].name == "Option 1"
+  expect stored_plan(tab) == example_plan()
+  expect stored_choices(tab)?.options[0].name == "Option 1"
 }
 
 // The page wrote this for the example and a new option, before there was a home currency.
@@ -144,5 +144,5 @@ test "options that were saved before there was a home currency all open, and hav
   }
 
   expect option_tabs(tab) == ["Option 1 $11,962.00 Has a warning", "Option 2 $13,030.00 No warning"]
-  expect saved_choices(tab) is some(choices) and choices.home is none
+  expect stored_choices(tab) is some(choices) and choices.home is none
 }

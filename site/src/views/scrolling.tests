@@ -2,7 +2,7 @@
 import json
 import test_tabs { BrowserTab, css, open_tab }
 import ../example { spring }
-import ../steps { dropping_math_on, equation, on_touch_screen, saved_plan, x_of }
+import ../steps { dropping_math_on, equation, on_touch_screen, stored_plan, x_of }
 
 with test_tabs
 
@@ -82,7 +82,7 @@ test "a scroll changes nothing, wherever on the timeline it begins and however i
   ] {
     swipe.make(tab, part, 250.0)
     expect (part, shown(tab)) == (part, before)
-    expect saved_plan(tab) == plan and tab.is_disabled("Undo")
+    expect stored_plan(tab) == plan and tab.is_disabled("Undo")
   }
 }
 

@@ -4,7 +4,7 @@ import ../rules/samples { four_options }
 import ../rules/terms { Terms }
 import ../steps {
   click_each, enter_date, fill, open_choices, open_file, open_name, open_option, rename, rows,
-  saved_choices,
+  stored_choices,
 }
 
 with test_tabs
@@ -95,7 +95,7 @@ test "four options are made from the example, and set side by side" {
   }
 
   expect on_paper(tab) == four_columns
-  expect saved_choices(tab)?.with_ids_from(1) == four_options()
+  expect stored_choices(tab)?.with_ids_from(1) == four_options()
 }
 
 test "the table and every column's warnings print, above the sheet of whichever option is open" {
@@ -197,7 +197,7 @@ test "removing a registered course can leave every choice with a warning, and is
     == ["Every choice has a warning.", "No changes", "Drop", "Swap", "Online", "Leave"]
 
   tab.click("Undo")
-  expect saved_choices(tab) == four_options()
+  expect stored_choices(tab) == four_options()
 }
 
 test "the cheapest column isn't marked if it has the notice about scholarships" {

@@ -49,18 +49,6 @@ test "terms that contradict themselves are refused with the reason" {
   }
 }
 
-test "Escape asks before it throws away a half-filled form" {
-  tab = open_tab("/")
-  tab.click("Edit terms")
-  tab.type("Flat rate", "15000")
-  tab.press("escape")
-  tab.click("Keep editing")
-  expect tab.value("Flat rate").starts_with("15000")
-  tab.press("escape")
-  tab.click("Discard")
-  expect tab.count(css("dialog")) == 0 and equation(tab) == "$13,030.00 −$1,068.00 $11,962.00"
-}
-
 test "a save stops once if another tab has changed the terms, and then keeps both changes" {
   (first, second) = (open_tab("/"), open_tab("/"))
   first.click("Edit terms")
@@ -72,12 +60,4 @@ test "a save stops once if another tab has changed the terms, and then keeps bot
   expect first.count(css("dialog")) == 1
   first.click("Save terms")
   expect equation(second) == "$13,131.00 −$1,068.00 $12,063.00"
-}
-
-test "a reload asks before it throws away a half-filled form" {
-  tab = open_tab("/")
-  tab.click("Edit terms")
-  tab.type("Flat rate", "15000")
-  tab.reload()
-  expect tab.browser_messages() == ["Leave site?"]
 }

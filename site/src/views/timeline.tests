@@ -2,7 +2,7 @@ import test_tabs { BrowserTab, css, open_blank_tab, open_tab }
 import ../example { spring }
 import ../rules/courses { Course }
 import ../steps {
-  dropping_on, enter_date, equation, on_touch_screen, open_plan, saved_plan, warnings, x_of,
+  dropping_on, enter_date, equation, on_touch_screen, open_plan, stored_plan, warnings, x_of,
 }
 
 with test_tabs
@@ -121,7 +121,7 @@ test "however the typing ends, a date is saved just if all of it fits" {
     :close => tab.close()
   }
 
-  expect saved_plan(open_blank_tab()) == dropping_on(due)
+  expect stored_plan(open_blank_tab()) == dropping_on(due)
 }
 
 test "a tap on a slider and a sideways drag each move the date, as one step to undo" {
