@@ -17,7 +17,7 @@ CHART = ["test", "site/src/views/chart.tests"]
 COMPARISON = ["test", "site/src/views/comparison.tests"]
 LEDGER = ["test", "site/src/views/ledger.tests"]
 WARNINGS = ["test", "site/src/views/warnings.tests"]
-ANY_TABLE = ["test", "--thorough", "site/src/views/sheet.tests", "--only", "any options"]
+ANY_TABLE = ["test", "--thorough", "site/src/views/options_table.tests"]
 OPTION_BAR = ["test", "site/src/views/option_bar.tests"]
 COURSE_FORM = ["test", "site/src/views/course_form.tests"]
 PUTTING_OFF = ["test", "site/src/rules/putting_off.tests"]
