@@ -6,8 +6,8 @@ A page test can't do this, since its page stops scrolling as soon as the finger 
 import sys
 import time
 
+from support.browser import skip
 from support.phone import open_phone
-from support.printer import skip
 
 STEPS = """
 const field = await control("Date of Drop CHEM 110");

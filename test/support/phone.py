@@ -5,7 +5,7 @@ import tempfile
 import time
 from contextlib import contextmanager
 
-from .printer import find_chromium, serve
+from .browser import find_chromium, serve
 
 
 class Phone:
