@@ -3,7 +3,9 @@ import test_tabs { css, open_tab }
 import ./dialog_edits { DialogEdit, example_after }
 import ./example { spring }
 import ./rules/plan { Plan }
-import ./steps { dropping_on, equation, open_plan, stored_choices, stored_plan, warnings }
+import ./steps {
+  dropping_on, enter_home, equation, open_plan, stored_choices, stored_plan, warnings,
+}
 
 with test_tabs
 
@@ -23,6 +25,16 @@ test "a whole drag is one step to undo, and so is a whole name" {
   tab.click("Redo")
   tab.press("control+shift+z")
   expect tab.value("Date of Drop CHEM 110") == "2027-01-14" and tab.is_disabled("Redo")
+}
+
+test "a name that's typed after a home currency is refused is a new step to undo" {
+  tab = open_tab("/")
+  tab.type("Student's name", "Wei")
+  enter_home(tab, "USD", "1")
+  tab.click("Cancel")
+  tab.type("Student's name", "Wei Chen")
+  tab.click("Undo")
+  expect tab.value("Student's name") == "Wei"
 }
 
 test "two tabs keep each other's changes, even with a form open, and can't undo them" {

@@ -46,6 +46,13 @@ pub fn in_language(language: Str) -> BrowserTab {
   tab
 }
 
+// The course has no fee, and is added after the original registration.
+pub fn add_course(tab: BrowserTab, code: Str, credits: Str, day: Str, taught: Str = "In person") {
+  click_each(tab, ["Add a course", "Added after the original registration"])
+  fill(tab, [("Code", code), ("Credits", credits), ("Taught", taught), ("Added on", day)])
+  tab.click("Save course")
+}
+
 // `change` is a lane's name, such as "Drop CHEM 110".
 pub fn enter_date(tab: BrowserTab, change: Str, day: Str) {
   tab.type("Date of {change}", day)
@@ -80,6 +87,12 @@ pub fn rename(tab: BrowserTab, name: Str) {
   tab.click("Rename option")
   tab.type("Name", name)
   tab.click("Save name")
+}
+
+pub fn change_terms(tab: BrowserTab, label: Str, text: Str) {
+  tab.click("Edit terms")
+  tab.type(label, text)
+  tab.click("Save terms")
 }
 
 pub fn enter_home(tab: BrowserTab, code: Str, rate: Str) {

@@ -4,7 +4,7 @@ import ../rules/courses { Course }
 import ../rules/plan { Change }
 import ../rules/samples { four_options }
 import ../steps {
-  click_each, enter_date, enter_home, equation, fill, open_choices, open_file, open_in_rupees,
+  add_course, click_each, enter_date, enter_home, equation, open_choices, open_file, open_in_rupees,
   open_plan, rename, rows, warnings, x_of,
 }
 
@@ -70,9 +70,8 @@ test "each column has a home bill and difference, and the mark goes by the schoo
   tab = open_in_rupees()
   tab.click("Copy option")
   rename(tab, "Swap")
-  click_each(tab, ["Add a course", "Added after the original registration"])
-  fill(tab, [("Code", "BIO 120"), ("Credits", "3"), ("Added on", "2027-02-03")])
-  click_each(tab, ["Save course", "Comparison"])
+  add_course(tab, "BIO 120", "3", "2027-02-03")
+  tab.click("Comparison")
   mark = "Lowest bill with no warning"
   expect rows(tab, ".options-table", 4).filter(row => row.contains("INR")) == [
     "Final bill | $13,030.00 INR 1,082,793 | $11,962.00 INR 994,042 | $12,997.00 INR 1,080,051 {mark}",

@@ -3,7 +3,7 @@ import test_tabs { BrowserTab, css, open_tab }
 import ../example { example_plan }
 import ../rules/options { Choices }
 import ../steps {
-  click_each, enter_home, equation, fill, in_language, open_in_rupees, stored_choices,
+  change_terms, click_each, enter_home, equation, fill, in_language, open_in_rupees, stored_choices,
 }
 
 with test_tabs
@@ -11,12 +11,6 @@ with test_tabs
 const rupees = Home { code: "INR", rate: 83.1 }
 
 fn saved_home(tab: BrowserTab) -> Home? { stored_choices(tab)?.home }
-
-fn change_terms(tab: BrowserTab, label: Str, text: Str) {
-  tab.click("Edit terms")
-  tab.type(label, text)
-  tab.click("Save terms")
-}
 
 test "a home currency is saved, comes back in its form, and is one step to undo" {
   tab = open_in_rupees()

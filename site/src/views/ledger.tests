@@ -2,7 +2,7 @@ import test_tabs { css, open_tab }
 import ../example { spring }
 import ../rules/amounts { Credits }
 import ../rules/courses { Course }
-import ../steps { dropping_on, equation, open_plan, warnings }
+import ../steps { add_course, change_terms, click_each, dropping_on, equation, open_plan, warnings }
 
 with test_tabs
 
@@ -100,4 +100,41 @@ test "leaving in the first week and coming back says what's refunded and charged
     "Term fees These are charged once the student has credits. +$425.00",
     "Health insurance The student now has enough credits to be charged for it. +$1,380.00",
   ]
+}
+
+test "a swap of equal credits says that they stay the same" {
+  tab = open_tab("/")
+  add_course(tab, "BIO 120", "4", "2027-02-03")
+  expect tab.texts(css(".reason"))[0] == "Tuition The number of credits stays the same. $0.00"
+  expect equation(tab).ends_with(" $12,997.00")
+}
+
+test "an add before classes, within the flat rate, says why it costs nothing" {
+  tab = open_tab("/")
+  tab.click("Keep CHEM 110")
+  add_course(tab, "BIO 120", "3", "2027-01-15")
+  expect tab.texts(css(".ledger .day"))
+    == ["Add BIO 120 Fri, Jan 15 · before classes · 15 → 18 credits $0.00"]
+  expect tab.texts(css(".reason")) == [
+    "Tuition This stays in the flat-rate range of 12–18 credits, so there's no extra tuition. $0.00",
+  ]
+  expect equation(tab).ends_with(" $13,030.00")
+}
+
+test "a drop to a price that's capped at the flat rate says that the price is the same" {
+  tab = open_tab("/")
+  change_terms(tab, "Per credit, below that", "1400")
+  expect tab.texts(css(".reason"))[0] == "Tuition The price is the same for 11 credits. $0.00"
+  expect tab.texts(css(".ledger .day .effect")) == ["+$642.00"]
+  expect equation(tab).ends_with(" $13,672.00")
+}
+
+test "insurance that wasn't refunded isn't charged again" {
+  tab = open_tab("/")
+  click_each(tab, ["Drop CS 201", "Drop MATH 221"])
+  add_course(tab, "ART 1", "3", "2027-02-09")
+  expect tab.texts(css(".ledger .day .effect")) == ["−$3,779.00", "+$1,215.00"]
+  expect tab.texts(css(".ledger > li:last-child .reason"))
+    .has("Health insurance It's already on the bill. $0.00")
+  expect equation(tab).ends_with(" $10,466.00")
 }

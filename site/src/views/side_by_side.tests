@@ -3,8 +3,8 @@ import ../example { basket }
 import ../rules/samples { four_options }
 import ../rules/terms { Terms }
 import ../steps {
-  click_each, enter_date, fill, open_choices, open_file, open_name, open_option, rename, rows,
-  stored_choices,
+  add_course, click_each, enter_date, fill, open_choices, open_file, open_name, open_option, rename,
+  rows, stored_choices,
 }
 
 with test_tabs
@@ -36,18 +36,6 @@ fn row(tab: BrowserTab, label: Str) -> List<Text> {
 
 fn column_warnings(tab: BrowserTab) -> List<Text> {
   printed(tab, ".column-warnings :is(h3, li, p)")
-}
-
-fn add_biology(tab: BrowserTab, credits: Str, taught: Str) {
-  tab.click("Add a course")
-  tab.click("Added after the original registration")
-  fill(tab, [
-    ("Code", "BIO 120"),
-    ("Credits", credits),
-    ("Taught", taught),
-    ("Added on", "2027-02-03"),
-  ])
-  tab.click("Save course")
 }
 
 fn edit_course(tab: BrowserTab, code: Str, label: Str, text: Str) {
@@ -84,7 +72,7 @@ test "four options are made from the example, and set side by side" {
     open_option(tab, "Drop")
     tab.click("Copy option")
     rename(tab, name)
-    add_biology(tab, credits, taught)
+    add_course(tab, "BIO 120", credits, "2027-02-03", taught: taught)
   }
 
   tab.click("New option")

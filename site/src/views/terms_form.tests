@@ -1,5 +1,5 @@
 import test_tabs { css, open_tab }
-import ../steps { equation, fill, warnings }
+import ../steps { click_each, equation, fill, warnings }
 
 with test_tabs
 
@@ -29,6 +29,19 @@ test "a refund step can be added out of order, but not left blank" {
   tab.type(css(".refund-step:nth-of-type(5) [inputmode]"), "70")
   tab.click("Save terms")
   expect equation(tab) == "$13,030.00 −$1,371.00 $11,659.00"
+}
+
+test "a scholarship can be added, and is then on the bill and in the reasons" {
+  tab = open_tab("/")
+  click_each(tab, ["Edit terms", "Add a scholarship"])
+  for at, text in ["Travel Grant", "1200", "15", "Prorated"] {
+    tab.type(css(".scholarship:nth-of-type(3) label:nth-of-type({at + 1}) > *"), text)
+  }
+
+  tab.click("Save terms")
+  expect equation(tab) == "$11,830.00 −$748.00 $11,082.00"
+  expect tab.texts(css(".reason"))[2]
+    .ends_with(" Travel Grant needs 15 credits, so it's cut to $880.00. +$1,070.00")
 }
 
 test "terms that contradict themselves are refused with the reason" {

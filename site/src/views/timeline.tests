@@ -58,6 +58,19 @@ test "a typed date moves the slider, and a late one shows the whole term" {
   expect equation(tab) == "$13,030.00 $0.00 $13,030.00"
 }
 
+test "a late date holds the whole term on, and it then stays on until it's switched off" {
+  tab = open_tab("/")
+  for (day, is_late) in [("2027-04-01", true), ("2027-02-03", false)] {
+    tab.type(field, day)
+    tab.focus(slider)
+    expect tab.is_checked("Whole term") and tab.is_disabled("Whole term") == is_late
+    expect tab.texts(css(".week b")).last() == "16"
+  }
+
+  tab.click("Whole term")
+  expect tab.texts(css(".week b")).last() == "7"
+}
+
 test "a date that's blank or outside the term goes back to what it was" {
   tab = open_tab("/")
   for wrong in ["", "0002-02-03", "2027-05-08"] {
@@ -77,6 +90,16 @@ test "a drop's slider stops at the day that its course is added" {
   expect tab.value("Date of Drop ART") == "2027-01-20" and tab.value("Slide Drop ART") == "6"
   tab.click("Cancel Add ART")
   expect tab.texts(css(".lane .name")) == ["Drop CHEM 110"] and tab.count(css(".course")) == 5
+}
+
+test "a drop that's typed before its add goes back to what it was, with the reason" {
+  art = Course { code: "ART 1", credits: 1, added: spring(1, 20), dropped: spring(2, 9) }
+  tab = open_plan(dropping_on(spring(2, 3), also: [art]))
+  tab.type("Date of Drop ART 1", "2027-01-19")
+  tab.focus(slider)
+  expect tab.has_text(css(".toasts"), "A course can't be dropped before it's added.")
+  expect tab.value("Date of Drop ART 1") == "2027-02-09"
+  expect equation(tab).ends_with(" $12,532.00") and tab.is_disabled("Undo")
 }
 
 test "a saved date from another term is still billed, and is pointed out" {
