@@ -154,6 +154,6 @@ The brief leaves these open, and schools differ, so check them against yours. Th
 - site/src/rules has the rules and their claims, with no vars or views. Start at statement.stet and minimums.stet. falls.stet decides what a rise is charged, policy.stet says what's owed, for the claims, and model.tests has the slow model. A `Plan` is one option by itself. options.stet has `Choices`, which holds them all and is what's saved, and side_by_side.stet and putting_off.stet work out the table. home.stet works out the home amounts.
 - The claims have their own definitions of which courses are held and of each price, and the code is proved to agree with those. Keep the two apart.
 - site/src/state.stet has the saved plan, and every way to change it.
-- site/src/views has the views, each with its styles and tests beside it. Anything there that acts on a press, and not a click, has to ask presses.stet whether the press is a stray one.
+- site/src/views has the views, each with its styles and tests beside it.
 
 It uses Stet's look, data_table, undo, icons, dialog, menus, tabs, toasts, tooltips and shortcuts. It leaves out range_slider, since each date has one thumb, data_table's cards, which didn't show the options' names on a phone, and uploads, since a plan's file is read at once and sent nowhere. Stet has no part for charts, so that's drawn here.

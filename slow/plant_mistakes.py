@@ -25,7 +25,7 @@ HOME_AMOUNTS = ["test", "site/src/views/home_amounts.tests"]
 HOME_FORM = ["test", "site/src/views/home_form.tests"]
 REGIONS = [*HOME_FORM, "--only", "any region"]
 SCROLLING = ["test", "site/src/views/scrolling.tests"]
-PRESSES = ["test", "site/src/views/presses.tests"]
+DOUBLE_CLICKS = ["test", "site/src/views/double_clicks.tests"]
 ANY_MOVES = ["test", "site/src/views/move_dates.tests", "--only", "either tab"]
 WHOLE_SHEET = "test/print_whole_sheet.py"
 
@@ -91,12 +91,12 @@ MISTAKES = [
      "school: state.terms.currency", "school: :usd"),
     ("print hides the home amounts", *print_style(".sheet :global(.home) { display: none }")),
 
-    ("unasked, a slider follows a finger that scrolls", SCROLLING, "views/lane.stet",
-     "if not presses.is_stray {", "if true {"),
+    ("unasked, a slider follows a finger that scrolls", SCROLLING, "views/dragging.stet",
+     "if not @is_stray {", "if true {"),
     ("unasked, a scroll selects a lane", SCROLLING, "state.stet",
      "  @sliding = Slide { option", "  @last_touched = change\n  @sliding = Slide { option"),
-    ("unasked, the chart keeps a double click's second half", PRESSES, "views/presses.stet",
-     "  state.abandon_slide()", "  _ = state.selected"),
+    ("unasked, the chart keeps a double click's second half", DOUBLE_CLICKS, "views/dragging.stet",
+     "_down { state.abandon_slide() }", "_down { _ = state.selected }"),
     ("unasked, a rate is read with a dollar's marks", REGIONS, "words.stet",
      "locale.money(amount, state.terms.currency.code,", 'locale.money(amount, "USD",'),
     ("unasked, a typed census is moved", ANY_MOVES, "views/terms_form.stet",

@@ -7,7 +7,7 @@ import ../rules/plan { Change }
 import ../rules/span { Span, shifted, whole_term }
 import ../state
 import ../words { money }
-import ./presses
+import ./dragging { DragArea }
 import ./totals { SplitEffect }
 import ./track { Band, Track, middle_of }
 
@@ -66,13 +66,7 @@ fn Scale.percent_down(self, amount: Money) -> F64 {
 }
 
 view Chart(change: Change, day: Date, shown: Span, bars: List<Period>) {
-  var is_held = false
   live scale = Scale(bars)
-
-  fn follow(pointer: PointerEvent) {
-    offset = (pointer.x / pointer.width * F64(shown.size())).floor()
-    state.slide(change, shown.day_at(offset.to_int_clamped(0, shown.size())))
-  }
 
   <Track>
     view label() {
@@ -83,26 +77,12 @@ view Chart(change: Change, day: Date, shown: Span, bars: List<Period>) {
         <p><i class="short"></i>"Below a minimum"</p>
       </div>
     }
-    <div
+    <DragArea
+      change={change}
+      shown={shown}
       class="chart"
       role="img"
       aria-label={bars.map(bar => "{words.days(bar.span)}: {words.effect(bar.effect)}.").join(" ")}
-      on.pointerdown={
-        if event.button == 0 and not presses.is_stray {
-          state.finish_slide()  // A typed date has to outlast a press that turns into a scroll.
-          @is_held = true
-          follow(event)
-        }
-      }
-      on.pointermove={if @is_held and not presses.is_stray { follow(event) }}
-      on.pointerup={
-        @is_held = false
-        state.finish_slide()
-      }
-      on.pointercancel={
-        @is_held = false
-        state.abandon_slide()
-      }
     >
       <div class="cursor" style.--at="{middle_of(shown.nearest(day), shown)}%">
         <span>"{words.day(day)} · final bill {money(state.statement.final.total())}"</span>
@@ -115,7 +95,7 @@ view Chart(change: Change, day: Date, shown: Span, bars: List<Period>) {
           </Band>
         }
       </div>
-    </div>
+    </DragArea>
   </Track>
 }
 

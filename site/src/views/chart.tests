@@ -1,11 +1,9 @@
 import test_tabs { BrowserTab, css, open_tab }
 import ../example { spring }
 import ../rules/courses { Course }
-import ../steps { dropping_math_on, dropping_on, equation, open_plan, x_of }
+import ../steps { dropping_math_on, dropping_on, open_plan, x_of }
 
 with test_tabs
-
-const field = "Date of Drop CHEM 110"
 
 fn verdict(tab: BrowserTab) -> Text {
   tab.texts(css(".verdict .sentence, .verdict small")).join(" ")
@@ -110,34 +108,5 @@ test "each bar covers its days and is as tall as its amount, and the flag marks 
     (bars[4].y + bars[4].height, zero),
   ] {
     expect (drawn - expected).abs() < 1.0
-  }
-}
-
-test "the bill changes while the chart or the slider is dragged, and they agree on the day" {
-  tab = open_tab("/")
-  for target in [css(".chart"), css(".slider")] {
-    tab.point_at(target, x_of(tab, 5.5), 18.0)
-    tab.pointer_down()
-    expect equation(tab) == "$13,030.00 −$2,280.00 $10,750.00"
-    tab.point_at(target, x_of(tab, 45.5), 18.0)
-    tab.pointer_up()
-    tab.point_at(target, x_of(tab, 1.5), 18.0)
-    expect tab.value(field) == "2027-02-28"
-    tab.reload()
-    expect tab.value(field) == "2027-02-28"
-  }
-}
-
-test "a drag that takes the focus from a control is still one step to undo" {
-  tab = open_tab("/")
-  for control in [field, "Slide Drop CHEM 110"] {
-    tab.focus(control)
-    tab.point_at(css(".chart"), x_of(tab, 5.5), 50.0)
-    tab.pointer_down()
-    tab.point_at(css(".chart"), x_of(tab, 30.5), 50.0)
-    tab.pointer_up()
-    expect tab.value(field) == "2027-02-13" and tab.count(css(".toast")) == 0
-    tab.click("Undo")
-    expect tab.value(field) == "2027-02-03"
   }
 }

@@ -25,7 +25,7 @@
 .drop .slider { --left: var(--held); --right: var(--gone) }
 .add .slider { --left: var(--gone); --right: var(--held) }
 
-[type="range"] {
+.range {
   display: block;
   width: calc(100% + var(--thumb));
   max-width: none;
@@ -38,7 +38,7 @@
 }
 
 /* A browser drops a whole rule that names another browser's thumb, so these can't be joined. */
-[type="range"]::-webkit-slider-thumb {
+.range::-webkit-slider-thumb {
   width: var(--thumb);
   height: var(--thumb);
   appearance: none;
@@ -48,7 +48,7 @@
   box-shadow: 0 1px 4px #0005;
 }
 
-[type="range"]::-moz-range-thumb {
+.range::-moz-range-thumb {
   box-sizing: border-box;
   width: var(--thumb);
   height: var(--thumb);

@@ -6,7 +6,7 @@ import ../rules/plan { Change }
 import ../rules/span { Span, whole_term }
 import ../state
 import ../words
-import ./presses
+import ./dragging { DragSlider }
 import ./track { Track, middle_of }
 
 pub view Lane(change: Change, day: Date, shown: Span) {
@@ -33,27 +33,13 @@ pub view Lane(change: Change, day: Date, shown: Span) {
       </div>
     }
 
-    // The padding puts the thumb in the middle of its day. A press first saves any date that's
-    // being typed, so that it isn't given up if the press turns into a scroll.
+    // The padding puts the thumb in the middle of its day.
     <div
       class="slider"
       style.padding-inline="{middle_of(shown.first, shown)}%"
       style.--at="{middle_of(shown.nearest(day), shown)}%"
     >
-      <input
-        type="range"
-        aria-label="Slide {change.label()}"
-        aria-valuetext="{words.weekday_and_day(day)}, {words.week(day)}"
-        min="0"
-        max={shown.size() - 1}
-        key={shown}
-        value={shown.offset_of(shown.nearest(day))}
-        on.pointerdown={state.finish_slide()}
-        on.input={if not presses.is_stray { state.slide(change, shown.day_at(value)) }}
-        on.change={state.finish_slide()}
-        on.pointerup={state.finish_slide()}
-        on.pointercancel={state.abandon_slide()}
-      />
+      <DragSlider change={change} day={day} shown={shown} class="range"/>
     </div>
     if not whole_term(state.terms).has(day) {
       <small class="danger">"This date is outside the term."</small>

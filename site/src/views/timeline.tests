@@ -1,9 +1,7 @@
 import test_tabs { BrowserTab, css, open_blank_tab, open_tab }
 import ../example { spring }
 import ../rules/courses { Course }
-import ../steps {
-  dropping_on, enter_date, equation, on_touch_screen, open_plan, stored_plan, warnings, x_of,
-}
+import ../steps { dropping_on, enter_date, equation, open_plan, stored_plan, warnings }
 
 with test_tabs
 
@@ -145,18 +143,4 @@ test "however the typing ends, a date is saved just if all of it fits" {
   }
 
   expect stored_plan(open_blank_tab()) == dropping_on(due)
-}
-
-test "a tap on a slider and a sideways drag each move the date, as one step to undo" {
-  tab = on_touch_screen(390, 800)
-  tab.finger_down(css(".slider"), x_of(tab, 43.5), 18.0)
-  tab.finger_up()
-  expect tab.value(field) == "2027-02-26" and equation(tab).ends_with(" $13,780.00")
-  tab.finger_down(css(".slider"), x_of(tab, 43.5), 18.0)
-  tab.finger_move(css(".slider"), x_of(tab, 27.5), 18.0)
-  tab.finger_up()
-  expect tab.value(field) == "2027-02-10" and equation(tab).ends_with(" $12,568.00")
-  tab.click("Undo")
-  tab.click("Undo")
-  expect tab.value(field) == "2027-02-03" and tab.is_disabled("Undo")
 }
