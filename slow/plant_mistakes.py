@@ -94,9 +94,9 @@ MISTAKES = [
     ("unasked, a slider follows a finger that scrolls", SCROLLING, "views/dragging.stet",
      "if not @is_stray {", "if true {"),
     ("unasked, a scroll selects a lane", SCROLLING, "state.stet",
-     "  @sliding = Slide { option", "  @last_touched = change\n  @sliding = Slide { option"),
+     "  @preview = Preview { option", "  @last_touched = change\n  @preview = Preview { option"),
     ("unasked, the chart keeps a double click's second half", DOUBLE_CLICKS, "views/dragging.stet",
-     "_down { state.abandon_slide() }", "_down { _ = state.selected }"),
+     "_down { state.discard_preview() }", "_down { _ = state.selected }"),
     ("unasked, a rate is read with a dollar's marks", REGIONS, "words.stet",
      "locale.money(amount, state.terms.currency.code,", 'locale.money(amount, "USD",'),
     ("unasked, a typed census is moved", ANY_MOVES, "views/terms_form.stet",

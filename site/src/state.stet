@@ -13,7 +13,9 @@ import ./rules/span { Span, whole_term }
 import ./rules/statement { Statement }
 import ./rules/terms { Terms }
 
-data Slide { option: Int, change: Change, day: Date, should_save: Bool = true }
+// A date that's being dragged or typed is a preview. It shows everywhere at once, but isn't in the
+// saved plan until `save_preview`. There's at most one, and any other edit discards it.
+data Preview { option: Int, change: Change, day: Date, is_valid: Bool = true }
 
 // After another tab's change, Undo would erase that tab's work.
 live store = storage.slot("plan", Choices(example_plan()), on.outside_change: follow_other_tab())
@@ -25,18 +27,17 @@ var last_touched: Change? = none
 // goes, the one before it opens again.
 var opened: List<Int> = []
 
-// A date that's being dragged shows everywhere at once, but is saved only when it's let go.
-var sliding: Slide? = none
+var preview: Preview? = none
 
 pub live saved_choices = @store.value
-pub live choices = with_slide(@saved_choices, @sliding)
+pub live choices = with_preview(@saved_choices, @preview)
 
 pub live open =
   @opened.filter_map(id => @saved_choices.option(id)).first() else @saved_choices.options[0]
 
 pub live saved = @saved_choices.plan_of(@open)
 pub live is_unreadable = @store.is_unreadable
-pub live plan = @choices.plan(@open.id) else panic("a slide deletes no option")
+pub live plan = @choices.plan(@open.id) else panic("a preview deletes no option")
 pub live terms = @saved.terms
 pub live home = @saved_choices.home
 pub live statement = Statement(@terms, @plan.courses)
@@ -45,36 +46,22 @@ pub live can_undo = @history.can_undo()
 pub live can_redo = @history.can_redo()
 pub live changes = @plan.changes()
 
-// This is the add or drop that the adviser is looking at. A slide that's given up leaves it as it
-// was.
+// This is the add or drop that the adviser is looking at. A preview that's discarded leaves it as
+// it was.
 pub live selected: Change? =
-  @changes.first_where(it => it == (@sliding?.change else @last_touched)) else @changes.first()
-
-// Printing or leaving the page doesn't take the focus from a date that's being typed. If that
-// stayed unsaved it would be lost, or the sheet's other dates would disagree with its bill.
-task finish_slide_in_time {
-  loop {
-    await Window.wait_for(["beforeprint", "visibilitychange", "pagehide"])
-    finish_slide()
-  }
-}
-
-fn with_slide(take shown: Choices, slide: Slide?) -> Choices {
-  if slide is some(Slide { option, change, day, .. }) { shown.set_date(option, change, day) }
-  shown
-}
+  @changes.first_where(it => it == (@preview?.change else @last_touched)) else @changes.first()
 
 fn follow_other_tab() {
   @history.clear()
   @is_naming = false
 
-  // An option that has gone doesn't open again, or finish its slide, if that tab brings it back.
+  // An option that has gone doesn't open again, or keep its preview, if that tab brings it back.
   @opened = [@open.id]
-  if @sliding?.option != @open.id { @sliding = none }
+  if @preview?.option != @open.id { @preview = none }
 }
 
 fn save(next: Choices) {
-  @sliding = none
+  @preview = none
   @is_naming = false
   if next != @store.value { @store.set(next) }
 }
@@ -105,7 +92,7 @@ fn step_to(next: Choices) {
 }
 
 pub fn open_option(id: Int) {
-  finish_slide()
+  save_preview()
   @opened = [id] + @opened.filter(other => other != id)
 }
 
@@ -120,7 +107,7 @@ pub fn copy_option() {
 }
 
 fn make_option(make: fn(edit Choices, Int)) {
-  finish_slide()
+  save_preview()
   id = new_id()
   change_plan(all => make(edit all, id))
   open_option(id)
@@ -152,23 +139,40 @@ fn set_date_in(option: Int, change: Change, day: Date) {
 
 pub fn select(change: Change) { @last_touched = change }
 
-pub fn slide(change: Change, day: Date) {
-  if @sliding is some(other) and other.change != change { finish_slide() }
-  @sliding = Slide { option: @open.id, change, day }
+pub fn preview_date(change: Change, day: Date) {
+  if @preview is some(other) and other.change != change { save_preview() }
+  @preview = Preview { option: @open.id, change, day }
 }
 
-pub fn finish_slide() {
-  if @sliding.take() is some(ended) and ended.should_save {
+// This is for typing that has gone on to a date that doesn't fit. The last date that did fit goes
+// on showing, but it isn't the one that was meant, so it can't be saved.
+pub fn invalidate_preview() {
+  if edit @preview is some(current) { current.is_valid = false }
+}
+
+// Ends the preview, and saves its date if that's valid.
+pub fn save_preview() {
+  if @preview.take() is some(ended) and ended.is_valid {
     set_date_in(ended.option, ended.change, ended.day)
   }
 }
 
-// The date goes on showing until the slide moves or ends, but it won't be saved.
-pub fn withhold_slide() {
-  if edit @sliding is some(current) { current.should_save = false }
+// Ends the preview, so that the saved date shows again.
+pub fn discard_preview() { @preview = none }
+
+// Printing or leaving the page doesn't take the focus from a date that's being typed. If that
+// stayed unsaved it would be lost, or the sheet's other dates would disagree with its bill.
+task save_preview_in_time {
+  loop {
+    await Window.wait_for(["beforeprint", "visibilitychange", "pagehide"])
+    save_preview()
+  }
 }
 
-pub fn abandon_slide() { @sliding = none }
+fn with_preview(take shown: Choices, pending: Preview?) -> Choices {
+  if pending is some(Preview { option, change, day, .. }) { shown.set_date(option, change, day) }
+  shown
+}
 
 pub fn cancel(change: Change) {
   option = @open.id

@@ -12,20 +12,20 @@ import ./scrolling
 live is_stray = scrolling.is_under_way or double_clicks.is_second_half_down
 
 // A date that's being typed is saved first, so that it isn't lost if the drag comes to nothing.
-fn begin() { state.finish_slide() }
+fn begin() { state.save_preview() }
 
 fn drag_to(change: Change, day: Date) {
-  if not @is_stray { state.slide(change, day) }
+  if not @is_stray { state.preview_date(change, day) }
 }
 
 // This ends a drag of whatever is inside it. The browser cancels one that turns into a scroll, and
 // says that a mouse's press is half of a double click only just after the drag has begun.
 view Drag(children: view(), ...div) {
   <div
-    on.pointerup={state.finish_slide()}
-    on.change={state.finish_slide()}
-    on.pointercancel={state.abandon_slide()}
-    on.mousedown={if double_clicks.is_second_half_down { state.abandon_slide() }}
+    on.pointerup={state.save_preview()}
+    on.change={state.save_preview()}
+    on.pointercancel={state.discard_preview()}
+    on.mousedown={if double_clicks.is_second_half_down { state.discard_preview() }}
     ...
   >
     children()

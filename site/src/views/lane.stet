@@ -47,8 +47,8 @@ pub view Lane(change: Change, day: Date, shown: Span) {
   </Track>
 }
 
-// A half-typed date is often a real one. So typing is treated as a slide, which is saved when the
-// field is left, or given up if it ended on a date that doesn't fit.
+// A half-typed date is often a real one. So what's typed is a preview, which is saved when the
+// field is left, or discarded if it ended on a date that doesn't fit.
 view DateField(change: Change, day: Date) {
   var entered: Date? = day
   var is_typing = false
@@ -63,16 +63,19 @@ view DateField(change: Change, day: Date) {
 
   fn try_date() {
     @is_edited = true
-    date = @entered else return state.withhold_slide()
-    if not @term.has(date) or not state.plan.allows(change, date) { return state.withhold_slide() }
+    date = @entered else return state.invalidate_preview()
+    if not @term.has(date) or not state.plan.allows(change, date) {
+      return state.invalidate_preview()
+    }
+
     state.select(change)
-    if @is_typing { state.slide(change, date) } else { state.set_date(change, date) }
+    if @is_typing { state.preview_date(change, date) } else { state.set_date(change, date) }
   }
 
   fn leave() {
     @is_typing = false
     if not replace(edit @is_edited, false) { return }
-    if @entered == state.plan.date_of(change) { return state.finish_slide() }
+    if @entered == state.plan.date_of(change) { return state.save_preview() }
     problem = if @entered is some(date) and @term.has(date) {
       "A course can't be dropped before it's added."
     } else {
@@ -80,7 +83,7 @@ view DateField(change: Change, day: Date) {
     }
 
     toasts.show(problem, kind: :warning)
-    state.abandon_slide()
+    state.discard_preview()
     @entered = state.saved.date_of(change)
   }
 
