@@ -60,16 +60,16 @@ MISTAKES = [
     ("the sheet splits only an effect whose later part saves", ANY_SHEET, "views/comparison.stet",
      "parts.later != 0", "parts.later < 0"),
     ("the chart's split doesn't follow the slider", CHART, "views/chart.stet",
-     "effect_parts(state.plan,", "effect_parts(state.saved,"),
+     "effect_parts(state.shown_plan,", "effect_parts(state.saved_plan,"),
     ("a student who leaves is warned only below a minimum", WARNINGS, "views/warnings.stet",
      "is some(risk)", "is some(risk) and state.is_short"),
 
     ("an option's warnings are the open one's", ANY_TABLE, "views/side_by_side.stet",
-     "<Shortfalls plan={column.plan}", "<Shortfalls plan={state.plan}"),
+     "<Shortfalls plan={column.plan}", "<Shortfalls plan={state.shown_plan}"),
     ("an option's notices need a shortfall", ANY_TABLE, "views/side_by_side.stet",
      "column.summary.has_warning()", "column.summary.falls_short"),
     ("an option's tab doesn't follow the slider", OPTION_BAR, "views/option_bar.stet",
-     "if state.choices.option(id)", "if state.saved_choices.option(id)"),
+     "if state.shown_choices.option(id)", "if state.saved_choices.option(id)"),
     ("a drag carries over to another option", OPTION_BAR, "views/timeline.stet",
      " key={state.open.id}", ""),
     ("a new student's option passes for the last one's", COURSE_FORM, "state.stet",

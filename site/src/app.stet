@@ -44,7 +44,7 @@ view Page() {
           <input
             aria-label="Student's name"
             placeholder="Student's name"
-            value={state.plan.student}
+            value={state.shown_plan.student}
             on.input={state.set_student(value)}
           />
           <p>"{state.terms.school} · {state.terms.term}"</p>

@@ -1,4 +1,4 @@
-// The plan that's on the screen, what follows from it, and every way to change it.
+// The student's options, what follows from the open one, and every way to change them.
 import locale
 import storage
 import time { Date }
@@ -13,8 +13,8 @@ import ./rules/span { Span, whole_term }
 import ./rules/statement { Statement }
 import ./rules/terms { Terms }
 
-// A date that's being dragged or typed is a preview. It shows everywhere at once, but isn't in the
-// saved plan until `save_preview`. There's at most one, and any other edit discards it.
+// A date that's being dragged or typed is a preview. It shows everywhere at once, but isn't
+// saved until `save_preview`. There's at most one, and any other edit discards it.
 data Preview { option: Int, change: Change, day: Date, is_valid: Bool = true }
 
 // After another tab's change, Undo would erase that tab's work.
@@ -29,27 +29,34 @@ var opened: List<Int> = []
 
 var preview: Preview? = none
 
+// Choices have every option, and a plan is the open option by itself. What's shown follows a
+// preview, and what's saved holds still, which suits anything that's slow to work out.
 pub live saved_choices = @store.value
-pub live choices = with_preview(@saved_choices, @preview)
+pub live shown_choices = with_preview(@saved_choices, @preview)
+pub live saved_plan = @saved_choices.plan_of(@open)
+pub live shown_plan = @shown_choices.plan(@open.id) else panic("a preview deletes no option")
 
+// This is the open option, as it's saved.
 pub live open =
   @opened.filter_map(id => @saved_choices.option(id)).first() else @saved_choices.options[0]
 
-pub live saved = @saved_choices.plan_of(@open)
-pub live is_unreadable = @store.is_unreadable
-pub live plan = @choices.plan(@open.id) else panic("a preview deletes no option")
-pub live terms = @saved.terms
+// Every option shares these, and no preview changes them.
+pub live terms = @saved_plan.terms
 pub live home = @saved_choices.home
-pub live statement = Statement(@terms, @plan.courses)
-pub live is_short = falls_short(@terms.minimums, @plan.courses)
-pub live can_undo = @history.can_undo()
-pub live can_redo = @history.can_redo()
-pub live changes = @plan.changes()
+
+// These follow the shown plan.
+pub live statement = Statement(@terms, @shown_plan.courses)
+pub live is_short = falls_short(@terms.minimums, @shown_plan.courses)
+pub live changes = @shown_plan.changes()
 
 // This is the add or drop that the adviser is looking at. A preview that's discarded leaves it as
 // it was.
 pub live selected: Change? =
   @changes.first_where(it => it == (@preview?.change else @last_touched)) else @changes.first()
+
+pub live is_unreadable = @store.is_unreadable
+pub live can_undo = @history.can_undo()
+pub live can_redo = @history.can_redo()
 
 fn follow_other_tab() {
   @history.clear()
@@ -66,7 +73,7 @@ fn save(next: Choices) {
   if next != @store.value { @store.set(next) }
 }
 
-fn change_plan<E>(make_change: fn(edit Choices) fails E) {
+fn change_choices<E>(make_change: fn(edit Choices) fails E) {
   var next = copy @store.value
   @history.change(edit next, make_change)
   save(next)
@@ -109,20 +116,20 @@ pub fn copy_option() {
 fn make_option(make: fn(edit Choices, Int)) {
   save_preview()
   id = new_id()
-  change_plan(all => make(edit all, id))
+  change_choices(all => make(edit all, id))
   open_option(id)
 }
 
-pub fn rename_option(id: Int, name: Str) { change_plan(all => all.rename(id, name)) }
+pub fn rename_option(id: Int, name: Str) { change_choices(all => all.rename(id, name)) }
 
 pub fn delete_option() {
   id = @open.id
-  change_plan(all => all.delete(id))
+  change_choices(all => all.delete(id))
 }
 
 // A new change starts on the same day as the selected one, since the two are often a swap.
 pub fn suggested_date() -> Date {
-  if @selected is some(change) and @plan.date_of(change) is some(day) {
+  if @selected is some(change) and @shown_plan.date_of(change) is some(day) {
     return whole_term(@terms).nearest(day)
   }
 
@@ -133,7 +140,7 @@ pub fn suggested_date() -> Date {
 pub fn set_date(change: Change, day: Date) { set_date_in(@open.id, change, day) }
 
 fn set_date_in(option: Int, change: Change, day: Date) {
-  change_plan(all => all.set_date(option, change, day))
+  change_choices(all => all.set_date(option, change, day))
   @last_touched = change
 }
 
@@ -176,30 +183,30 @@ fn with_preview(take shown: Choices, pending: Preview?) -> Choices {
 
 pub fn cancel(change: Change) {
   option = @open.id
-  change_plan(all => all.cancel(option, change))
+  change_choices(all => all.cancel(option, change))
 }
 
-pub fn remove_course(option: Int, code: Str) { change_plan(all => all.remove(option, code)) }
+pub fn remove_course(option: Int, code: Str) { change_choices(all => all.remove(option, code)) }
 
 pub fn put_course(option: Int, course: Course, replacing: Text?) {
-  change_plan(all => all.put(option, course, replacing: replacing))
+  change_choices(all => all.put(option, course, replacing: replacing))
   if course.added is not none { @last_touched = Change { code: course.code, kind: :add } }
 }
 
 // The options that were there are gone, even if the new ones have their names.
-pub fn replace_plan(next: Choices) {
+pub fn replace_choices(next: Choices) {
   first_id = new_id()
-  change_plan(all => all = next.with_ids_from(first_id))
+  change_choices(all => all = next.with_ids_from(first_id))
 }
 
-pub fn start_next_student() { replace_plan(Choices(@saved.for_next_student())) }
+pub fn start_next_student() { replace_choices(Choices(@saved_plan.for_next_student())) }
 
-pub fn set_terms(entered: Terms) { change_plan(all => all.set_terms(entered)) }
+pub fn set_terms(entered: Terms) { change_choices(all => all.set_terms(entered)) }
 
 // Returns false if it's the school's own currency.
 pub fn set_home(entered: Home?) -> Bool {
   var is_set = false
-  change_plan(all => is_set = all.set_home(entered))
+  change_choices(all => is_set = all.set_home(entered))
   is_set
 }
 

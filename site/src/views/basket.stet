@@ -10,13 +10,13 @@ pub view Basket() {
   <section class="panel" aria-label="Course basket" tabindex="-1">
     <header>
       <h2>"Course basket"</h2>
-      <span class="muted load">{load_summary(state.plan.courses)}</span>
+      <span class="muted load">{load_summary(state.shown_plan.courses)}</span>
     </header>
-    if state.plan.courses.is_empty() {
+    if state.shown_plan.courses.is_empty() {
       <p class="muted">"Start with the courses that the student registered for."</p>
     }
     <ul class="courses">
-      for course in state.plan.courses { <CourseRow course={course}/> }
+      for course in state.shown_plan.courses { <CourseRow course={course}/> }
     </ul>
     <button class="add" on.click={course_form.open_new()}>
       <Icon name={icons.plus}/>"Add a course"

@@ -13,10 +13,10 @@ import ./track { Band, Track, middle_of }
 
 pub view Outlook(change: Change, day: Date, shown: Span) {
   // These go by the saved plan, so they aren't worked out again at each move of a slider.
-  live all_periods = periods(state.saved, change, whole_term(state.terms))
-  live without = outcome_without(state.saved, change).final
+  live all_periods = periods(state.saved_plan, change, whole_term(state.terms))
+  live without = outcome_without(state.saved_plan, change).final
   live final = state.statement.final.total()
-  live parts = effect_parts(state.plan, change)
+  live parts = effect_parts(state.shown_plan, change)
 
   <div class="verdict" class.may-split={state.changes.size > 1}>
     <p>

@@ -17,23 +17,26 @@ import ./warnings { Warnings, count_label, outside_notices }
 
 pub view Comparison() {
   <article class="sheet">
-    if state.choices.options.size > 1 {
+    if state.shown_choices.options.size > 1 {
       <SideBySide/>
       <h2 class="option-name">{state.open.name}</h2>
     }
     <header>
       <div>
         <h2>
-          "Tuition comparison" if not state.plan.student.is_blank() { " for {state.plan.student}" }
+          "Tuition comparison"
+          if not state.shown_plan.student.is_blank() { " for {state.shown_plan.student}" }
         </h2>
         <p class="muted">"{state.terms.school} · {state.terms.term}"</p>
         // With several options the rate is over their table, which comes first.
-        if state.choices.options.size == 1 { <HomeRate/> }
+        if state.shown_choices.options.size == 1 { <HomeRate/> }
       </div>
       <Equation/>
     </header>
     <Warnings/>
-    for notice in outside_notices(state.plan) { <p class="alert warning outside">{notice}</p> }
+    for notice in outside_notices(state.shown_plan) {
+      <p class="alert warning outside">{notice}</p>
+    }
     <section><h3>"Courses and credits"</h3><CourseTable/></section>
     <div class="halves">
       <section><h3>"The bill"</h3><BillTable/></section>
@@ -84,8 +87,8 @@ fn total_row(plan: Plan, count: Count) -> CourseRow {
 }
 
 view CourseTable() {
-  live rows =
-    state.plan.courses.map(course_row) + Count.all.map(count => total_row(state.plan, count))
+  live rows = state.shown_plan.courses.map(course_row)
+    + Count.all.map(count => total_row(state.shown_plan, count))
   live columns = [
     data_table.column("name", "Course", sortable: false, cell_class: "wrap"),
     data_table.column("taught", "Taught", sortable: false),
@@ -102,8 +105,8 @@ view CourseTable() {
 fn all_on_one_page(count: Int) -> data_table.Query { data_table.Query { page_size: max(count, 1) } }
 
 view OtherDates(change: Change) {
-  live parts = effect_parts(state.saved, change)
-  live rows = periods(state.saved, change, whole_term(state.terms))
+  live parts = effect_parts(state.saved_plan, change)
+  live rows = periods(state.saved_plan, change, whole_term(state.terms))
   live columns = [
     data_table.column("dates", "Dates", has_data: false),
     data_table.column("falls_short", "Credit minimums", sortable: false),
@@ -129,7 +132,7 @@ view OtherDates(change: Change) {
       match field {
         "dates" => {
           "{words.days(period.span)}"
-          if state.plan.date_of(change) is some(day) and period.span.has(day) {
+          if state.shown_plan.date_of(change) is some(day) and period.span.has(day) {
             <strong>" (planned)"</strong>
           }
         }

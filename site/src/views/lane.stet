@@ -64,7 +64,7 @@ view DateField(change: Change, day: Date) {
   fn try_date() {
     @is_edited = true
     date = @entered else return state.invalidate_preview()
-    if not @term.has(date) or not state.plan.allows(change, date) {
+    if not @term.has(date) or not state.shown_plan.allows(change, date) {
       return state.invalidate_preview()
     }
 
@@ -75,7 +75,7 @@ view DateField(change: Change, day: Date) {
   fn leave() {
     @is_typing = false
     if not replace(edit @is_edited, false) { return }
-    if @entered == state.plan.date_of(change) { return state.save_preview() }
+    if @entered == state.shown_plan.date_of(change) { return state.save_preview() }
     problem = if @entered is some(date) and @term.has(date) {
       "A course can't be dropped before it's added."
     } else {
@@ -84,7 +84,7 @@ view DateField(change: Change, day: Date) {
 
     toasts.show(problem, kind: :warning)
     state.discard_preview()
-    @entered = state.saved.date_of(change)
+    @entered = state.saved_plan.date_of(change)
   }
 
   <input

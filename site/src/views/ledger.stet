@@ -21,7 +21,7 @@ pub view Ledger() {
 }
 
 view LedgerDay(adjustment: Adjustment, at_home: HomeAmount?) {
-  live changes = state.changes.filter(change => state.plan.date_of(change) == adjustment.day)
+  live changes = state.changes.filter(change => state.shown_plan.date_of(change) == adjustment.day)
 
   <li>
     <div class="day">
@@ -36,7 +36,7 @@ view LedgerDay(adjustment: Adjustment, at_home: HomeAmount?) {
         <Effect amount={adjustment.change.total()}/><HomeEffect amount={at_home}/>
       </div>
     </div>
-    for reason in reasons(state.plan, adjustment) {
+    for reason in reasons(state.shown_plan, adjustment) {
       <div class="reason">
         <div>{reason.line.label}" "<small>{reason.why}</small></div>
         <Effect amount={reason.amount}/>

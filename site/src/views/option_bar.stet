@@ -8,18 +8,18 @@ import ../words
 import ./rename_form
 
 pub view OptionBar() {
-  live is_full = state.choices.is_full()
+  live is_full = state.shown_choices.is_full()
 
   <div class="option-bar">
     <tabs.Tabs
       id="options"
       aria-label="Options"
-      items={state.choices.options.map(option => option.id)}
+      items={state.shown_choices.options.map(option => option.id)}
       selected={state.open.id}
       on.select={state.open_option(value)}
     >
       view label(id) {
-        if state.choices.option(id) is some(option) { <OptionLabel option={option}/> }
+        if state.shown_choices.option(id) is some(option) { <OptionLabel option={option}/> }
       }
     </tabs.Tabs>
     <div class="actions">
@@ -41,7 +41,7 @@ pub view OptionBar() {
         class="ghost icon small"
         aria-label="Delete option"
         data-tip="Delete this option"
-        disabled={state.choices.options.size == 1}
+        disabled={state.shown_choices.options.size == 1}
         on.click={state.delete_option()}
       >
         <Icon name={icons.trash_2}/>
@@ -51,7 +51,7 @@ pub view OptionBar() {
 }
 
 view OptionLabel(option: Option) {
-  live summary = Summary(state.choices.plan_of(option))
+  live summary = Summary(state.shown_choices.plan_of(option))
 
   <span class="option">
     <span class="name">{option.name}</span>

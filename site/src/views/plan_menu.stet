@@ -18,7 +18,7 @@ action ask_to_replace(next: Choices, question: Text) {
   detail =
     "It takes the place of these courses, every option, any home currency and the school's terms."
   if await dialog.confirm(question, detail: detail, accept: "Replace this plan") {
-    state.replace_plan(next)
+    state.replace_choices(next)
   }
 }
 
@@ -44,8 +44,13 @@ action open_file(file: File) {
 }
 
 fn download() {
-  name = if state.plan.student.is_blank() { "Tuition plan" } else { state.plan.student.trim() }
-  Files.download(File([json.encode(state.choices)], "{name}.json"))
+  name = if state.shown_plan.student.is_blank() {
+    "Tuition plan"
+  } else {
+    state.shown_plan.student.trim()
+  }
+
+  Files.download(File([json.encode(state.shown_choices)], "{name}.json"))
 }
 
 pub view PlanMenu() {

@@ -44,7 +44,7 @@ pub view RenameDialog() {
           // This follows the saved name until it's edited, so another tab's change is kept.
           <input
             name="name"
-            value={state.choices.option(option.id)?.name else option.name}
+            value={state.shown_choices.option(option.id)?.name else option.name}
             autocomplete="off"
             autofocus
           />

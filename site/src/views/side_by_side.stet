@@ -42,7 +42,7 @@ pub view SideBySide() {
   <div class="side-by-side">
     <h2>"Options side by side"</h2>
     <p class="muted">
-      if not state.saved.student.is_blank() { "{state.saved.student} · " }
+      if not state.saved_plan.student.is_blank() { "{state.saved_plan.student} · " }
       "{state.terms.school} · {state.terms.term}"
     </p>
     <HomeRate/>

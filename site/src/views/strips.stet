@@ -49,7 +49,7 @@ pub view CreditStrip(shown: Span, count: Count) {
     view label() {
       {count_label(count)}<small class="muted">" (min. {words.number(@least)})"</small>
     }
-    basket = state.plan.courses
+    basket = state.shown_plan.courses
     for held in runs(shown, day => load(basket, :end_of(day)).counted(count)) {
       <Band days={held.span} shown={shown}>
         <span

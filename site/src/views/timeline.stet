@@ -12,10 +12,14 @@ pub view Timeline() {
 
   // This goes by the saved dates, so that the scale holds still under a slider that's being
   // dragged.
-  live needs_whole_term = change_days(state.saved.courses).any(day => day > @early.last)
+  live needs_whole_term = change_days(state.saved_plan.courses).any(day => day > @early.last)
   live shows_whole_term = @wants_whole_term or @needs_whole_term
   live shown = if @shows_whole_term { whole_term(state.terms) } else { @early }
-  live selected_day = if state.selected is some(change) { state.plan.date_of(change) } else { none }
+  live selected_day = if state.selected is some(change) {
+    state.shown_plan.date_of(change)
+  } else {
+    none
+  }
 
   // Once a late date has widened the scale, it stays wide until the adviser says otherwise.
   task stay_wide {
@@ -49,7 +53,7 @@ pub view Timeline() {
       }
       <WeekStrip shown={@shown}/>
       for change in state.changes key change {
-        day = state.plan.date_of(change) else continue
+        day = state.shown_plan.date_of(change) else continue
         <Lane change={change} day={day} shown={@shown}/>
       }
       <RefundStrip shown={@shown} marked={@selected_day}/>

@@ -29,7 +29,7 @@ pub view Warnings() {
       <Icon name={icons.triangle_alert}/>
       <div>
         <h2>"Below the school's credit minimum"</h2>
-        <Shortfalls plan={state.plan} saving={-state.statement.adjusted_by()}/>
+        <Shortfalls plan={state.shown_plan} saving={-state.statement.adjusted_by()}/>
       </div>
     </div>
   } else {
@@ -44,7 +44,7 @@ pub view Warnings() {
       </div>
     </div>
   }
-  if at_risk(state.statement.final, state.plan.courses) is some(risk) {
+  if at_risk(state.statement.final, state.shown_plan.courses) is some(risk) {
     <p class="alert warning leaving">{leaving_notice(risk)}</p>
   }
 }
