@@ -22,7 +22,6 @@ table Screen | label: Str {
 
 view Page() {
   var screen = Screen.plan
-  var is_editing_terms = false
 
   <div on.keydown={toolbar.press(event)}>
     <header class="masthead dark">
@@ -61,12 +60,12 @@ view Page() {
       <tabs.Panel id="screens">
         <OptionBar/>
         <tabs.Panel id="options">
-          if @screen == :plan { <Workspace on.edit_terms={@is_editing_terms = true}/> }
+          if @screen == :plan { <Workspace/> }
           <div class.print-only={@screen != :comparison}><Comparison/></div>
         </tabs.Panel>
       </tabs.Panel>
     </main>
-    if @is_editing_terms { <TermsDialog on.close={@is_editing_terms = false}/> }
+    <TermsDialog/>
     <CourseDialog/>
     <RenameDialog/>
     <HomeDialog/>

@@ -103,8 +103,9 @@ pub fn open_option(id: Int) {
   @opened = [id] + @opened.filter(other => other != id)
 }
 
-// Ids are random, so that a form in another tab can't take a new option for one that's gone.
-fn new_id() -> Int { Random.below(1_000_000_000_000) }
+// Ids are random, so that a form in another tab can't take a new option, or a new row of the terms,
+// for one that's gone. They're small enough for any reader of JSON to keep exact.
+pub fn new_id() -> Int { Random.below(1 << 50) }
 
 pub fn new_option() { make_option((all, id) => all.add_unchanged(id)) }
 

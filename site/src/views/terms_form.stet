@@ -8,41 +8,46 @@ import ../state
 import ./form_dialog { FormDialog }
 import ./move_dates { MoveDates, Placed }
 
-// Taking an Edit makes the form stop and say so, if another tab has changed the terms meanwhile.
-fn save(terms: calls.Edit<Terms>) { state.set_terms(form_state.typed(terms)) }
+var is_open = false
 
-pub view TermsDialog(on.close) {
+pub fn open() { @is_open = true }
+
+// Taking an Edit makes the form stop and say so, if another tab has changed the terms meanwhile.
+fn save(terms: calls.Edit<Terms>) {
+  state.set_terms(form_state.typed(terms))
+  @is_open = false
+}
+
+pub view TermsDialog() {
+  if @is_open {
+    <FormDialog
+      form_id="terms"
+      question="Discard your changes to the terms?"
+      class="terms-dialog"
+      aria-label="The school's terms"
+      on.close={@is_open = false}
+    >
+      <TermsForm/>
+    </FormDialog>
+  }
+}
+
+view TermsForm() {
   var draft = Draft.of(state.terms)
   var placed = Placed()
 
-  <FormDialog
-    form_id="terms"
-    question="Discard your changes to the terms?"
-    class="terms-dialog"
-    aria-label="The school's terms"
-    on.close={on.close()}
-  >
-    <form
-      edits={edit @draft}
-      id="terms"
-      key="terms"
-      on.submit={
-        save(form)
-        on.close()
-      }
-    >
-      <h2>"The school's terms"</h2>
-      <TermFields draft={edit @draft} placed={edit @placed}/>
-      <TuitionFields draft={edit @draft}/>
-      <RefundFields draft={edit @draft} placed={edit @placed}/>
-      <FeeFields draft={edit @draft} placed={edit @placed}/>
-      <ScholarshipFields draft={edit @draft} placed={edit @placed}/>
-      <footer>
-        <button class="primary">"Save terms"</button>
-        <button type="button" class="ghost" on.click={on.close()}>"Cancel"</button>
-      </footer>
-    </form>
-  </FormDialog>
+  <form edits={edit @draft} id="terms" key="terms" on.submit={save(form)}>
+    <h2>"The school's terms"</h2>
+    <TermFields draft={edit @draft} placed={edit @placed}/>
+    <TuitionFields draft={edit @draft}/>
+    <RefundFields draft={edit @draft} placed={edit @placed}/>
+    <FeeFields draft={edit @draft} placed={edit @placed}/>
+    <ScholarshipFields draft={edit @draft} placed={edit @placed}/>
+    <footer>
+      <button class="primary">"Save terms"</button>
+      <button type="button" class="ghost" on.click={@is_open = false}>"Cancel"</button>
+    </footer>
+  </form>
 }
 
 view TermFields(edit draft: Draft<Terms>, edit placed: Placed) {
@@ -127,7 +132,7 @@ view RefundFields(edit draft: Draft<Terms>, edit placed: Placed) {
         <RemoveButton label="Remove refund step {i + 1}" on.remove={_ = @draft.refunds.remove(i)}/>
       </div>
     }
-    <button type="button" class="small" on.click={@draft.refunds.add().id.set(new_id())}>
+    <button type="button" class="small" on.click={@draft.refunds.add().id.set(state.new_id())}>
       "Add a refund step"
     </button>
     <label>
@@ -201,7 +206,7 @@ view ScholarshipFields(edit draft: Draft<Terms>, edit placed: Placed) {
         </label>
       </div>
     }
-    <button type="button" class="small" on.click={@draft.scholarships.add().id.set(new_id())}>
+    <button type="button" class="small" on.click={@draft.scholarships.add().id.set(state.new_id())}>
       "Add a scholarship"
     </button>
     <div class="fields">
@@ -225,5 +230,3 @@ view RemoveButton(label: Str, on.remove) {
     <Icon name={icons.trash_2}/>"Remove"
   </button>
 }
-
-fn new_id() -> Int { Random.below(1 << 50) }

@@ -1,19 +1,20 @@
 // The screen on which the plan is made.
 import ./basket { Basket }
 import ./ledger { Ledger }
+import ./terms_form
 import ./terms_summary { TermsSummary }
 import ./timeline { Timeline }
 import ./totals { BillTable }
 import ./warnings { Warnings }
 
-pub view Workspace(on.edit_terms) {
+pub view Workspace() {
   <div class="workspace">
     <div class="inputs">
       <Basket/>
       <section class="panel school">
         <header>
           <h2>"The school's terms"</h2>
-          <button class="small" on.click={on.edit_terms()}>"Edit terms"</button>
+          <button class="small" on.click={terms_form.open()}>"Edit terms"</button>
         </header>
         <TermsSummary/>
       </section>
