@@ -100,9 +100,9 @@ MISTAKES = [
     ("unasked, a rate is read with a dollar's marks", REGIONS, "words.stet",
      "locale.money(amount, state.terms.currency.code,", 'locale.money(amount, "USD",'),
     ("unasked, a typed census is moved", ANY_MOVES, "views/terms_form.stet",
-     "note_typed(:census,", "note_typed(:last_day,"),
+     "field={:census}", "field={:last_day}"),
     ("unasked, a date that another tab puts back counts as typed", ANY_MOVES,
-     "views/move_dates.stet", "=> @dates.has(date)", "=> @dates.has(date) or true"),
+     "views/move_dates.stet", "=> @entries.has(entry)", "=> @entries.has(entry) or true"),
 
     ("print loses the last option", *print_style(".sheet :global(.options-table table) { width: 120% }")),
     ("print stops after a page", *print_style(".sheet { max-height: 100vh; overflow: hidden }")),

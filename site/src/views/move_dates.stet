@@ -1,79 +1,89 @@
-// The button in the terms' form that moves the other dates with the first day.
+// The button in the terms' form that moves the other dates with the first day, and their fields.
 import editing { Draft }
 import time { Date }
 import ../rules/span { shifted }
 import ../rules/terms { Terms }
 import ../state
 
-pub type DateField = last_day | refund(id: Int?) | free_adds | insurance | census
-type Anchor = typed | first_day(Date)
+// These are the terms' dates, apart from the first day.
+pub type OtherDate = last_day | refund(id: Int?) | free_adds | insurance | census
 
-// These are the dates that this form has typed, or has moved to go with a first day. Any other is
-// as it's saved, so it goes with the saved first day, whatever another tab has made that.
-pub type Placed { anchors: Map<(DateField, Date), Anchor> }
+// This is a field, with the day that's in it.
+data Entry { field: OtherDate, day: Date }
 
-pub fn Placed.new() -> Placed { Placed { anchors: Map() } }
-
-pub fn Placed.note_typed(edit self, field: DateField, entered: Date?) {
-  if entered is some(day) { @anchors[(field, day)] = :typed }
-}
-
-// Returns the day that a date belongs on, in a term that begins on `first_day`.
-fn Placed.moved(self, field: DateField, day: Date, first_day: Date) -> Date {
-  match @anchors.get((field, day)) else :first_day(state.terms.calendar.first_day) {
-    :typed => day
-    :first_day(earlier) => shifted(day, time.days_between(earlier, first_day))
-  }
-}
-
-// This leaves out any that's blank.
-fn other_dates(draft: Draft<Terms>) -> List<(DateField, Date)> {
-  var fields: List<(DateField, Date?)> = [
-    (:last_day, draft.calendar.last_day.value()),
-    (:free_adds, draft.late_add.free_through.value()),
-    (:insurance, draft.insurance.refund_through.value()),
-    (:census, draft.census.value()),
-  ]
-  for step in draft.refunds {
-    fields.push((:refund(step.id.value()), step.through.value()))
-  }
-
-  fields.filter_map(((field, day)) => (field, try day))
-}
-
-fn Placed.all_moved(self, take draft: Draft<Terms>, first_day: Date) -> Draft<Terms> {
-  @move(:last_day, edit draft.calendar.last_day, first_day)
-  @move(:free_adds, edit draft.late_add.free_through, first_day)
-  @move(:insurance, edit draft.insurance.refund_through, first_day)
-  if draft.census.value() is some(day) { draft.census.set(@moved(:census, day, first_day)) }
+// This is the one list of where those dates are in the form. It skips any that's blank.
+fn replace_each(edit draft: Draft<Terms>, new_day: fn(Entry) -> Date) {
+  replace_one(edit draft.calendar.last_day, :last_day, new_day)
+  replace_one(edit draft.late_add.free_through, :free_adds, new_day)
+  replace_one(edit draft.insurance.refund_through, :insurance, new_day)
   for edit step in draft.refunds {
-    @move(:refund(step.id.value()), edit step.through, first_day)
+    replace_one(edit step.through, :refund(step.id.value()), new_day)
   }
 
-  draft
+  // The census is optional, so its draft has another type.
+  if draft.census.value() is some(day) { draft.census.set(new_day(Entry { field: :census, day })) }
 }
 
-fn Placed.move(self, field: DateField, edit date: Draft<Date>, first_day: Date) {
-  if date.value() is some(day) { date.set(@moved(field, day, first_day)) }
+fn replace_one(edit date: Draft<Date>, field: OtherDate, new_day: fn(Entry) -> Date) {
+  if date.value() is some(day) { date.set(new_day(Entry { field, day })) }
 }
 
-pub view MoveDates(edit draft: Draft<Terms>, edit placed: Placed) {
-  live dates = other_dates(@draft)
+fn entries_in(draft: Draft<Terms>) -> List<Entry> {
+  var found = List<Entry>(), scratch = copy draft
+  replace_each(edit scratch, entry => {
+    found.push(entry)
+    entry.day
+  })
+
+  found
+}
+
+// This form put a day in its field because it was typed, or by moving it to go with a first day.
+type Origin = typed | moved_with(first_day: Date)
+
+// Another tab's change can replace what's in a field, and no event says so. So an origin is kept
+// for a field and its day together, and says nothing of any other day that turns up there.
+var origins = Map<Entry, Origin>()
+
+pub fn forget_origins() { @origins.clear() }
+
+// Returns the day that an entry belongs on, in a term that begins on `first_day`. One that has no
+// origin is as it's saved, so it goes with the saved first day, whatever another tab has made that.
+fn due_day(entry: Entry, first_day: Date) -> Date {
+  match @origins.get(entry) else :moved_with(state.terms.calendar.first_day) {
+    :typed => entry.day
+    :moved_with(earlier) => shifted(entry.day, time.days_between(earlier, first_day))
+  }
+}
+
+// A date that's typed in one of these stays as the others move.
+pub view OtherDateInput(field: OtherDate, ...input) {
+  fn note_typed(text: Str) {
+    if Date.parse(text) is some(day) { @origins[Entry { field, day }] = :typed }
+  }
+
+  <input type="date" on.input={note_typed(value)} .../>
+}
+
+pub view MoveDates(edit draft: Draft<Terms>) {
+  live entries = entries_in(@draft)
   live first_day = @draft.calendar.first_day.value()
-  live has_any_to_move = @first_day is some(first_day)
-    and @dates.any(((field, day)) => @placed.moved(field, day, first_day) != day)
+  live has_any_to_move =
+    @first_day is some(first_day) and @entries.any(entry => due_day(entry, first_day) != entry.day)
 
-  // Another tab may put such a date back, and then it's that tab's.
-  task forget_replaced_dates {
-    restart on @dates
+  // Another tab may put such a day back, and then it's that tab's.
+  task forget_replaced_days {
+    restart on @entries
 
-    @placed.anchors.retain((date, _) => @dates.has(date))
+    @origins.retain((entry, _) => @entries.has(entry))
   }
 
   fn move_dates() {
     start = @first_day else return
-    @draft = @placed.all_moved(@draft, start)
-    @placed = Placed { anchors: Map.of(other_dates(@draft), it => (it, Anchor.first_day(start))) }
+    var moved = copy @draft
+    replace_each(edit moved, entry => due_day(entry, start))
+    @origins = Map.of(entries_in(moved), entry => (entry, Origin.moved_with(start)))
+    @draft = moved
   }
 
   <button type="button" class="small" disabled={not @has_any_to_move} on.click={move_dates()}>

@@ -6,7 +6,7 @@ import ../example { example_plan, lakeside, spring }
 import ../rules/plan { Plan }
 import ../rules/span { shifted }
 import ../rules/terms { Calendar, RefundStep }
-import ../steps { fill, stored_plan }
+import ../steps { click_each, fill, stored_plan }
 
 with test_tabs
 
@@ -56,6 +56,21 @@ test "a date that has been typed stays as the others move, and goes with them th
   for part in ["Aug 30, 2027 to Dec 17, 2027", "100% through Sep 5,", "Fixed after Oct 10."] {
     expect tab.has_text(css(".terms"), part)
   }
+}
+
+test "every date in the form moves, unless it has been typed since the form opened" {
+  tab = open_tab("/")
+  tab.click("Edit terms")
+  fields = other_date_fields()
+  expect tab.count(css("dialog [type=date]")) == fields.size + 1
+  saved = dates_shown(tab)
+  for field in fields { tab.type(field, tab.value(field)) }
+  tab.type(first_day, "2027-01-25")
+  expect tab.is_disabled(move_button) and dates_shown(tab) == saved
+
+  click_each(tab, ["Cancel", "Edit terms"])
+  move_term(tab, "2027-01-25")
+  expect dates_shown(tab) == "05-14 01-31 02-07 02-14 02-21 02-07 02-07 03-07"
 }
 
 test "dates that another tab has moved aren't moved by as much again" {

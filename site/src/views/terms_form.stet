@@ -6,11 +6,14 @@ import icons { Icon }
 import ../rules/terms { Currency, Terms, WhenShort }
 import ../state
 import ./form_dialog { FormDialog }
-import ./move_dates { MoveDates, Placed }
+import ./move_dates { MoveDates, OtherDateInput }
 
 var is_open = false
 
-pub fn open() { @is_open = true }
+pub fn open() {
+  move_dates.forget_origins()
+  @is_open = true
+}
 
 // Taking an Edit makes the form stop and say so, if another tab has changed the terms meanwhile.
 fn save(terms: calls.Edit<Terms>) {
@@ -34,15 +37,14 @@ pub view TermsDialog() {
 
 view TermsForm() {
   var draft = Draft.of(state.terms)
-  var placed = Placed()
 
   <form edits={edit @draft} id="terms" key="terms" on.submit={save(form)}>
     <h2>"The school's terms"</h2>
-    <TermFields draft={edit @draft} placed={edit @placed}/>
+    <TermFields draft={edit @draft}/>
     <TuitionFields draft={edit @draft}/>
-    <RefundFields draft={edit @draft} placed={edit @placed}/>
-    <FeeFields draft={edit @draft} placed={edit @placed}/>
-    <ScholarshipFields draft={edit @draft} placed={edit @placed}/>
+    <RefundFields draft={edit @draft}/>
+    <FeeFields draft={edit @draft}/>
+    <ScholarshipFields draft={edit @draft}/>
     <footer>
       <button class="primary">"Save terms"</button>
       <button type="button" class="ghost" on.click={@is_open = false}>"Cancel"</button>
@@ -50,7 +52,7 @@ view TermsForm() {
   </form>
 }
 
-view TermFields(edit draft: Draft<Terms>, edit placed: Placed) {
+view TermFields(edit draft: Draft<Terms>) {
   <fieldset>
     <legend>"The term"</legend>
     <div class="fields">
@@ -61,11 +63,7 @@ view TermFields(edit draft: Draft<Terms>, edit placed: Placed) {
       </label>
       <label>
         "Last day of classes"
-        <input
-          type="date"
-          value={edit @draft.calendar.last_day}
-          on.input={@placed.note_typed(:last_day, @draft.calendar.last_day.value())}
-        />
+        <OtherDateInput field={:last_day} value={edit @draft.calendar.last_day}/>
       </label>
       <label>
         "Currency"
@@ -74,7 +72,7 @@ view TermFields(edit draft: Draft<Terms>, edit placed: Placed) {
         </select>
       </label>
     </div>
-    <MoveDates draft={edit @draft} placed={edit @placed}/>
+    <MoveDates draft={edit @draft}/>
   </fieldset>
   <fieldset>
     <legend>"Credit minimums"</legend>
@@ -110,21 +108,14 @@ view TuitionFields(edit draft: Draft<Terms>) {
   </fieldset>
 }
 
-view RefundFields(edit draft: Draft<Terms>, edit placed: Placed) {
+view RefundFields(edit draft: Draft<Terms>) {
   <fieldset>
     <legend>"Refunds"</legend>
     for i, step in @draft.refunds {
       <div class="fields refund-step">
         <label>
           "Through"
-          <input
-            type="date"
-            value={edit @draft.refunds[i].through}
-            on.input={@placed.note_typed(
-              :refund(step.id.value()),
-              @draft.refunds[i].through.value(),
-            )}
-          />
+          <OtherDateInput field={:refund(step.id.value())} value={edit @draft.refunds[i].through}/>
         </label>
         <label>
           "Percent refunded" <input inputmode="numeric" value={edit @draft.refunds[i].percent}/>
@@ -142,7 +133,7 @@ view RefundFields(edit draft: Draft<Terms>, edit placed: Placed) {
   </fieldset>
 }
 
-view FeeFields(edit draft: Draft<Terms>, edit placed: Placed) {
+view FeeFields(edit draft: Draft<Terms>) {
   <fieldset>
     <legend>"Fees"</legend>
     <div class="fields">
@@ -150,11 +141,7 @@ view FeeFields(edit draft: Draft<Terms>, edit placed: Placed) {
       <label>"Late-add fee" <input inputmode="decimal" value={edit @draft.late_add.fee}/></label>
       <label>
         "Adds are free through"
-        <input
-          type="date"
-          value={edit @draft.late_add.free_through}
-          on.input={@placed.note_typed(:free_adds, @draft.late_add.free_through.value())}
-        />
+        <OtherDateInput field={:free_adds} value={edit @draft.late_add.free_through}/>
       </label>
     </div>
   </fieldset>
@@ -168,11 +155,7 @@ view FeeFields(edit draft: Draft<Terms>, edit placed: Placed) {
       </label>
       <label>
         "Refundable through"
-        <input
-          type="date"
-          value={edit @draft.insurance.refund_through}
-          on.input={@placed.note_typed(:insurance, @draft.insurance.refund_through.value())}
-        />
+        <OtherDateInput field={:insurance} value={edit @draft.insurance.refund_through}/>
       </label>
     </div>
     <label>
@@ -181,7 +164,7 @@ view FeeFields(edit draft: Draft<Terms>, edit placed: Placed) {
   </fieldset>
 }
 
-view ScholarshipFields(edit draft: Draft<Terms>, edit placed: Placed) {
+view ScholarshipFields(edit draft: Draft<Terms>) {
   <fieldset>
     <legend>"Scholarships"</legend>
     for i, _ in @draft.scholarships {
@@ -212,11 +195,7 @@ view ScholarshipFields(edit draft: Draft<Terms>, edit placed: Placed) {
     <div class="fields">
       <label>
         "Census date"
-        <input
-          type="date"
-          value={edit @draft.census}
-          on.input={@placed.note_typed(:census, @draft.census.value())}
-        />
+        <OtherDateInput field={:census} value={edit @draft.census}/>
       </label>
     </div>
     <small>
