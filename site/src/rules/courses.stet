@@ -1,5 +1,6 @@
 // The courses in the basket, and the load that they add up to on each day.
 import time { Date }
+import unicode
 import ./amounts { Credits, Money, Price, StatedCredits }
 
 pub table Mode | label: Str {
@@ -23,6 +24,16 @@ pub data Course {
 
 pub fn are_in_order(added: Date?, dropped: Date?) -> Bool {
   if added is some(start) and dropped is some(end) { start <= end } else { true }
+}
+
+// Two codes name the same course if they have the same key, which ignores case and the spaces
+// round them.
+pub fn code_key(code: Str) -> Text { unicode.name_key(code) }
+
+// `except` is the code of a course that's being edited, which doesn't clash with itself.
+pub fn is_code_taken(courses: [Course], code: Str, except: Text?) -> Bool {
+  key = code_key(code)
+  courses.any(other => other.code != except and code_key(other.code) == key)
 }
 
 // A point in the term: before any change, on either side of a day's changes, or after every change.

@@ -3,7 +3,7 @@
 import json { Json }
 import time { Date }
 import unicode
-import ./courses { Count, Course, fees_held, tenths_held }
+import ./courses { Count, Course, code_key, fees_held, is_code_taken, tenths_held }
 import ./home { Home }
 import ./plan { Change, Plan }
 import ./terms { Terms }

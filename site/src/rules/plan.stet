@@ -2,7 +2,7 @@
 import json { Json }
 import time { Date }
 import unicode
-import ./courses { Course, are_in_order }
+import ./courses { Course, are_in_order, is_code_taken }
 import ./terms { Insurance, Terms }
 
 pub data Plan { student: Text = "", terms: Terms, courses: List<Course> = [] }
@@ -175,11 +175,7 @@ pub fn Plan.put(edit self, course: Course, replacing: Text? = none) -> Bool {
     }
   }
 
-  key = unicode.name_key(course.code)
-  if @courses.any(other => other.code != replacing and unicode.name_key(other.code) == key) {
-    return false
-  }
-
+  if is_code_taken(@courses, course.code, replacing) { return false }
   if replacing is some(code) {
     at = @courses.find_where(other => other.code == code) else return false
     @courses[at] = course

@@ -70,8 +70,12 @@ pub fn Choices.put(edit self, id: Int, course: Course, replacing: Text? = none) 
     fail CourseRefusal.added_by(adder.name)
   }
 
+  if is_registered and is_shared {
+    if is_code_taken(plan.courses, course.code, replacing) { fail CourseRefusal.taken }
+    return @register(course, replacing)
+  }
+
   if not plan.put(course, replacing: replacing) { fail CourseRefusal.taken }
-  if is_registered and is_shared { return @register(course, replacing) }
   proof if is_shared {
     putting_an_add_keeps_the_registration(unedited, plan, course, replacing)
   }
@@ -138,7 +142,7 @@ spec fn is_registered_in(
 }
 
 fn Option.adds(self, code: Str, except: Text?) -> Bool {
-  @courses.any(it => it.added is not none and it.code != except and is_same_name(it.code, code))
+  is_code_taken(@courses.filter(it => it.added is not none), code, except)
 }
 
 // Each option keeps its own drop of the course.

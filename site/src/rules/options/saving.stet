@@ -36,7 +36,7 @@ fn have_distinct_codes(courses: [Course]) -> Bool {
 
   var keys = Set<Text>()
   for course in courses {
-    if not keys.add(unicode.name_key(course.code)) { return false }
+    if not keys.add(code_key(course.code)) { return false }
   }
 
   true
