@@ -77,6 +77,6 @@ pub fn example_after(edits: [DialogEdit]) -> Choices {
 
   var choices = Choices(plan)
   choices.rename(1, name)
-  expect choices.set_home(home)
+  choices.set_home(home)
   choices
 }

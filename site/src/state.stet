@@ -204,11 +204,9 @@ pub fn start_next_student() { replace_choices(Choices(@saved_plan.for_next_stude
 
 pub fn set_terms(entered: Terms) { change_choices(all => all.set_terms(entered)) }
 
-// Returns false if it's the school's own currency.
-pub fn set_home(entered: Home?) -> Bool {
-  var is_set = false
-  change_choices(all => is_set = all.set_home(entered))
-  is_set
+pub fn set_home(entered: Home?) {
+  @is_naming = false  // Even if this is refused, the name's next key begins a new step to undo.
+  change_choices(all => all.set_home(entered))
 }
 
 // A name is saved at each key, but is one step to undo.

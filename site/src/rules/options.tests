@@ -133,18 +133,21 @@ const rupees = Home { code: "INR", rate: 83.1 }
 
 test "a home currency can't be the school's, and goes when the school's changes" {
   var choices = dropping_or_swapping()
-  expect choices.set_home(rupees) and not choices.set_home(Home { code: "USD", rate: 1 })
+  choices.set_home(rupees)
+  expect choices.set_home(Home { code: "USD", rate: 1 }) fails HomeRefusal.schools_own
   choices.set_terms(Terms { ..choices.terms, term_fees: 500 })
   expect choices.home == rupees
 
-  expect choices.set_home(Home { code: each("INR", "CAD"), rate: 2 })
+  choices.set_home(Home { code: each("INR", "CAD"), rate: 2 })
   choices.set_terms(Terms { ..choices.terms, currency: :cad })
-  expect choices.home is none and choices.set_home(Home { code: "USD", rate: 0.7 })
+  expect choices.home is none
+  choices.set_home(Home { code: "USD", rate: 0.7 })
 }
 
 test "a home currency reads back from JSON, unless it has been made to break a rule" {
   var choices = dropping_or_swapping()
-  expect not json.encode(choices).contains("home") and choices.set_home(rupees)
+  expect not json.encode(choices).contains("home")
+  choices.set_home(rupees)
   saved = json.encode(choices)
   expect Choices.from_file(saved) == choices
   for (right, wrong) in [

@@ -45,7 +45,8 @@ fn Entry.home(self) -> Home? {
 // Taking an Edit makes the form stop and say so, before a rate is saved with another tab's
 // currency.
 fn save(entry: calls.Edit<Entry>) {
-  if not state.set_home(form_state.typed(entry).home()) {
+  entered = form_state.typed(entry).home()
+  state.set_home(entered) catch :schools_own {
     fail calls.invalid(
       "The school bills in {state.terms.currency.code}, so enter another currency.",
       field: "code",

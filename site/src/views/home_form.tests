@@ -104,7 +104,7 @@ test "a region whose bills have a decimal comma or lakhs keeps them" {
 
 test "a rate that's already saved keeps its worth in any region" {
   var choices = Choices(example_plan())
-  expect choices.set_home(Home { code: "VND", rate: 25.4 })
+  choices.set_home(Home { code: "VND", rate: 25.4 })
   tab = in_language("en-DE")
   tab.store(:local, "plan", json.encode(choices))
   click_each(tab, ["Home currency", "Save currency"])

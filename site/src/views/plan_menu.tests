@@ -133,7 +133,7 @@ fn older_options() -> Text {
 
 test "options that were saved before there was a home currency all open, and have none" {
   var theirs = four_options()
-  expect theirs.set_home(Home { code: "INR", rate: 83.1 })
+  theirs.set_home(Home { code: "INR", rate: 83.1 })
   tab = open_choices(theirs)
   if each(true, false) {
     open_file(tab, older_options())

@@ -144,7 +144,7 @@ pub fn expect_true_sheet(tab: BrowserTab, plan: Plan, rate: Rate? = none) {
 }
 
 pub fn open_at(take choices: Choices, rate: Rate?) -> BrowserTab {
-  expect choices.set_home(rate.map(it => Home { code: "INR", rate: it }))
+  choices.set_home(rate.map(it => Home { code: "INR", rate: it }))
   open_choices(choices)
 }
 

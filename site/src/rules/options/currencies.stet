@@ -10,16 +10,16 @@ pub fn Choices.set_terms(edit self, terms: Terms) {
   @terms = terms
 }
 
-// Returns false if it's the school's own currency.
-pub fn Choices.set_home(edit self, home: Home?) -> Bool {
-  claim result == (home?.code != @terms.currency.code)
-  claim @home == if result { home } else { old @home }
+pub type HomeRefusal = schools_own
+
+pub fn Choices.set_home(edit self, home: Home?) {
+  claim fails == (home?.code == @terms.currency.code)
+  claim @home == if succeeds { home } else { old @home }
 
   // Every option is the same plan as it was, so it has the same figures and warnings.
   claim identical(@options, old @options) and identical(@terms, old @terms)
   claim every option in @options { identical(@plan_of(option), (old self).plan_of(option)) }
 
-  if home?.code == @terms.currency.code { return false }
+  if home?.code == @terms.currency.code { fail HomeRefusal.schools_own }
   @home = home
-  true
 }
