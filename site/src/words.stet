@@ -2,7 +2,7 @@
 import locale
 import time { Date }
 import ./rules/amounts { Credits, Money }
-import ./rules/home { HomeAmount, Marks, Rate }
+import ./rules/home { HomeAmount }
 import ./rules/span { Span, whole_term }
 import ./state
 
@@ -22,19 +22,11 @@ pub fn signed_money(amount: Money, is_brief: Bool = false) -> Text {
 
 // This is a number as a bill would have it, without the currency. Don't use `locale.number` or
 // `locale.decimal_mark` beside a bill: some regions give plain numbers the opposite marks.
-fn figure<N: Number>(amount: N, decimals: Int) -> Text {
+pub fn figure<N: Number>(amount: N, decimals: Int) -> Text {
   text = locale.money(amount, state.terms.currency.code, decimals: decimals)
   first = text.bytes.find_where(it => it.is_digit()) else panic("an amount has digits")
   last = text.bytes.find_last_where(it => it.is_digit()) else first
   text[first..=last]
-}
-
-pub fn marks() -> Marks {
-  // These are written as 10,000 and 1.0 are.
-  Marks {
-    thousands: figure(10_000, 0)[2..].replace("0", ""),
-    decimal: figure(1, 1)[1..].replace("0", ""),
-  }
 }
 
 pub fn home_money(code: Str, amount: HomeAmount) -> Text {
@@ -45,11 +37,6 @@ pub fn home_money(code: Str, amount: HomeAmount) -> Text {
 pub fn signed_home_money(code: Str, amount: HomeAmount) -> Text {
   text = home_money(code, amount)
   if amount > 0 { "+{text}" } else { text }
-}
-
-pub fn rate(at_home: Rate) -> Text {
-  (_, decimals) = at_home.text().without_trailing_zeros().cut('.')
-  figure(at_home, decimals?.size else 0)
 }
 
 pub fn effect(amount: Money) -> Text {

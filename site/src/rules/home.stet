@@ -14,36 +14,6 @@ pub data Home { code: HomeCode, rate: Rate }
 
 pub fn read_code(typed: Str) -> HomeCode? { HomeCode.of(unicode.trim(typed).upper_ascii()) }
 
-// These stand between the digits of the school's bills, in the reader's region.
-pub data Marks { thousands: Text, decimal: Text }
-
-// A rate is typed as those bills are written, so 25,400 is a whole one if they group with a comma.
-pub fn read_rate(typed: Str, marks: Marks) -> Rate? {
-  (whole, rest) = unicode.trim(typed).cut_text(marks.decimal)
-  decimals = rest else ""
-  groups = as_keyed(whole).split_text(as_keyed(marks.thousands)).list()
-  if decimals.size > 4 or not are_thousands(groups) { return none }
-  if not (groups.join("") + decimals).bytes.all(digit => digit.is_digit()) { return none }
-  Rate.of(try FourPlaces.read("{groups.join("")}.{decimals}"))
-}
-
-// Some regions group digits with a space or an apostrophe that no key makes.
-fn as_keyed(text: Str) -> Text {
-  text.replace("\u{a0}", " ").replace("\u{202f}", " ").replace("’", "'")
-}
-
-// This tells 25,400 and India's 1,00,000 from 83,1 and 0,307, which are slips for a decimal mark.
-fn are_thousands(groups: [Str]) -> Bool {
-  match groups {
-    [_] => true
-    [first, .., last] => 1 <= first.size <= 3
-      and not first.starts_with("0")
-      and groups[1..].all(group => group.size >= 2)
-      and last.size == 3
-    else => false
-  }
-}
-
 // These are whole units. A large bill at a high rate doesn't fit in an Int.
 pub type HomeAmount = i128
 

@@ -1,8 +1,6 @@
 import ../example { example_plan, spring }
 import ./plan { Change }
 
-const point = Marks { thousands: ",", decimal: "." }
-
 fn at(rate: Rate) -> Home { Home { code: "INR", rate } }
 
 test "a bill is rounded to the nearest whole unit, and a half goes away from zero" {
@@ -39,37 +37,3 @@ test "a code is three letters from A to Z, trimmed and in capitals" {
     expect read_code(typed) is none
   }
 }
-
-test "a rate is from 0.0001 to 100,000, with up to four decimals" {
-  for (typed, rate) in [
-    (" 83.10 ", Rate(83.1)), ("0.0001", 0.0001), (".5", 0.5), ("83.", 83), ("83.1234", 83.1234),
-    ("25400", 25_400), ("25,400.5", 25_400.5), ("100,000", 100_000), ("1,00,000", 100_000),
-  ] {
-    expect read_rate(typed, point) == rate
-  }
-
-  for typed in [
-    "", ".", "0", "0.0000", "-2", "100000.0001", "83.12345", "83.10000", "abc", "1e3", "1.2.3",
-    "83,1", "0,307", ",307", "1234,567", "1,,000", "1.2,3", "99999999999999999999999",
-  ] {
-    expect (typed, read_rate(typed, point)) == (typed, none)
-  }
-}
-
-test "where the page writes a decimal comma, a rate is typed with one" {
-  comma = Marks { thousands: ".", decimal: "," }
-  expect read_rate("83,125", comma) == 83.125 and read_rate("25.400", comma) == 25_400
-  expect read_rate("83.1", comma) is none and read_rate("0.307", comma) is none
-}
-
-test "any space or apostrophe groups digits where the bills have one, and then nothing else does" {
-  spaced = Marks { thousands: each("\u{a0}", "\u{202f}"), decimal: "," }
-  expect read_rate("25 400,5", spaced) == 25_400.5 and read_rate("25\u{a0}400", spaced) == 25_400
-  expect read_rate("83.125", spaced) is none and read_rate("83 1", spaced) is none
-
-  swiss = Marks { thousands: each("'", "’"), decimal: "." }
-  expect read_rate("25'400", swiss) == 25_400 and read_rate("25’400.5", swiss) == 25_400.5
-  expect read_rate("83,125", swiss) is none and read_rate("25 400", point) is none
-}
-
-test "any rate reads back as itself" (rate: Rate) { expect read_rate(rate.text(), point) == rate }

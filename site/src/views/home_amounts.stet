@@ -1,4 +1,5 @@
 // What a figure comes to in the family's currency. Nothing is drawn unless one is set.
+import ../rate_text
 import ../rules/amounts { Money }
 import ../rules/home { HomeAmount }
 import ../state
@@ -25,7 +26,7 @@ pub view HomeRate() {
 
   if state.home is some(home) {
     <p class="muted home-rate">
-      "Home amounts are at 1 {@school} = {words.rate(home.rate)} {home.code}, as entered. "
+      "Home amounts are at 1 {@school} = {rate_text.written(home.rate)} {home.code}, as entered. "
       "The school bills in {@school}."
     </p>
   }

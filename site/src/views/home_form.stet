@@ -3,10 +3,10 @@ import calls
 import editing { Draft }
 import form_state
 import unicode
-import ../rules/home { Home, Rate, read_code, read_rate }
+import ../rate_text
+import ../rules/home { Home, read_code }
 import ../rules/terms { Currency }
 import ../state
-import ../words
 import ./form_dialog { FormDialog }
 
 // `school` has no field. It's here so that the form notices when another tab changes it.
@@ -19,13 +19,9 @@ pub fn open() { @is_open = true }
 fn as_saved() -> Entry {
   Entry {
     code: state.home?.code else "",
-    rate: state.home.map(it => as_typed(it.rate)) else "",
+    rate: state.home.map(it => rate_text.as_typed(it.rate)) else "",
     school: state.terms.currency,
   }
-}
-
-fn as_typed(rate: Rate) -> Text {
-  rate.text().without_trailing_zeros().replace(".", words.marks().decimal)
 }
 
 fn Entry.home(self) -> Home? {
@@ -34,8 +30,8 @@ fn Entry.home(self) -> Home? {
     "Enter a code of three letters from A to Z, such as INR.",
     field: "code",
   )
-  rate = read_rate(@rate, words.marks()) else fail calls.invalid(
-    "Enter a rate from {words.rate(0.0001)} to {words.rate(100_000)}, with up to four decimals.",
+  rate = rate_text.parse(@rate) else fail calls.invalid(
+    "Enter a rate from {rate_text.written(0.0001)} to {rate_text.written(100_000)}, with up to four decimals.",
     field: "rate",
   )
 

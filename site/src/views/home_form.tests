@@ -130,7 +130,7 @@ test "in any region, a mark means in a rate and a home amount what it does in th
   change_terms(tab, "Currency", each("USD", "EUR"))
   (thousands, decimal) = marks_on_the_bill(tab)
   for (typed, rate) in [
-    ("25{thousands}400", Rate(25_400)),
+    ("25{thousands}400", home.Rate(25_400)),
     ("83{decimal}125", 83.125),
     ("1{thousands}234{decimal}5678", 1234.5678),
     ("2", 2),
