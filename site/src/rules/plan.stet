@@ -3,6 +3,7 @@ import json { Json }
 import time { Date }
 import unicode
 import ./courses { Course, are_in_order, is_code_taken }
+import ./span { whole_term }
 import ./terms { Insurance, Terms }
 
 pub data Plan { student: Text = "", terms: Terms, courses: List<Course> = [] }
@@ -58,6 +59,27 @@ spec fn date_in(course: Course, kind: Kind) -> Date? {
   match kind {
     :add => course.added
     :drop => course.dropped
+  }
+}
+
+// Moving the term leaves the adds and drops where they were.
+pub fn outside_the_term(plan: Plan) -> List<Change> {
+  claim every change: Change {
+    result.has(change)
+      == (plan.date_of(change) is some(day) and not whole_term(plan.terms).has(day))
+  }
+
+  claim result.is_empty() == is_in_the_term(plan)
+
+  term = whole_term(plan.terms)
+  plan.changes().filter(change => plan.date_of(change) is some(day) and not term.has(day))
+}
+
+pub spec fn is_in_the_term(plan: Plan) -> Bool {
+  opaque
+
+  every change: Change {
+    if plan.date_of(change) is some(day) { whole_term(plan.terms).has(day) }
   }
 }
 

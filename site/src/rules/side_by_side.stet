@@ -4,8 +4,7 @@ import ./bill { AtRisk, Bill, at_risk }
 import ./courses { AsOf, Course, Load, load, tenths_held }
 import ./minimums { falls_short }
 import ./options { Choices, Option, no_changes, registration }
-import ./plan { Change, Plan }
-import ./span { whole_term }
+import ./plan { Plan, is_in_the_term, outside_the_term }
 import ./statement { Statement }
 import ./terms { Minimums, Terms }
 
@@ -47,19 +46,6 @@ spec fn Summary.is_true_of(self, plan: Plan) -> Bool {
     and @is_outside_the_term == not outside_the_term(plan).is_empty()
 }
 
-// Moving the term leaves the adds and drops where they were.
-pub fn outside_the_term(plan: Plan) -> List<Change> {
-  claim every change: Change {
-    result.has(change)
-      == (plan.date_of(change) is some(day) and not whole_term(plan.terms).has(day))
-  }
-
-  claim result.is_empty() == is_in_the_term(plan)
-
-  term = whole_term(plan.terms)
-  plan.changes().filter(change => plan.date_of(change) is some(day) and not term.has(day))
-}
-
 pub fn Summary.difference(self) -> Money {
   claim result.units == @final.cents() - @original.cents()
 
@@ -99,14 +85,6 @@ spec fn keeps_the_minimums(minimums: Minimums, courses: [Course]) -> Bool {
   every as_of: AsOf {
     tenths_held(courses, as_of, :total) >= minimums.total.units
       and tenths_held(courses, as_of, :in_person) >= minimums.in_person.units
-  }
-}
-
-spec fn is_in_the_term(plan: Plan) -> Bool {
-  opaque
-
-  every change: Change {
-    if plan.date_of(change) is some(day) { whole_term(plan.terms).has(day) }
   }
 }
 

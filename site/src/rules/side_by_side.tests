@@ -1,4 +1,5 @@
 import ../example { example_plan, spring }
+import ./plan { Change }
 import ./samples { four_options }
 import ./terms { Minimums }
 

@@ -4,8 +4,7 @@ import ../rules/amounts { Money }
 import ../rules/bill { AtRisk, at_risk }
 import ../rules/courses { Count }
 import ../rules/minimums { Stretch, minimum, shortfalls }
-import ../rules/plan { Plan }
-import ../rules/side_by_side { outside_the_term }
+import ../rules/plan { Plan, outside_the_term }
 import ../rules/span { shifted }
 import ../state
 import ../words
