@@ -7,7 +7,7 @@ import ./plan { Change, Plan }
 import ./span { Run, Span, are_apart_and_in_order, runs }
 import ./statement { Statement }
 
-pub data Outcome { final: Money, falls_short: Bool }
+data Outcome { final: Money, falls_short: Bool }
 
 // Every date in a period has the same outcome. `effect` is what the change then adds to the bill.
 pub data Period { key span: Span, final: Money, effect: Money, falls_short: Bool }
@@ -23,14 +23,17 @@ spec fn is_outcome_on(plan: Plan, change: Change, day: Date, final: Money, is_sh
   final == final_bill(moved) and is_short == falls_short(moved.terms.minimums, moved.courses)
 }
 
-pub fn outcome(plan: Plan) -> Outcome {
+fn outcome(plan: Plan) -> Outcome {
   Outcome {
     final: Statement(plan.terms, plan.courses).final.total(),
     falls_short: falls_short(plan.terms.minimums, plan.courses),
   }
 }
 
-pub fn outcome_without(plan: Plan, change: Change) -> Outcome { outcome(plan.without(change)) }
+pub fn bill_without(plan: Plan, change: Change) -> Money {
+  rest = plan.without(change)
+  Statement(rest.terms, rest.courses).final.total()
+}
 
 // A change moves its own day's adjustment, and may also move those of later adds and drops.
 pub data EffectParts { day: Date, on_the_day: Money, later: Money }
@@ -90,7 +93,7 @@ pub fn periods(plan: Plan, change: Change, within: Span) -> List<Period> {
     period.effect == period.final - final_bill(plan.without(change))
   }
 
-  baseline = outcome_without(plan, change).final
+  baseline = bill_without(plan, change)
   all = runs(within, day => outcome_on(plan, change, day))
   prove every run in all {
     every day: Date {

@@ -2,7 +2,7 @@
 import icons { Icon }
 import time { Date }
 import ../rules/amounts { Money }
-import ../rules/outlook { Period, effect_parts, outcome_without, periods }
+import ../rules/outlook { Period, bill_without, effect_parts, periods }
 import ../rules/plan { Change }
 import ../rules/span { Span, shifted, whole_term }
 import ../state
@@ -14,7 +14,7 @@ import ./track { Band, Track, middle_of }
 pub view Outlook(change: Change, day: Date, shown: Span) {
   // These go by the saved plan, so they aren't worked out again at each move of a slider.
   live all_periods = periods(state.saved_plan, change, whole_term(state.terms))
-  live without = outcome_without(state.saved_plan, change).final
+  live without = bill_without(state.saved_plan, change)
   live final = state.statement.final.total()
   live parts = effect_parts(state.shown_plan, change)
 
