@@ -1,6 +1,7 @@
 import json
 import test_tabs { BrowserTab, css, open_tab }
 import ../example { example_plan }
+import ../rules/home { Rate }
 import ../rules/options { Choices }
 import ../steps {
   change_terms, click_each, enter_home, equation, fill, in_language, open_in_rupees, stored_choices,
@@ -130,7 +131,7 @@ test "in any region, a mark means in a rate and a home amount what it does in th
   change_terms(tab, "Currency", each("USD", "EUR"))
   (thousands, decimal) = marks_on_the_bill(tab)
   for (typed, rate) in [
-    ("25{thousands}400", home.Rate(25_400)),
+    ("25{thousands}400", Rate(25_400)),
     ("83{decimal}125", 83.125),
     ("1{thousands}234{decimal}5678", 1234.5678),
     ("2", 2),
