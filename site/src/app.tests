@@ -1,5 +1,5 @@
 import test_tabs { css, open_tab }
-import ./steps { equation, rows }
+import ./steps { click_each, equation, rows, warnings }
 
 with test_tabs
 
@@ -22,6 +22,28 @@ test "the first visit shows the example's bill, and warns although the drop save
     "In-person credits: 8 from Feb 3 on. The minimum is 9.",
   ]
   expect tab.has_text(css(".workspace .standing"), "This plan saves $1,068.00, but it may put")
+}
+
+test "README.md's first comparison runs as it's shown" {
+  tab = open_tab("/")
+  tab.type("Slide Drop CHEM 110", "25")
+  expect tab.value("Date of Drop CHEM 110") == "2027-02-08" and tab.texts(css(".marked")) == ["40%"]
+  expect equation(tab).ends_with(" $12,568.00")
+  click_each(tab, ["Undo", "Copy option", "Add a course"])
+  tab.type("Code", "BIO 120")
+  click_each(tab, ["Added after the original registration", "Save course"])
+  expect equation(tab).ends_with(" $12,997.00") and warnings(tab).is_empty()
+
+  tab.set_printing(true)
+  expect tab.texts(css(".options-table th")) == ["Item", "No changes", "Option 1", "Option 2"]
+  expect rows(tab, ".options-table", 4)[7..] == [
+    "Final bill | $13,030.00 | $11,962.00 | $12,997.00 Lowest bill with no warning",
+    "Difference | $0.00 | −$1,068.00 | −$33.00",
+    "Total credits | 15 | 11 | 14",
+    "In-person credits | 12 | 8 | 11",
+    "Credit minimums | Met | Not met | Met",
+    "Same bill through | – | Feb 7, then +$606.00 | Feb 7, then +$36.00",
+  ]
 }
 
 test "scholarships that outweigh the charges show as a credit" {
